@@ -1,0 +1,16 @@
+// The facts that a comment can state about a bug.
+import json { Json }
+
+// - `version`: a version of the library, such as "2.1.0".
+// - `platform`: a system, a browser or a framework, such as "Safari".
+// - `platform_version`: one of those with its own version, such as "Safari 17.2".
+pub type Kind = version | platform | platform_version
+
+// A fact is `reported` by someone who has the bug there. It's only `mentioned` if it's quoted,
+// asked about or said to work.
+pub type Stance = reported | mentioned
+
+pub data Fact { kind: Kind, name: Text, stance: Stance }
+pub Fact is Json
+
+pub fn Fact.as_mention(self) -> Fact { Fact { ..self, stance: :mentioned } }

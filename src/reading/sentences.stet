@@ -1,0 +1,124 @@
+// Reads one sentence of a comment: whether it's stock, and which facts it states.
+import ../fact { Fact, Kind }
+import ../version { Version }
+import ./vocabulary
+
+// A stock sentence says nothing beyond its agreement and the facts that it reports.
+pub data Sentence { is_stock: Bool, agrees: Bool, facts: List<Fact> }
+
+// Splits a line after each full stop, "!" or "?" that a space follows.
+pub fn split(line: Str) -> List<Str> {
+  var sentences = List<Str>(), start = 0
+  for at in 1..line.size {
+    if line[at] == ' ' and line[at - 1] is '.' | '!' | '?' {
+      sentences.push(line[start..at].trim())
+      start = at
+    }
+  }
+
+  sentences.push(line[start..].trim())
+  sentences.filter(sentence => not sentence.is_empty())
+}
+
+// `library` is the name of the library that the threads are about, or "" if that isn't known.
+pub fn read(text: Str, library: Str) -> Sentence {
+  terms = terms_of(vocabulary.words_of(text), vocabulary.words_of(library))
+  clauses = terms.split_where(term => term is :pause).list()
+  var tones = clauses.map(tone_of)
+  if text.ends_with("?") and not tones.is_empty() { tones[tones.size - 1] = :doubting }
+
+  // A clause with no tone takes the last one, as in "works on Chrome, Firefox and Safari". At the
+  // start it takes the next, as in "on Chrome, it works".
+  var facts = List<Fact>(), tone = tones.filter_map(own => own).first() else Tone.agreeing
+  for at, clause in clauses {
+    tone = tones[at] else tone
+    for term in clause {
+      :facts(named) = term else continue
+      facts += named.map(fact => if tone is :doubting { fact.as_mention() } else { fact })
+    }
+  }
+
+  is_stock = not terms.any(term => term is :unknown | :doubt)
+    and terms.any(term => term is :agreement | :courtesy | :facts(_))
+    and facts.all(fact => fact.stance is :reported)
+
+  Sentence { is_stock, agrees: tones.has(:agreeing), facts }
+}
+
+type Term = agreement | courtesy | doubt | filler | pause | facts(List<Fact>) | unknown
+type Tone = agreeing | doubting
+
+fn tone_of(clause: [Term]) -> Tone? {
+  if clause.has(:doubt) { :doubting } else if clause.has(:agreement) { :agreeing } else { none }
+}
+
+fn terms_of(words: [Text], library: [Text]) -> List<Term> {
+  var terms = List<Term>(), at = 0
+  while at < words.size {
+    (term, size) = first_term(words[at..], library, follows_unknown: terms.last() == :unknown)
+    terms.push(term)
+    at += size
+  }
+
+  terms
+}
+
+// Returns the term that `words` begins with, and how many words it takes.
+fn first_term(words: [Text], library: [Text], follows_unknown: Bool) -> (Term, Size) {
+  require not words.is_empty()
+
+  if not library.is_empty() and words.first_items(library.size) == library {
+    return (:filler, library.size)
+  }
+
+  if Version.parse(words[0]) is some(version) {
+    fact = report(:version, version.name())
+    return (
+      :facts([if is_our_version(words, follows_unknown) { fact } else { fact.as_mention() }]),
+      1,
+    )
+  }
+
+  (meaning, size) = vocabulary.look_up(words)
+  term: Term = match meaning {
+    some(:platform(name)) => {
+      platform = report(:platform, name)
+      if words.get(size) is some(next) and platform_version(next) is some(number) {
+        return (:facts([platform, report(:platform_version, "{name} {number}")]), size + 1)
+      }
+
+      :facts([platform])
+    }
+    some(:agreement) => :agreement
+    some(:courtesy) => :courtesy
+    some(:doubt) => :doubt
+    some(:filler) => :filler
+    some(:pause) => :pause
+    none => :unknown
+  }
+
+  (term, size)
+}
+
+fn report(kind: Kind, name: Str) -> Fact { Fact { kind, name, stance: :reported } }
+
+// Whether the version that `words` begins with is surely the library's. It may be another
+// package's, as in "webpack 5.88.0", or an amount, as in "for 2.5 seconds".
+fn is_our_version(words: [Text], follows_unknown: Bool) -> Bool {
+  require not words.is_empty()
+
+  is_amount =
+    words[0].to_float() is not none and words.size > 1 and vocabulary.look_up(words[1..]).0 is none
+  not follows_unknown and not is_amount
+}
+
+// Reads the number after a platform's name. Zeros at its end are dropped, so 17.0 is 17.
+fn platform_version(word: Str) -> Text? {
+  if word.size > 32 { return none }
+
+  var numbers = List<u64>()
+  for digits in word.trim_prefix("v").split('.') { numbers.push(try digits.to_u64()) }
+  while numbers.size > 1 and numbers.last() == 0 { _ = numbers.pop() }
+
+  numbers.map(number => "{number}").join(".")
+}

@@ -1,0 +1,70 @@
+fn sentence(text: Str) -> Sentence { read(text, "@acme/ui") }
+
+// The names of a sentence's facts, with each mention in parentheses.
+fn facts_in(text: Str) -> Text {
+  facts = sentence(text).facts
+  facts.map(fact => if fact.stance is :reported { fact.name } else { "({fact.name})" }).join(", ")
+}
+
+expect split("Same on 2.1.0. Any news?  Thanks! ") == ["Same on 2.1.0.", "Any news?", "Thanks!"]
+expect split(each("", " ")).is_empty()
+
+test "agreement is stock" {
+  text = each(
+    "+1",
+    "👍👍",
+    "Me too!",
+    "I'm having the exact same issue",
+    "Still not fixed, any update?",
+    "Same but on Linux",
+  )
+  expect sentence(text).is_stock and sentence(text).agrees
+}
+
+test "courtesies and bare facts are stock" {
+  expect sentence(
+    each("Thanks!", "Any updates on this?", "- **OS:** Windows 11", "v2.1.0")
+  ).is_stock
+}
+
+test "anything else is prose" {
+  text = each(
+    "Same, but only in a modal",
+    "Not the same issue",
+    "-1",
+    "👎",
+    "It is",
+    "我也是",
+    "Works on 2.1.0",
+    "Same on Windows?",
+    "Same on <2.1.0",
+    "Same on latest",
+    "Same as #12",
+  )
+  expect not sentence(text).is_stock
+}
+
+test "a number after a platform is that platform's version" {
+  expect facts_in("Same on 2.1, OS X 14.0") == "2.1.0, macOS, macOS 14"
+  expect facts_in("@acme/ui@2.1.0 with react@18.2.0") == "2.1.0, React, React 18.2"
+  expect facts_in("Chrome/Firefox +1") == "Chrome, Firefox"
+}
+
+test "prose can report facts" {
+  expect facts_in("On 2.1 the menu jumps in Safari") == "2.1.0, Safari"
+  expect facts_in("An edge case, at https://example.com/windows/2.1.0") == ""
+}
+
+test "a fact that works, or that's asked about, is only mentioned" {
+  expect facts_in("Fixed in 2.1.0") == "(2.1.0)"
+  expect facts_in("Works on Chrome, Firefox and Edge") == "(Chrome), (Firefox), (Edge)"
+  expect facts_in("On Chrome, I can't reproduce it") == "(Chrome)"
+  expect facts_in("Does it happen on Windows, or Linux?") == "(Windows), (Linux)"
+  expect facts_in("Works on 2.0.0 but broken on 2.1.0") == "(2.0.0), 2.1.0"
+  expect facts_in("Same on 2.1.0, any update?") == "2.1.0"
+}
+
+test "a number that may not be the library's version is only mentioned" {
+  expect facts_in("Same with webpack 5.88.0") == "(5.88.0)"
+  expect facts_in("It hangs for 2.5 seconds") == "(2.5.0)"
+}

@@ -1,0 +1,124 @@
+// Recognizes error traces, and gives the same name to the same error on different machines.
+import codec
+import sha256
+
+// These are compared with a line in lower case.
+const error_openings: List<Text> = [
+  "uncaught ",
+  "unhandled ",
+  "error: ",
+  "error ts",
+  "warning: ",
+  "panic: ",
+  "fatal error",
+  "npm err",
+  "traceback (",
+  "exception in thread",
+  "caused by: ",
+  "[vue warn]",
+  "segmentation fault",
+  "cannot read propert",
+  "cannot find module",
+  "module not found",
+  "maximum call stack",
+]
+
+const error_endings: List<Text> = [" is not a function", " is not defined", " is not iterable"]
+
+// Whether a whole line belongs to a trace.
+pub fn is_trace_line(line: Str) -> Bool {
+  lower = line.lower_ascii()
+  find_error_class(line) == 0
+    or is_frame(line)
+    or error_openings.any(opening => lower.starts_with(opening))
+    or error_endings.any(ending => lower.ends_with(ending))
+}
+
+// Finds an error in the middle of a line, and returns the text before it, the error and the text
+// after it. The error runs to the end of the line, unless it's in backticks.
+pub fn cut_error(line: Str) -> (Str, Str, Str)? {
+  start = try find_error_class(line)
+  (before, rest) = (line[..start], line[start..])
+  if not before.ends_with("`") { return (before, rest, "") }
+
+  (message, after) = rest.cut('`')
+  (before.trim_suffix("`"), message, after else "")
+}
+
+const class_chars = ascii_set_where(c => c.is_letter() or c.is_digit() or c == '.')
+
+// Where a name such as "TypeError: " or "java.io.IOException: " begins.
+fn find_error_class(line: Str) -> Size? {
+  var start = 0
+  for at, c in line.bytes {
+    if class_chars.has(c) { continue }
+
+    word = line.bytes[start..at]
+    is_class = word.ends_with("Error") or word.ends_with("Exception")
+    if is_class and line.bytes[at..].starts_with(": ") { return start }
+    start = at + 1
+  }
+
+  none
+}
+
+// Whether a line is a stack frame, as V8, Java, Firefox, Safari or Python prints one.
+fn is_frame(line: Str) -> Bool {
+  if line.starts_with(`File "`) { return line.contains(`", line `) }
+
+  place = line.trim_suffix(")")
+  has_position = without_position(place) != place or place.ends_with("<anonymous>")
+  has_position and (line.starts_with("at ") or (line.has('@') and not line.has(' ')))
+}
+
+// Drops the ":12:34" from the end of a place in a file.
+fn without_position(place: Str) -> Str {
+  var rest = place
+  while rest.cut_last(':') is (before, some(digits)) and digits.to_u64() is not none {
+    rest = before
+  }
+
+  rest
+}
+
+// A trace's name is the start of its first line, and a hash of all its lines without the parts that
+// depend on the machine.
+pub fn name(text: Str) -> Text {
+  lines = text.lines().filter(line => not line.is_blank()).map(line => essence(line.trim()))
+  whole = lines.join("\n")
+  "{whole.cut('\n').0.first_bytes(120)} #{codec.hex(sha256.sha256(whole)[..8])}"
+}
+
+fn essence(line: Str) -> Text {
+  if not is_frame(line) {
+    message = line.trim_prefix("Uncaught ").trim_prefix("(in promise) ")
+    return message.words().map(word => if is_address(word) { "0x" } else { word }).join(" ")
+  }
+
+  words = line.words().map(word => word.trim_chars(ascii_set(`(),"`)))
+  without_line_numbers = words.filter(word => word.to_u64() is none)
+  without_line_numbers.map(without_location).join(" ")
+}
+
+// Shorter numbers in hex are often error codes, which tell one error from another.
+fn is_address(word: Str) -> Bool {
+  word.strip_prefix("0x") is some(digits)
+    and digits.size > 8
+    and digits.parse_digits(16) is not none
+}
+
+// Cuts a path down to its file's name, without a bundler's hash. A part with an @ in it stays,
+// since it may name a function, a package or a version.
+fn without_location(word: Str) -> Text {
+  path = without_position(word).cut('?').0.replace("@https:", "@http:")
+  var folders = path.split_in(ascii_set("/\\")).list()
+  file = folders.pop() else ""
+
+  packages = folders.filter(folder => folder.has('@'))
+  pieces = file.split_in(ascii_set(".-")).filter(piece => not is_hash(piece))
+  "{packages.join("/")}/{pieces.join(".")}"
+}
+
+fn is_hash(piece: Str) -> Bool {
+  piece.size >= 8 and piece.bytes.all(c => c.to_digit(16) is not none)
+}

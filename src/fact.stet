@@ -4,7 +4,8 @@ import json { Json }
 // - `version`: a version of the library, such as "2.1.0".
 // - `platform`: a system, a browser or a framework, such as "Safari".
 // - `platform_version`: one of those with its own version, such as "Safari 17.2".
-pub type Kind = version | platform | platform_version
+// - `trace`: an error trace, named by its first line and a hash.
+pub type Kind = version | platform | platform_version | trace
 
 // A fact is `reported` by someone who has the bug there. It's only `mentioned` if it's quoted,
 // asked about or said to work.

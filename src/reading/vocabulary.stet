@@ -37,7 +37,7 @@ const filler = """
   have, has, had, get, got, see, here, there, all, everyone, guys, team, on, in, at, for, with, of, to,
   under, and, &, both, using, running, since, exact, exactly, just, yes, yep, yeah, unfortunately,
   issue, problem, bug, error, thing, behavior, behaviour, version, versions, release, os, browser,
-  platform, device, system, environment, stack trace, trace
+  platform, device, system, environment, stack trace, trace, uncaught
   """
 
 // Each line has a platform's name, and then its other names.

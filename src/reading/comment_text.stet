@@ -1,0 +1,114 @@
+// Separates a comment into stock agreement, quoted text, facts, error traces and remaining prose.
+import json { Json }
+import ../fact { Fact }
+import ./sentences
+import ./traces
+
+// `agreement` has the stock sentences, whose versions and platforms are also among the facts.
+pub data Parts {
+  agreement: List<Text> = [],
+  quotes: List<Text> = [],
+  traces: List<Text> = [],
+  prose: List<Text> = [],
+}
+
+pub Parts is Json
+
+// `agrees` is true if the writer says anywhere that they have the bug, even in prose.
+pub data Reading { parts: Parts = Parts {}, facts: List<Fact> = [], agrees: Bool = false }
+
+// Each fact is listed once, and as reported if any part of the comment reports it. `library` is the
+// name of the library that the threads are about, or "".
+pub fn separate(body: Str, library: Str) -> Reading {
+  var reading = read_lines(body.lines(), library)
+  for quote in reading.parts.quotes {
+    reading.facts += read_lines(quote.lines(), library).facts.map(Fact.as_mention)
+  }
+
+  outranked = Set.of(reading.facts.filter(fact => fact.stance is :reported).map(Fact.as_mention))
+  reading.facts = Set.of(reading.facts).keys().filter(fact => not outranked.has(fact))
+  reading
+}
+
+// Reads the writer's own text, and sets the quotes aside.
+fn read_lines(lines: [Str], library: Str) -> Reading {
+  var reading = Reading {}, rest = lines
+  while rest.first() is some(line) {
+    if opening_fence(line) is some(fence) {
+      code = leading(rest[1..], next => next.trim() != fence)
+      reading.add_code(code, library)
+      rest = rest[min(code.size + 2, rest.size)..]  // The closing fence may be missing.
+    } else if is_quote(line) {
+      quote = leading(rest, is_quote)
+      reading.parts.quotes.push(quote.map(unquoted).join("\n"))
+      rest = rest[quote.size..]
+    } else if find_error(line.trim()) is some((before, message, after)) {
+      frames = leading(rest[1..], next => not is_quote(next) and traces.is_trace_line(next.trim()))
+      reading.add_sentences("{before}{after.trim()}", library)
+      reading.add_trace(([message] + frames).join("\n"))
+      rest = rest[frames.size + 1..]
+    } else {
+      reading.add_sentences(line, library)
+      rest = rest[1..]
+    }
+  }
+
+  reading
+}
+
+fn leading(lines: [Str], belongs: fn(Str) -> Bool) -> [Str] {
+  lines[..lines.find_where(line => not belongs(line)) else lines.size]
+}
+
+// Returns the marks that open a code block. Only a language's name may follow them, so that no
+// words are lost with the fence.
+fn opening_fence(line: Str) -> Str? {
+  text = line.trim()
+  size = text.skip(0, ascii_set("`~"))
+  if size >= 3 and text[size..].bytes.all(c => c.is_letter()) { text[..size] } else { none }
+}
+
+fn is_quote(line: Str) -> Bool {
+  text = line.trim_start()
+  text.starts_with(">") and not text.starts_with(">=")
+}
+
+// Drops the marks of a quote, however deeply it's nested.
+fn unquoted(line: Str) -> Str {
+  var rest = line.trim_start()
+  while is_quote(rest) { rest = rest.trim_prefix(">").trim_start() }
+  rest
+}
+
+// Returns the text before a line's error, the error and the text after it.
+fn find_error(line: Str) -> (Str, Str, Str)? {
+  cut = traces.cut_error(line)
+  if cut is some((before, _, _)) and not traces.is_trace_line(before) { return cut }
+  if traces.is_trace_line(line) { ("", line, "") } else { none }
+}
+
+// A code block is one trace if it has an error in it. Otherwise it's prose, unless it only lists
+// versions and platforms.
+fn Reading.add_code(edit self, lines: [Str], library: Str) {
+  if lines.any(line => find_error(line.trim()) is not none) {
+    @add_trace(lines.join("\n"))
+  } else if lines.all(line => line.is_blank() or sentences.read(line, library).is_stock) {
+    for line in lines { @add_sentences(line, library) }
+  } else {
+    @parts.prose.push(lines.join("\n"))
+  }
+}
+
+fn Reading.add_trace(edit self, take text: Text) {
+  @facts.push(Fact { kind: :trace, name: traces.name(text), stance: :reported })
+  @parts.traces.push(text)
+}
+
+fn Reading.add_sentences(edit self, line: Str, library: Str) {
+  for text in sentences.split(line) {
+    sentence = sentences.read(text, library)
+    if sentence.is_stock { @parts.agreement.push(text) } else { @parts.prose.push(text) }
+    @agrees = @agrees or sentence.agrees
+    @facts += sentence.facts
+  }
+}

@@ -2,6 +2,11 @@
 import server/saved_state { Tx }
 import ./state { Person }
 
+// Roles, each of which includes those below it.
+pub const member_role = 0
+pub const maintainer_role = 1
+pub const owner_role = 2
+
 // The member that a signed-in route's change is made for.
 pub fn caller_of(tx: Tx) -> Person {
   claim result.id == tx.user_id
@@ -9,3 +14,5 @@ pub fn caller_of(tx: Tx) -> Person {
   member = tx.members.get(tx.user_id) else panic("an account is never removed")
   Person { id: tx.user_id, name: member.name }
 }
+
+pub fn is_owner(tx: Tx) -> Bool { tx.role >= owner_role }

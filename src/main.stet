@@ -8,6 +8,7 @@ import server/config
 import server/http
 import server/members
 import server/saved_state
+import ./access
 import ./accounts
 import ./issues
 import ./state { database }
@@ -28,11 +29,17 @@ fn main() {
   host = settings.host("HOST") else "127.0.0.1"
   port = settings.port("PORT") else 8080
 
-  http_config = http.Config { max_body: 65_536, logged_params: ["issue"] }
+  http_config = http.Config {
+    max_body: 65_536,
+    staff_role: access.maintainer_role,
+    logged_params: ["issue"],
+  }
 
   // Check the settings first, since opening the data may upgrade it, and that can't be undone.
   http_config.validate(host)
   with saved_state.Store = database.open() {
+    members.add_admin_from_env("OWNER_NAME", "OWNER_PASSWORD", database, access.owner_role)
+
     // Up to four cores serve requests. They share what's provided above, and each has its own
     // copy of anything that's created inside this call.
     cores.each(config.core_count(port), _ => {

@@ -2,11 +2,15 @@
 import server/access_test { Customer }
 import server/request_search
 import server/scenarios
-import ./scenes { log_in, sign_up, with_server }
+import ./scenes { sign_in_as, sign_up, with_server }
 
 fn set_up_customer(name: Str) -> Customer {
-  (member, spare) = (sign_up(name), log_in(name))
-  Customer { people: [member], leavers: [(spare, spare.new_request("POST", "/logout", ""))] }
+  (member, spare) = (sign_up(name), sign_in_as(name))
+  Customer {
+    people: [member],
+    staff: [sign_in_as("olive")],
+    leavers: [(spare, spare.new_request("POST", "/logout", ""))],
+  }
 }
 
 // This fails if a generated request breaks a rule in state.stet, causes a panic or gets a 500.

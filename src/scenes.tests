@@ -2,10 +2,13 @@
 import server/scenarios { TestClient, anonymous, as_user }
 import ./main
 
-pub fn with_server(scene: fn()) { scenarios.run(main.main, scene) }
+// Olive is the owner.
+pub fn with_server(scene: fn()) {
+  scenarios.run(main.main, settings: ["OWNER_NAME=olive", "OWNER_PASSWORD=olive password"], scene)
+}
 
 pub fn sign_up(name: Str) -> TestClient { enter("/join", name) }
-pub fn log_in(name: Str) -> TestClient { enter("/login", name) }
+pub fn sign_in_as(name: Str) -> TestClient { enter("/login", name) }
 
 fn enter(path: Str, name: Str) -> TestClient {
   as_user(name).with_login(anonymous().post(path, "name={name}&password={name}+password", :form))

@@ -1,6 +1,6 @@
 // Who may do what. Anyone may read issues and comments, and any member may add them.
 import server/saved_state { Tx }
-import ./state { Person }
+import ./state { Origin, Person }
 
 // Roles, each of which includes those below it.
 pub const member_role = 0
@@ -16,3 +16,7 @@ pub fn caller_of(tx: Tx) -> Person {
 }
 
 pub fn is_owner(tx: Tx) -> Bool { tx.role >= owner_role }
+
+pub fn origin_of(tx: Tx) -> Origin {
+  if tx.role >= maintainer_role { :maintainer } else { :member }
+}

@@ -14,4 +14,7 @@ pub type Stance = reported | mentioned
 pub data Fact { kind: Kind, name: Text, stance: Stance }
 pub Fact is Json
 
+// One comment's facts.
+pub type Facts = List<Fact> where it.size <= 64
+
 pub fn Fact.as_mention(self) -> Fact { Fact { ..self, stance: :mentioned } }

@@ -4,10 +4,14 @@ import json { Json }
 import server/http { Anyone, Created, Reply, Request, Response, SignedIn }
 import server/verbs { Verbs }
 import ./access
-import ./state { database, Issue, Title }
+import ./comments
+import ./paging { Page }
+import ./state { Body, database, Issue, State, Title }
+import ./threads
 
 pub fn add_routes(edit router: http.Router<Text>) {
   router.write("POST /issues", open)
+  router.read("GET /issues", list)
   router.read("GET /issues/:issue", show)
 }
 
@@ -18,17 +22,28 @@ fn view(number: Int, issue: Issue) -> IssueView {
   IssueView { number, title: issue.title, author: issue.author.name, opened_at: issue.opened_at }
 }
 
-data NewIssue is Json { title: Title }
+fn find_view(state: State, number: Int) -> IssueView {
+  view(number, error.found(state.issues.get(number)))
+}
+
+data NewIssue is Json { title: Title, body: Body }
 
 fn open(caller: SignedIn<Text>, request: Request, new: NewIssue) -> Response {
+  report = comments.draft(new.body)
   database.write(request, caller, (state, tx) => {
-    number = state.issues.size() + 1
-    issue = Issue { title: new.title, author: access.caller_of(tx), opened_at: tx.now }
-    state.issues.insert(number, issue)
-    Created(view(number, issue)).respond()
+    number = threads.open(edit state, new.title, report, access.caller_of(tx), tx.now)
+    Created(find_view(state, number)).respond()
   })
 }
 
-fn show(_: Anyone, issue: Int) -> IssueView {
-  view(issue, error.found(database.state().issues.get(issue)))
+fn list(_: Anyone, request: Request, wanted: paging.Wanted) -> Page<IssueView> {
+  database.read(request, state => {
+    paging.reply(
+      state.issues.all()
+        .reversed()
+        .page(wanted.from, wanted.limit, (number, issue) => view(number, issue))
+    )
+  })
 }
+
+fn show(_: Anyone, issue: Int) -> IssueView { find_view(database.state(), issue) }

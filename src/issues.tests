@@ -1,9 +1,9 @@
 import server/scenarios { anonymous, kill, start }
-import ./scenes { sign_up, with_server }
+import ./scenes { open_issue, sign_up, with_server }
 
 test "a member opens an issue, which anyone can read after a crash" with scenarios {
   with_server(() => {
-    expect sign_up("ann").post("/issues", `{"title":"Menu jumps"}`).int_at("number") == 1
+    expect open_issue(sign_up("ann"), "It jumps").int_at("number") == 1
     kill()
     start([])
     issue = anonymous().get("/issues/1")
@@ -14,7 +14,15 @@ test "a member opens an issue, which anyone can read after a crash" with scenari
 
 test "an issue needs a member and a title" with scenarios {
   with_server(() => {
-    expect anonymous().post("/issues", `{"title":"Menu jumps"}`).status() == 401
-    expect sign_up("ann").post("/issues", `{"title":" "}`).status() == 400
+    expect open_issue(anonymous(), "It jumps").status() == 401
+    expect sign_up("ann").post("/issues", `{"title":" ","body":"It jumps"}`).status() == 400
+  })
+}
+
+test "issues are listed newest first" with scenarios {
+  with_server(() => {
+    for name in ["ann", "bo"] { _ = open_issue(sign_up(name), "It jumps") }
+    page = anonymous().get("/issues")
+    expect page.int_at("items.0.number") == 2 and page.int_at("items.1.number") == 1
   })
 }

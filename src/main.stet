@@ -8,14 +8,17 @@ import server/config
 import server/http
 import server/members
 import server/saved_state
+import server/saved_state_disk
 import ./access
 import ./accounts
+import ./comments
 import ./issues
 import ./state { database }
 
 fn add_routes(edit router: http.Router<Text>) {
   accounts.add_routes(edit router)
   issues.add_routes(edit router)
+  comments.add_routes(edit router)
   router.health("/healthz", () => true)
 }
 
@@ -28,16 +31,18 @@ fn main() {
   system.private_file_modes()  // so that this machine's other users can't read what it saves
   host = settings.host("HOST") else "127.0.0.1"
   port = settings.port("PORT") else 8080
+  library = comments.Library { name: copy Str(settings.text("LIBRARY") else "") }
 
   http_config = http.Config {
-    max_body: 65_536,
+    max_body: 400_000,  // JSON may take six bytes for each of a comment's.
     staff_role: access.maintainer_role,
-    logged_params: ["issue"],
+    logged_params: ["issue", "number"],
   }
 
   // Check the settings first, since opening the data may upgrade it, and that can't be undone.
   http_config.validate(host)
-  with saved_state.Store = database.open() {
+  with saved_state.Store = saved_state_disk.open(database),
+      settings.Given = settings.give(library) {
     members.add_admin_from_env("OWNER_NAME", "OWNER_PASSWORD", database, access.owner_role)
 
     // Up to four cores serve requests. They share what's provided above, and each has its own

@@ -1,5 +1,6 @@
 // Helpers for the tests that run the real server on a simulated network, disk and clock.
-import server/scenarios { TestClient, anonymous, as_user }
+import json
+import server/scenarios { Reply, TestClient, anonymous, as_user }
 import ./main
 
 // Olive is the owner.
@@ -12,4 +13,13 @@ pub fn sign_in_as(name: Str) -> TestClient { enter("/login", name) }
 
 fn enter(path: Str, name: Str) -> TestClient {
   as_user(name).with_login(anonymous().post(path, "name={name}&password={name}+password", :form))
+}
+
+pub fn open_issue(author: TestClient, body: Str) -> Reply {
+  author.post("/issues", json.object().put("title", "Menu jumps").put("body", body).finish())
+}
+
+// Comments on the first issue.
+pub fn say(author: TestClient, body: Str) -> Reply {
+  author.post("/issues/1/comments", json.object().put("body", body).finish())
 }

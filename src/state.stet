@@ -1,13 +1,18 @@
 // The stored data, and the rules that every change to it has to follow.
 import server/saved_state { Tx }
 import server/store
+import ./access
+import ./fact { Fact }
+import ./reading/comment_text { Parts }
 
 pub type Title = Text where not it.is_blank() and it.char_count() <= 256
+pub type Body = Text where not it.is_blank() and it.size <= 65_536
 
 // An account's name never changes, so rows keep it beside the id.
 pub data Person { id: Text, name: Text }
 
-pub data Issue { title: Title, author: Person, opened_at: Moment }
+// `last_comment` is the highest number that a comment has had, so none is used twice.
+pub data Issue { title: Title, author: Person, opened_at: Moment, last_comment: Int = 0 }
 
 pub data IssueIndexes { author: store.Index<Text> }
 
@@ -15,9 +20,35 @@ pub IssueIndexes is store.Indexes<Int, Issue> {
   fn add_keys(edit self, _number: Int, issue: Issue) { @author.add(issue.author.id) }
 }
 
+// An issue's number, and the comment's number in its thread.
+pub type CommentId = (Int, Int)
+
+// Whether a comment is the report that opens its issue, and if not, who wrote it.
+pub type Origin = opening | member | maintainer
+
+// What was found in a comment when it was posted. Its text is in a Content.
+pub data Comment {
+  author: Person,
+  origin: Origin,
+  posted_at: Moment,
+  facts: List<Fact>,
+  agrees: Bool,
+  has_prose: Bool,
+}
+
+pub data CommentIndexes { author: store.Index<Text> }
+
+pub CommentIndexes is store.Indexes<CommentId, Comment> {
+  fn add_keys(edit self, _id: CommentId, comment: Comment) { @author.add(comment.author.id) }
+}
+
+pub data Content { body: Body, parts: Parts }
+
 pub type State {
   // Issues are public and people cite them, so they're numbered from 1. None is ever removed.
   pub issues: store.Table<Int, Issue, store.InMemory, IssueIndexes> = store.Table(),
+  pub comments: store.Table<CommentId, Comment, store.InMemory, CommentIndexes> = store.Table(),
+  pub contents: store.Table<CommentId, Content, store.OnDisk> = store.Table(),
 }
 
 pub State is store.Tables
@@ -28,21 +59,60 @@ pub State is saved_state.Stored {
   keeps_members = true
 
   fn rules(before: State, after: State, edit tx: Tx) {
-    State { issues } = after  // A new table won't compile until it's listed here.
+    // A new table won't compile until it's listed here.
+    State { issues, comments, contents } = after
 
     issues_stay = issues.all_changes(before.issues, (_, _, issue) => issue is not none)
-    tx.guard_rule("an issue is never removed", issues_stay)
+    kept_issues_stay = tx.keeps_rule("an issue is never removed", issues_stay)
+    proved require kept_issues_stay
 
-    has_few_issues = issues.all_new_values(
-      before.issues,
-      issue => issue.author.id,
-      author => { issues.count_by(it => it.author, author) <= 500 },
-    )
+    true_author =
+      comments.all_new_values(before.comments, comment => comment.author.id, id => id == tx.user_id)
+    kept_true_author = tx.keeps_rule("nobody comments in another's name", true_author)
+    proved require kept_true_author
 
-    tx.guard_rule(
-      "a member opens at most 500 issues",
-      has_few_issues,
-      message: "You have opened too many issues.",
-    )
+    words_stay = comments.all_changes(
+      before.comments,
+      (id, _, _) => comments.has(id) == contents.has(id),
+    ) and contents.all_changes(before.contents, (id, was, _) => was is none or not comments.has(id))
+    kept_words_stay =
+      tx.keeps_rule("a comment keeps its words for as long as it exists", words_stay)
+    proved require kept_words_stay
+
+    // A maintainer can still answer in a thread that others have filled.
+    if tx.role < access.maintainer_role { guard_quotas(before, after, edit tx) }
   }
+}
+
+// A request may break these rules, and then gets 409 with the message.
+fn guard_quotas(before: State, after: State, edit tx: Tx) {
+  State { issues, comments, .. } = after
+
+  few_issues = issues.all_new_values(
+    before.issues,
+    issue => issue.author.id,
+    author => issues.count_by(it => it.author, author) <= 500,
+  )
+  tx.guard_rule(
+    "a member opens at most 500 issues",
+    few_issues,
+    message: "You have too many issues.",
+  )
+
+  few_comments = comments.all_new_values(
+    before.comments,
+    comment => comment.author.id,
+    author => comments.count_by(it => it.author, author) <= 1_000,
+  )
+  tx.guard_rule(
+    "a member has at most 1,000 comments",
+    few_comments,
+    message: "You have too many comments.",
+  )
+
+  has_room = comments.all_changes(
+    before.comments,
+    ((issue, _), was, _) => was is not none or comments.count_under(issue) <= 5_000,
+  )
+  tx.guard_rule("a thread takes at most 5,000 comments", has_room, message: "This thread is full.")
 }

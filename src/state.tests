@@ -1,32 +1,63 @@
 // These tests break each rule in `State.rules` on purpose. The routes never do, so nothing else
 // would notice if a rule were weakened or removed.
+import ./samples { open_by, post_by }
 
 // Returns whether the rules let `user_id` make this edit, starting from a State in which Ann has
-// opened one issue.
+// opened an issue and Bo has agreed. Mia is a maintainer.
 fn is_allowed(user_id: Str, make_edit: fn(edit State)) -> Bool {
   var before = State {}
-  add_issue(edit before, "ann", 1)
-  var after = copy before, tx = saved_state.fake_tx(user_id, Moment.epoch())
+  open_by(edit before, "ann", "The menu jumps")
+  post_by(edit before, "bo", "+1")
+
+  role = if user_id == "mia" { access.maintainer_role } else { access.member_role }
+  var after = copy before, tx = saved_state.fake_tx(user_id, Moment.epoch(), role)
   make_edit(edit after)
   saved_state.run_rules(before, after, edit tx)
   tx.broken_rule is none
 }
 
-fn person(name: Str) -> Person { Person { id: name, name } }
+test "an issue is never removed" {
+  expect not is_allowed("mia", state => state.issues.remove(1))
+}
 
-fn add_issue(edit state: State, author: Str, number: Int) {
-  state.issues.put(number, Issue {
-    title: "Menu jumps",
-    author: person(author),
-    opened_at: Moment.epoch(),
+test "nobody comments in another's name" {
+  expect is_allowed("bo", state => post_by(edit state, "bo", "+1"))
+  expect not is_allowed("mia", state => post_by(edit state, "bo", "+1"))
+}
+
+test "a comment keeps its words for as long as it exists" {
+  expect not is_allowed("mia", state => state.contents.remove((1, 2)))
+  expect not is_allowed("bo", state => {
+    _ = state.contents.update((1, 2), content => { content.body = "-1" })
   })
 }
 
-test "an issue is never removed" {
-  expect not is_allowed("ann", state => state.issues.remove(1))
+test "a member opens at most 500 issues" {
+  (name, count) = (each("bo", "mia"), each(500, 501))
+  allowed = is_allowed(name, state => for _ in 0..count { open_by(edit state, name, "Help") })
+  expect allowed == (count == 500 or name == "mia")
 }
 
-test "a member opens at most 500 issues" {
-  expect is_allowed("ann", state => for n in 2..=500 { add_issue(edit state, "ann", n) })
-  expect not is_allowed("ann", state => for n in 2..=501 { add_issue(edit state, "ann", n) })
+test "a member has at most 1,000 comments" {
+  (name, count) = (each("cy", "mia"), each(1_000, 1_001))
+  allowed = is_allowed(name, state => for _ in 0..count { post_by(edit state, name, "+1") })
+  expect allowed == (count == 1_000 or name == "mia")
+}
+
+test "only maintainers add to a thread of 5,000 comments" {
+  var before = State {}
+  open_by(edit before, "ann", "The menu jumps")
+  for _ in 2..5_000 { post_by(edit before, "ann", "+1") }
+
+  for (name, role, is_refused) in [
+    ("bo", access.member_role, false),
+    ("cy", access.member_role, true),
+    ("mia", access.maintainer_role, false),
+  ] {
+    var after = copy before, tx = saved_state.fake_tx(name, Moment.epoch(), role)
+    post_by(edit after, name, "+1")
+    saved_state.run_rules(before, after, edit tx)
+    expect (tx.broken_rule is not none) == is_refused
+    before = after
+  }
 }

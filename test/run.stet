@@ -24,7 +24,7 @@ fn main() {
   login = Login { name: "ann", password: "a long password" }
   token = api.post_json<Joined>("/join", json.encode(login)).token
   api.auth = web.bearer_from_secret(copy token, url)
-  issue = api.post_json<Issue>("/issues", `{"title":"Menu jumps"}`)
+  issue = api.post_json<Issue>("/issues", `{"title":"Menu jumps","body":"It jumps"}`)
 
   // The issue is really on the disk.
   _ = exec.stop(server, :kill, 0s)

@@ -1,0 +1,81 @@
+// The routes for comments.
+import error
+import json { Json }
+import settings
+import server/http { Anyone, Created, Reply, Request, Response, SignedIn }
+import server/verbs { Verbs }
+import ./access
+import ./fact { Fact }
+import ./paging { Page }
+import ./reading/comment_text { Parts }
+import ./state { Body, Comment, CommentId, database, State }
+import ./threads { Draft }
+
+pub fn add_routes(edit router: http.Router<Text>) {
+  router.write("POST /issues/:issue/comments", post)
+  router.read("GET /issues/:issue/comments", list)
+  router.read("GET /issues/:issue/comments/:number", show)
+}
+
+// The library that the threads are about. Its name is "" if the operator gave none.
+pub data Library { name: Text }
+
+// Call this before a change and not in it, since other writers wait for a change.
+pub fn draft(body: Body) -> Draft { Draft(body, settings.Given<Library>.get().name) }
+
+data CommentView {
+  number: Int,
+  author: Text,
+  posted_at: Moment,
+  body: Text,
+  parts: Parts,
+  facts: List<Fact>,
+}
+
+CommentView is Json { writes_null = true }
+
+fn view(state: State, id: CommentId, comment: Comment) -> CommentView {
+  content = state.contents.get(id) else panic("every comment has its text")
+  CommentView {
+    number: id.1,
+    author: comment.author.name,
+    posted_at: comment.posted_at,
+    body: content.body,
+    parts: content.parts,
+    facts: comment.facts,
+  }
+}
+
+fn find_view(state: State, id: CommentId) -> CommentView {
+  view(state, id, error.found(state.comments.get(id)))
+}
+
+data NewComment is Json { body: Body }
+
+fn post(caller: SignedIn<Text>, request: Request, issue: Int, new: NewComment) -> Response {
+  written = draft(new.body)
+  database.write(request, caller, (state, tx) => {
+    id = threads.post(
+      edit state,
+      issue,
+      written,
+      access.caller_of(tx),
+      access.origin_of(tx),
+      tx.now,
+    )
+    Created(find_view(state, id)).respond()
+  })
+}
+
+fn list(_: Anyone, request: Request, issue: Int, wanted: paging.Wanted) -> Page<CommentView> {
+  database.read(request, state => {
+    if not state.issues.has(issue) { fail error.not_found() }
+
+    rows = state.comments.all().under(issue)
+    paging.reply(rows.page(wanted.from, wanted.limit, (id, comment) => view(state, id, comment)))
+  })
+}
+
+fn show(_: Anyone, request: Request, issue: Int, number: Int) -> CommentView {
+  database.read(request, state => find_view(state, (issue, number)))
+}

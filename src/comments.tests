@@ -1,0 +1,47 @@
+import server/scenarios { anonymous, power_loss, start }
+import ./scenes { open_issue, say, sign_up, with_server }
+
+test "a comment is saved as it was written, with its parts" with scenarios {
+  with_server(() => {
+    _ = open_issue(sign_up("ann"), "The menu jumps")
+    body = "> The menu jumps\r\n\r\n  Same on iOS.  Only when zoomed "
+    expect say(sign_up("bo"), body).status() == 201
+    power_loss()
+    start([])
+
+    comment = anonymous().get("/issues/1/comments/2")
+    expect comment.text_at("body") == body and comment.text_at("author") == "bo"
+    expect comment.json_at("parts")
+      == `{"agreement":["Same on iOS."],"quotes":["The menu jumps"],"traces":[],"prose":["Only when zoomed"]}`
+    expect comment.json_at("facts") == `[{"kind":"platform","name":"iOS","stance":"reported"}]`
+  })
+}
+
+test "a thread is listed in pages, oldest first" with scenarios {
+  with_server(() => {
+    ann = sign_up("ann")
+    for body in ["First thread", "Second thread"] { _ = open_issue(ann, body) }
+    for body in ["+1", "Same"] { _ = say(ann, body) }
+
+    first = ann.get("/issues/1/comments?limit=2")
+    expect first.text_at("items.0.body") == "First thread" and first.int_at("items.size") == 2
+    second = ann.get("/issues/1/comments?limit=2&from={first.text_at("next")}")
+    expect second.text_at("items.0.body") == "Same" and second.json_at("next") == "null"
+    expect ann.get("/issues/3/comments").status() == 404
+  })
+}
+
+test "a comment needs a member, an issue and a body within the limits" with scenarios {
+  with_server(() => {
+    ann = sign_up("ann")
+    expect say(ann, "+1").status() == 404
+    _ = open_issue(ann, "The menu jumps")
+    expect say(anonymous(), "+1").status() == 401
+    for body in [" \n", "a".repeat(65_537)] { expect say(ann, body).status() == 400 }
+
+    versions = List.filled_by(65, minor => "v1.{minor}")
+    expect say(ann, versions.join(" ")).contains("too_many_facts")
+    expect say(ann, versions[1..].join(" ")).status() == 201
+    expect say(ann, "```\nInstalled packages\n{versions.join("\n")}\n```").status() == 201
+  })
+}

@@ -1,0 +1,36 @@
+// Helpers for the tests that work on a State, with no server.
+import ./state { Origin, Person, State }
+import ./threads { Draft }
+
+pub fn person(name: Str) -> Person { Person { id: name, name } }
+
+pub fn open_by(edit state: State, author: Str, body: Str) {
+  _ = threads.open(
+    edit state,
+    "Menu jumps",
+    Draft(body, ""),
+    person(author),
+    Moment.epoch(),
+  ) catch e {
+    panic("couldn't open an issue: {e}")
+  }
+}
+
+pub fn post_by(
+  edit state: State,
+  author: Str,
+  body: Str,
+  issue: Int = 1,
+  origin: Origin = :member,
+) {
+  _ = threads.post(
+    edit state,
+    issue,
+    Draft(body, ""),
+    person(author),
+    origin,
+    Moment.epoch(),
+  ) catch e {
+    panic("couldn't post: {e}")
+  }
+}

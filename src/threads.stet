@@ -1,0 +1,52 @@
+// The changes that can be made to a thread.
+import error
+import ./fact { Facts }
+import ./reading/comment_text
+import ./state { Body, Comment, CommentId, Content, Issue, Origin, Person, State, Title }
+
+// A comment that has been read, but not yet posted.
+pub data Draft { content: Content, facts: Facts, agrees: Bool }
+
+pub fn Draft.new(body: Body, library: Str) -> Draft {
+  reading = comment_text.separate(body, library)
+  facts = Facts.of(reading.facts) else fail error.bad_request(
+    "it names too many versions, platforms and traces, so put long listings in a code block",
+    code: "too_many_facts",
+  )
+
+  Draft { content: Content { body, parts: reading.parts }, facts, agrees: reading.agrees }
+}
+
+// Returns the new issue's number. The draft is its first comment.
+pub fn open(edit state: State, title: Title, draft: Draft, author: Person, now: Moment) -> Int {
+  number = state.issues.size() + 1
+  state.issues.insert(number, Issue { title, author, opened_at: now })
+  _ = post(edit state, number, draft, author, :opening, now)
+  number
+}
+
+pub fn post(
+  edit state: State,
+  issue_number: Int,
+  draft: Draft,
+  author: Person,
+  origin: Origin,
+  now: Moment,
+) -> CommentId {
+  var issue = error.found(state.issues.get(issue_number))
+  issue.last_comment += 1
+  id = (issue_number, issue.last_comment)
+  comment = Comment {
+    author,
+    origin,
+    posted_at: now,
+    facts: draft.facts,
+    agrees: draft.agrees,
+    has_prose: not draft.content.parts.prose.is_empty(),
+  }
+
+  state.issues.put(issue_number, issue)
+  state.comments.insert(id, comment)
+  state.contents.insert(id, draft.content)
+  id
+}

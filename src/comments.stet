@@ -2,10 +2,11 @@
 import error
 import json { Json }
 import settings
-import server/http { Anyone, Created, Reply, Request, Response, SignedIn }
+import server/http { Anyone, Created, Reply, Request, Response, SignedIn, Staff }
 import server/verbs { Verbs }
 import ./access
 import ./fact { Fact }
+import ./folding
 import ./paging { Page }
 import ./reading/comment_text { Parts }
 import ./state { Body, Comment, CommentId, database, State }
@@ -15,6 +16,7 @@ pub fn add_routes(edit router: http.Router<Text>) {
   router.write("POST /issues/:issue/comments", post)
   router.read("GET /issues/:issue/comments", list)
   router.read("GET /issues/:issue/comments/:number", show)
+  router.write("POST /issues/:issue/comments/:number/unfold", unfold)
 }
 
 // The library that the threads are about. Its name is "" if the operator gave none.
@@ -30,12 +32,16 @@ data CommentView {
   body: Text,
   parts: Parts,
   facts: List<Fact>,
+  new_facts: List<Fact>,
+  folded: Bool,
+  shown_for: folding.Reason?,
 }
 
 CommentView is Json { writes_null = true }
 
 fn view(state: State, id: CommentId, comment: Comment) -> CommentView {
   content = state.contents.get(id) else panic("every comment has its text")
+  shown_for = folding.reason_shown(state.comments, id, comment)
   CommentView {
     number: id.1,
     author: comment.author.name,
@@ -43,6 +49,9 @@ fn view(state: State, id: CommentId, comment: Comment) -> CommentView {
     body: content.body,
     parts: content.parts,
     facts: comment.facts,
+    new_facts: folding.new_facts(state.comments, id, comment),
+    folded: shown_for is none,
+    shown_for,
   }
 }
 
@@ -67,15 +76,34 @@ fn post(caller: SignedIn<Text>, request: Request, issue: Int, new: NewComment) -
   })
 }
 
-fn list(_: Anyone, request: Request, issue: Int, wanted: paging.Wanted) -> Page<CommentView> {
+// A thread lists the comments that are shown, or with `?folded=true` all the others.
+data Filter is http.Query { folded: Bool = false }
+
+fn list(
+  _: Anyone,
+  request: Request,
+  issue: Int,
+  filter: Filter,
+  wanted: paging.Wanted,
+) -> Page<CommentView> {
   database.read(request, state => {
     if not state.issues.has(issue) { fail error.not_found() }
 
     rows = state.comments.all().under(issue)
-    paging.reply(rows.page(wanted.from, wanted.limit, (id, comment) => view(state, id, comment)))
+    paging.reply(rows.page(wanted.from, wanted.limit, (id, comment) => {
+      if folding.is_folded(state.comments, id, comment) != filter.folded { return none }
+      view(state, id, comment)
+    }))
   })
 }
 
 fn show(_: Anyone, request: Request, issue: Int, number: Int) -> CommentView {
   database.read(request, state => find_view(state, (issue, number)))
+}
+
+fn unfold(caller: Staff<Text>, request: Request, issue: Int, number: Int) -> Response {
+  database.write(request, caller, (state, _) => {
+    threads.unfold(edit state, (issue, number))
+    http.json_of(200, find_view(state, (issue, number)))
+  })
 }

@@ -1,5 +1,5 @@
 import server/scenarios { anonymous, power_loss, start }
-import ./scenes { open_issue, say, sign_up, with_server }
+import ./scenes { open_issue, say, sign_in_as, sign_up, with_server }
 
 test "a comment is saved as it was written, with its parts" with scenarios {
   with_server(() => {
@@ -21,12 +21,12 @@ test "a thread is listed in pages, oldest first" with scenarios {
   with_server(() => {
     ann = sign_up("ann")
     for body in ["First thread", "Second thread"] { _ = open_issue(ann, body) }
-    for body in ["+1", "Same"] { _ = say(ann, body) }
+    for body in ["Only when zoomed", "+1", "And in a modal"] { _ = say(ann, body) }
 
     first = ann.get("/issues/1/comments?limit=2")
     expect first.text_at("items.0.body") == "First thread" and first.int_at("items.size") == 2
     second = ann.get("/issues/1/comments?limit=2&from={first.text_at("next")}")
-    expect second.text_at("items.0.body") == "Same" and second.json_at("next") == "null"
+    expect second.text_at("items.0.body") == "And in a modal" and second.json_at("next") == "null"
     expect ann.get("/issues/3/comments").status() == 404
   })
 }
@@ -43,5 +43,31 @@ test "a comment needs a member, an issue and a body within the limits" with scen
     expect say(ann, versions.join(" ")).contains("too_many_facts")
     expect say(ann, versions[1..].join(" ")).status() == 201
     expect say(ann, "```\nInstalled packages\n{versions.join("\n")}\n```").status() == 201
+  })
+}
+
+test "a folded comment leaves the thread, and can still be read" with scenarios {
+  with_server(() => {
+    _ = open_issue(sign_up("ann"), "The menu jumps")
+    first = say(sign_up("bo"), "Same on iOS")
+    expect first.text_at("shown_for") == "new_facts" and first.text_at("new_facts.0.name") == "iOS"
+    expect say(sign_up("cy"), "iOS too!").json_at("folded") == "true"
+    expect say(sign_in_as("olive"), "Confirmed").text_at("shown_for") == "maintainer"
+
+    expect not anonymous().get("/issues/1/comments").contains("iOS too!")
+    folded = anonymous().get("/issues/1/comments?folded=true")
+    expect folded.int_at("items.size") == 1 and folded.text_at("items.0.body") == "iOS too!"
+  })
+}
+
+test "only a maintainer unfolds a comment" with scenarios {
+  with_server(() => {
+    (ann, olive) = (sign_up("ann"), sign_in_as("olive"))
+    _ = open_issue(ann, "The menu jumps")
+    _ = say(ann, "+1")
+    expect ann.post("/issues/1/comments/2/unfold", "").status() == 403
+    expect olive.post("/issues/1/comments/3/unfold", "").status() == 404
+    expect olive.post("/issues/1/comments/2/unfold", "").text_at("shown_for") == "unfolded"
+    expect ann.get("/issues/1/comments").text_at("items.1.body") == "+1"
   })
 }

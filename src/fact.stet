@@ -18,3 +18,8 @@ pub Fact is Json
 pub type Facts = List<Fact> where it.size <= 64
 
 pub fn Fact.as_mention(self) -> Fact { Fact { ..self, stance: :mentioned } }
+
+// What a fact is found by, within one issue's thread.
+pub type FactKey = (Int, Text, Text, Text)
+
+pub fn Fact.key_in(self, issue: Int) -> FactKey { (issue, @stance.name, @kind.name, @name) }

@@ -2,7 +2,7 @@
 import server/saved_state { Tx }
 import server/store
 import ./access
-import ./fact { Fact }
+import ./fact { Fact, FactKey }
 import ./reading/comment_text { Parts }
 
 pub type Title = Text where not it.is_blank() and it.char_count() <= 256
@@ -34,20 +34,37 @@ pub data Comment {
   facts: List<Fact>,
   agrees: Bool,
   has_prose: Bool,
+  is_unfolded: Bool = false,
 }
 
-pub data CommentIndexes { author: store.Index<Text> }
+pub data CommentIndexes { author: store.Index<Text>, fact: store.Index<FactKey> }
 
 pub CommentIndexes is store.Indexes<CommentId, Comment> {
-  fn add_keys(edit self, _id: CommentId, comment: Comment) { @author.add(comment.author.id) }
+  fn add_keys(edit self, id: CommentId, comment: Comment) {
+    claim every key: FactKey {
+      @fact.has(key)
+        == ((old @fact).has(key)
+          or comment.facts.any(
+            fact => key == fact.key_in(id.0) or key == fact.as_mention().key_in(id.0)
+          ))
+    }
+
+    @author.add(comment.author.id)
+    for fact in comment.facts {
+      @fact.add(fact.key_in(id.0))
+      if fact.stance is :reported { @fact.add(fact.as_mention().key_in(id.0)) }
+    }
+  }
 }
+
+pub type Comments = store.Table<CommentId, Comment, store.InMemory, CommentIndexes>
 
 pub data Content { body: Body, parts: Parts }
 
 pub type State {
   // Issues are public and people cite them, so they're numbered from 1. None is ever removed.
   pub issues: store.Table<Int, Issue, store.InMemory, IssueIndexes> = store.Table(),
-  pub comments: store.Table<CommentId, Comment, store.InMemory, CommentIndexes> = store.Table(),
+  pub comments: Comments = store.Table(),
   pub contents: store.Table<CommentId, Content, store.OnDisk> = store.Table(),
 }
 
@@ -61,6 +78,7 @@ pub State is saved_state.Stored {
   fn rules(before: State, after: State, edit tx: Tx) {
     // A new table won't compile until it's listed here.
     State { issues, comments, contents } = after
+    is_maintainer = tx.role >= access.maintainer_role
 
     issues_stay = issues.all_changes(before.issues, (_, _, issue) => issue is not none)
     kept_issues_stay = tx.keeps_rule("an issue is never removed", issues_stay)
@@ -79,8 +97,18 @@ pub State is saved_state.Stored {
       tx.keeps_rule("a comment keeps its words for as long as it exists", words_stay)
     proved require kept_words_stay
 
+    only_unfolding = comments.all_changes(before.comments, (_, was, now) => {
+      (some(old_comment), some(comment)) = (was, now) else return true
+      comment == old_comment
+        or (is_maintainer and comment == Comment { ..old_comment, is_unfolded: true })
+    })
+
+    kept_only_unfolding =
+      tx.keeps_rule("a comment changes only when a maintainer unfolds it", only_unfolding)
+    proved require kept_only_unfolding
+
     // A maintainer can still answer in a thread that others have filled.
-    if tx.role < access.maintainer_role { guard_quotas(before, after, edit tx) }
+    if not is_maintainer { guard_quotas(before, after, edit tx) }
   }
 }
 

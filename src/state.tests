@@ -32,6 +32,18 @@ test "a comment keeps its words for as long as it exists" {
   })
 }
 
+fn edit_reply(edit state: State, change: fn(edit Comment)) {
+  _ = state.comments.update((1, 2), change)
+}
+
+test "a comment changes only when a maintainer unfolds it" {
+  name = each("bo", "mia")
+  may_unfold =
+    is_allowed(name, state => edit_reply(edit state, reply => { reply.is_unfolded = true }))
+  expect may_unfold == (name == "mia")
+  expect not is_allowed(name, state => edit_reply(edit state, reply => { reply.has_prose = true }))
+}
+
 test "a member opens at most 500 issues" {
   (name, count) = (each("bo", "mia"), each(500, 501))
   allowed = is_allowed(name, state => for _ in 0..count { open_by(edit state, name, "Help") })

@@ -50,3 +50,12 @@ pub fn post(
   state.contents.insert(id, draft.content)
   id
 }
+
+pub fn unfold(edit state: State, id: CommentId) {
+  claim succeeds == ((old state).comments.row(id) is not none)
+  claim if succeeds { state.comments.row(id)?.is_unfolded == true }
+
+  if not state.comments.update(id, comment => { comment.is_unfolded = true }) {
+    fail error.not_found()
+  }
+}

@@ -1,6 +1,6 @@
 // Who may do what. Anyone may read issues and comments, and any member may add them.
 import server/saved_state { Tx }
-import ./state { Origin, Person }
+import ./state { Comment, Origin, Person }
 
 // Roles, each of which includes those below it.
 pub const member_role = 0
@@ -19,4 +19,8 @@ pub fn is_owner(tx: Tx) -> Bool { tx.role >= owner_role }
 
 pub fn origin_of(tx: Tx) -> Origin {
   if tx.role >= maintainer_role { :maintainer } else { :member }
+}
+
+pub fn may_delete(tx: Tx, comment: Comment) -> Bool {
+  comment.author.id == tx.user_id or tx.role >= maintainer_role
 }

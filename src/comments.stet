@@ -16,6 +16,7 @@ pub fn add_routes(edit router: http.Router<Text>) {
   router.write("POST /issues/:issue/comments", post)
   router.read("GET /issues/:issue/comments", list)
   router.read("GET /issues/:issue/comments/:number", show)
+  router.write("DELETE /issues/:issue/comments/:number", delete)
   router.write("POST /issues/:issue/comments/:number/unfold", unfold)
 }
 
@@ -99,6 +100,16 @@ fn list(
 
 fn show(_: Anyone, request: Request, issue: Int, number: Int) -> CommentView {
   database.read(request, state => find_view(state, (issue, number)))
+}
+
+fn delete(caller: SignedIn<Text>, request: Request, issue: Int, number: Int) -> Response {
+  database.write(request, caller, (state, tx) => {
+    comment = error.found(state.comments.get((issue, number)))
+    if not access.may_delete(tx, comment) { fail error.forbidden("it's someone else's comment") }
+
+    threads.delete(edit state, (issue, number))
+    http.empty(204)
+  })
 }
 
 fn unfold(caller: Staff<Text>, request: Request, issue: Int, number: Int) -> Response {

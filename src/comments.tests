@@ -71,3 +71,30 @@ test "only a maintainer unfolds a comment" with scenarios {
     expect ann.get("/issues/1/comments").text_at("items.1.body") == "+1"
   })
 }
+
+test "deleting the first report of a fact promotes the next comment that has it" with scenarios {
+  with_server(() => {
+    (ann, bo) = (sign_up("ann"), sign_up("bo"))
+    _ = open_issue(ann, "The menu jumps")
+    for body in ["Same on iOS", "+1", "iOS too", "iOS as well"] { _ = say(bo, body) }
+
+    expect ann.delete("/issues/1/comments/2").status() == 403
+    expect bo.delete("/issues/1/comments/2").status() == 204
+    expect bo.get("/issues/1/comments/2").status() == 404
+    shown = ann.get("/issues/1/comments")
+    expect shown.int_at("items.size") == 2 and shown.text_at("items.1.body") == "iOS too"
+
+    expect sign_in_as("olive").delete("/issues/1/comments/4").status() == 204
+    expect ann.get("/issues/1/comments/5").text_at("new_facts.0.name") == "iOS"
+  })
+}
+
+test "a fact is unseen again once its last report is deleted" with scenarios {
+  with_server(() => {
+    ann = sign_up("ann")
+    _ = open_issue(ann, "The menu jumps on iOS")
+    expect ann.delete("/issues/1/comments/1").status() == 204
+    again = say(ann, "Same on iOS")
+    expect again.text_at("shown_for") == "new_facts" and again.int_at("number") == 2
+  })
+}

@@ -89,6 +89,14 @@ pub State is saved_state.Stored {
     kept_true_author = tx.keeps_rule("nobody comments in another's name", true_author)
     proved require kept_true_author
 
+    deleted_by_right = comments.all_changes(before.comments, (_, was, now) => {
+      now is not none or was?.author.id == tx.user_id or is_maintainer
+    })
+
+    kept_deleted_by_right =
+      tx.keeps_rule("only its author or a maintainer deletes a comment", deleted_by_right)
+    proved require kept_deleted_by_right
+
     words_stay = comments.all_changes(
       before.comments,
       (id, _, _) => comments.has(id) == contents.has(id),

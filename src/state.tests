@@ -25,6 +25,16 @@ test "nobody comments in another's name" {
   expect not is_allowed("mia", state => post_by(edit state, "bo", "+1"))
 }
 
+test "only its author or a maintainer deletes a comment" {
+  name = each("ann", "bo", "mia")
+  allowed = is_allowed(name, state => {
+    state.comments.remove((1, 2))
+    state.contents.remove((1, 2))
+  })
+
+  expect allowed == (name != "ann")
+}
+
 test "a comment keeps its words for as long as it exists" {
   expect not is_allowed("mia", state => state.contents.remove((1, 2)))
   expect not is_allowed("bo", state => {

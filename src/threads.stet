@@ -1,8 +1,9 @@
 // The changes that can be made to a thread.
 import error
-import ./fact { Facts }
+import ./fact { Fact, Facts }
+import ./folding
 import ./reading/comment_text
-import ./state { Body, Comment, CommentId, Content, Issue, Origin, Person, State, Title }
+import ./state { Body, Comment, CommentId, Comments, Content, Issue, Origin, Person, State, Title }
 
 // A comment that has been read, but not yet posted.
 pub data Draft { content: Content, facts: Facts, agrees: Bool }
@@ -57,5 +58,35 @@ pub fn unfold(edit state: State, id: CommentId) {
 
   if not state.comments.update(id, comment => { comment.is_unfolded = true }) {
     fail error.not_found()
+  }
+}
+
+pub fn delete(edit state: State, id: CommentId) {
+  claim succeeds == ((old state).comments.row(id) is not none)
+  claim state.comments.row(id) is none
+  claim every other: CommentId {
+    other == id or state.comments.row(other) == (old state).comments.row(other)
+  }
+
+  // A comment that came second to this one with a fact is now first, and so it's shown.
+  claim every next: CommentId {
+    every fact: Fact {
+      if is_next_with(old state.comments, id, next, fact) {
+        folding.is_unseen(state.comments, next, fact)
+      }
+    }
+  }
+
+  if not state.comments.has(id) { fail error.not_found() }
+  state.comments.remove(id)
+  state.contents.remove(id)
+}
+
+// Whether no comment before `next` contains a fact, unless it's `first`.
+spec fn is_next_with(comments: Comments, first: CommentId, next: CommentId, fact: Fact) -> Bool {
+  every earlier: CommentId {
+    if earlier.0 == next.0 and earlier.1 < next.1 and folding.contains(comments, earlier, fact) {
+      earlier == first
+    }
   }
 }

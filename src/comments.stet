@@ -107,7 +107,7 @@ fn delete(caller: SignedIn<Text>, request: Request, issue: Int, number: Int) -> 
     comment = error.found(state.comments.get((issue, number)))
     if not access.may_delete(tx, comment) { fail error.forbidden("it's someone else's comment") }
 
-    threads.delete(edit state, (issue, number))
+    threads.delete(edit state, (issue, number), tx.now)
     http.empty(204)
   })
 }

@@ -44,6 +44,21 @@ pub fn new_facts(comments: Comments, id: CommentId, comment: Comment) -> List<Fa
   comment.facts.filter(fact => is_new(comments, id, fact))
 }
 
+// The comments that have become the first with a fact now that `deleted` is gone from `id`, in the
+// thread's order, each with those facts.
+pub fn heirs(comments: Comments, id: CommentId, deleted: Comment) -> List<(CommentId, List<Fact>)> {
+  var gained = Map<CommentId, List<Fact>>()
+  for fact in Set.of(deleted.facts + deleted.facts.map(Fact.as_mention)) {
+    first = first_with(comments, id.0, fact) else continue
+    next = comments.get(first) else panic("the index has just found it")
+
+    // A comment that reports a fact gains nothing by becoming its first mention too.
+    if first.1 > id.1 and next.facts.has(fact) { gained.get_or_insert(first, []).push(fact) }
+  }
+
+  gained.map((heir, facts) => (heir, facts)).sorted_by(((heir, _)) => heir)
+}
+
 // Why a comment is shown. The first that applies is given.
 pub type Reason = opening | new_facts | prose | maintainer | unfolded
 

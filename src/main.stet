@@ -12,6 +12,7 @@ import server/saved_state_disk
 import ./access
 import ./accounts
 import ./comments
+import ./inbox
 import ./issues
 import ./state { database }
 
@@ -19,6 +20,7 @@ fn add_routes(edit router: http.Router<Text>) {
   accounts.add_routes(edit router)
   issues.add_routes(edit router)
   comments.add_routes(edit router)
+  inbox.add_routes(edit router)
   router.health("/healthz", () => true)
 }
 

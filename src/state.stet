@@ -61,11 +61,28 @@ pub type Comments = store.Table<CommentId, Comment, store.InMemory, CommentIndex
 
 pub data Content { body: Body, parts: Parts }
 
+// A comment is `promoted` when a deletion leaves it as the first to contain a fact.
+pub type Cause = posted | promoted
+
+pub data Notification { comment: CommentId, cause: Cause, new_facts: List<Fact>, at: Moment }
+
+pub data NotificationIndexes { comment: store.Index<CommentId> }
+
+pub NotificationIndexes is store.Indexes<Int, Notification> {
+  fn add_keys(edit self, _number: Int, notification: Notification) {
+    @comment.add(notification.comment)
+  }
+}
+
 pub type State {
   // Issues are public and people cite them, so they're numbered from 1. None is ever removed.
   pub issues: store.Table<Int, Issue, store.InMemory, IssueIndexes> = store.Table(),
   pub comments: Comments = store.Table(),
   pub contents: store.Table<CommentId, Content, store.OnDisk> = store.Table(),
+  pub notifications: store.Table<Int, Notification, store.InMemory, NotificationIndexes> =
+    store.Table(),
+  pub last_notification: Int = 0,
+  pub last_read: store.Table<Text, Int> = store.Table(),  // a notification's number, by maintainer
 }
 
 pub State is store.Tables
@@ -77,7 +94,7 @@ pub State is saved_state.Stored {
 
   fn rules(before: State, after: State, edit tx: Tx) {
     // A new table won't compile until it's listed here.
-    State { issues, comments, contents } = after
+    State { issues, comments, contents, notifications, last_notification: _, last_read } = after
     is_maintainer = tx.role >= access.maintainer_role
 
     issues_stay = issues.all_changes(before.issues, (_, _, issue) => issue is not none)
@@ -114,6 +131,21 @@ pub State is saved_state.Stored {
     kept_only_unfolding =
       tx.keeps_rule("a comment changes only when a maintainer unfolds it", only_unfolding)
     proved require kept_only_unfolding
+
+    no_stray_news = notifications.all_new_values(
+      before.notifications,
+      notification => notification.comment,
+      id => comments.has(id),
+    )
+      and comments.all_changes(
+        before.comments,
+        (id, _, now) => now is not none or notifications.count_by(it => it.comment, id) == 0,
+      )
+    tx.guard_rule("a notification goes with its comment", no_stray_news)
+
+    own_place = last_read.all_changes(before.last_read, (id, _, _) => id == tx.user_id)
+    kept_own_place = tx.keeps_rule("nobody marks another's notifications as read", own_place)
+    proved require kept_own_place
 
     // A maintainer can still answer in a thread that others have filled.
     if not is_maintainer { guard_quotas(before, after, edit tx) }

@@ -54,6 +54,20 @@ test "a comment changes only when a maintainer unfolds it" {
   expect not is_allowed(name, state => edit_reply(edit state, reply => { reply.has_prose = true }))
 }
 
+test "a notification goes with its comment" {
+  stray = Notification { comment: (1, 3), cause: :posted, new_facts: [], at: Moment.epoch() }
+  expect not is_allowed("mia", state => state.notifications.put(2, stray))
+  expect not is_allowed("mia", state => {
+    state.comments.remove((1, 1))
+    state.contents.remove((1, 1))
+  })
+}
+
+test "nobody marks another's notifications as read" {
+  expect is_allowed("mia", state => state.last_read.put("mia", 1))
+  expect not is_allowed("mia", state => state.last_read.put("olive", 1))
+}
+
 test "a member opens at most 500 issues" {
   (name, count) = (each("bo", "mia"), each(500, 501))
   allowed = is_allowed(name, state => for _ in 0..count { open_by(edit state, name, "Help") })

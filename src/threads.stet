@@ -3,7 +3,9 @@ import error
 import ./fact { Fact, Facts }
 import ./folding
 import ./reading/comment_text
-import ./state { Body, Comment, CommentId, Comments, Content, Issue, Origin, Person, State, Title }
+import ./state {
+  Body, Comment, CommentId, Comments, Content, Issue, Notification, Origin, Person, State, Title,
+}
 
 // A comment that has been read, but not yet posted.
 pub data Draft { content: Content, facts: Facts, agrees: Bool }
@@ -34,6 +36,30 @@ pub fn post(
   origin: Origin,
   now: Moment,
 ) -> CommentId {
+  claim succeeds == ((old state).issues.row(issue_number) is not none)
+
+  // The comment is saved whole, whether or not it's folded, and no other is touched.
+  claim if succeeds {
+    result.0 == issue_number
+      and (old state).comments.row(result) is none
+      and state.comments.differs_only_at(old state.comments, result)
+      and state.comments.row(result)?.facts == draft.facts
+      and state.contents.row(result) == draft.content
+  }
+
+  // Maintainers are notified if it adds something, and only then.
+  claim if succeeds {
+    adds_something = origin is :opening
+      or not draft.content.parts.prose.is_empty()
+      or any fact in draft.facts { folding.is_unseen(state.comments, result, fact) }
+    if adds_something {
+      state.last_notification > old state.last_notification
+        and state.notifications.row(state.last_notification)?.comment == result
+    } else {
+      identical(state.notifications, old state.notifications)
+    }
+  }
+
   var issue = error.found(state.issues.get(issue_number))
   issue.last_comment += 1
   id = (issue_number, issue.last_comment)
@@ -49,7 +75,18 @@ pub fn post(
   state.issues.put(issue_number, issue)
   state.comments.insert(id, comment)
   state.contents.insert(id, draft.content)
+
+  new_facts = folding.new_facts(state.comments, id, comment)
+  if origin is :opening or comment.has_prose or not new_facts.is_empty() {
+    notify(edit state, Notification { comment: id, cause: :posted, new_facts, at: now })
+  }
+
   id
+}
+
+fn notify(edit state: State, take notification: Notification) {
+  state.last_notification += 1
+  state.notifications.insert(state.last_notification, notification)
 }
 
 pub fn unfold(edit state: State, id: CommentId) {
@@ -61,7 +98,7 @@ pub fn unfold(edit state: State, id: CommentId) {
   }
 }
 
-pub fn delete(edit state: State, id: CommentId) {
+pub fn delete(edit state: State, id: CommentId, now: Moment) {
   claim succeeds == ((old state).comments.row(id) is not none)
   claim state.comments.row(id) is none
   claim every other: CommentId {
@@ -77,9 +114,16 @@ pub fn delete(edit state: State, id: CommentId) {
     }
   }
 
-  if not state.comments.has(id) { fail error.not_found() }
+  deleted = error.found(state.comments.get(id))
   state.comments.remove(id)
   state.contents.remove(id)
+  for number in state.notifications.all_with_key(it => it.comment, id).keys() {
+    state.notifications.remove(number)
+  }
+
+  for (heir, new_facts) in folding.heirs(state.comments, id, deleted) {
+    notify(edit state, Notification { comment: heir, cause: :promoted, new_facts, at: now })
+  }
 }
 
 // Whether no comment before `next` contains a fact, unless it's `first`.

@@ -5,7 +5,8 @@ import json { Json }
 // - `platform`: a system, a browser or a framework, such as "Safari".
 // - `platform_version`: one of those with its own version, such as "Safari 17.2".
 // - `trace`: an error trace, named by its first line and a hash.
-pub type Kind = version | platform | platform_version | trace
+// - `still_broken`: a version that was said to be fixed, as in "2.1.1, though fixed in 2.1.0".
+pub type Kind = version | platform | platform_version | trace | still_broken
 
 // A fact is `reported` by someone who has the bug there. It's only `mentioned` if it's quoted,
 // asked about or said to work.

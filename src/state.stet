@@ -4,6 +4,7 @@ import server/store
 import ./access
 import ./fact { Fact, FactKey }
 import ./reading/comment_text { Parts }
+import ./version { Version }
 
 pub type Title = Text where not it.is_blank() and it.char_count() <= 256
 pub type Body = Text where not it.is_blank() and it.size <= 65_536
@@ -12,7 +13,13 @@ pub type Body = Text where not it.is_blank() and it.size <= 65_536
 pub data Person { id: Text, name: Text }
 
 // `last_comment` is the highest number that a comment has had, so none is used twice.
-pub data Issue { title: Title, author: Person, opened_at: Moment, last_comment: Int = 0 }
+pub data Issue {
+  title: Title,
+  author: Person,
+  opened_at: Moment,
+  last_comment: Int = 0,
+  fixed_in: Version? = none,
+}
 
 pub data IssueIndexes { author: store.Index<Text> }
 
@@ -100,6 +107,14 @@ pub State is saved_state.Stored {
     issues_stay = issues.all_changes(before.issues, (_, _, issue) => issue is not none)
     kept_issues_stay = tx.keeps_rule("an issue is never removed", issues_stay)
     proved require kept_issues_stay
+
+    fixed_by_right = issues.all_changes(
+      before.issues,
+      (_, was, now) => is_maintainer or was?.fixed_in == now?.fixed_in,
+    )
+    kept_fixed_by_right =
+      tx.keeps_rule("only a maintainer says where an issue is fixed", fixed_by_right)
+    proved require kept_fixed_by_right
 
     true_author =
       comments.all_new_values(before.comments, comment => comment.author.id, id => id == tx.user_id)

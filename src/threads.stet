@@ -1,11 +1,12 @@
 // The changes that can be made to a thread.
 import error
-import ./fact { Fact, Facts }
+import ./fact { Fact, Facts, Stance }
 import ./folding
 import ./reading/comment_text
 import ./state {
   Body, Comment, CommentId, Comments, Content, Issue, Notification, Origin, Person, State, Title,
 }
+import ./version { Version }
 
 // A comment that has been read, but not yet posted.
 pub data Draft { content: Content, facts: Facts, agrees: Bool }
@@ -18,6 +19,20 @@ pub fn Draft.new(body: Body, library: Str) -> Draft {
   )
 
   Draft { content: Content { body, parts: reading.parts }, facts, agrees: reading.agrees }
+}
+
+// A fact for each version that the draft reports at or after the fix. These are facts of their own,
+// so the first is new even if its version was seen before the fix was announced.
+fn Draft.still_broken(self, fixed_in: Version?) -> List<Fact> {
+  fix = fixed_in else return []
+
+  // Prose such as "2.1.0 is out!" mustn't use up the first report.
+  stance: Stance = if @agrees or @content.parts.prose.is_empty() { :reported } else { :mentioned }
+  @facts.filter_map(fact => {
+    if fact.kind is not :version or fact.stance is not :reported { return none }
+    if not Version.named(fact.name).is_at_least(fix) { return none }
+    Fact { kind: :still_broken, name: "{fact.name}, though fixed in {fix.name()}", stance }
+  })
 }
 
 // Returns the new issue's number. The draft is its first comment.
@@ -43,15 +58,17 @@ pub fn post(
     result.0 == issue_number
       and (old state).comments.row(result) is none
       and state.comments.differs_only_at(old state.comments, result)
-      and state.comments.row(result)?.facts == draft.facts
+      and state.comments.row(result) is some(saved)
+      and draft.facts.all(fact => saved.facts.has(fact))
+      and saved.has_prose == not draft.content.parts.prose.is_empty()
       and state.contents.row(result) == draft.content
   }
 
   // Maintainers are notified if it adds something, and only then.
-  claim if succeeds {
+  claim if succeeds and state.comments.row(result) is some(saved) {
     adds_something = origin is :opening
-      or not draft.content.parts.prose.is_empty()
-      or any fact in draft.facts { folding.is_unseen(state.comments, result, fact) }
+      or saved.has_prose
+      or any fact in saved.facts { folding.is_unseen(state.comments, result, fact) }
     if adds_something {
       state.last_notification > old state.last_notification
         and state.notifications.row(state.last_notification)?.comment == result
@@ -67,7 +84,7 @@ pub fn post(
     author,
     origin,
     posted_at: now,
-    facts: draft.facts,
+    facts: draft.facts + draft.still_broken(issue.fixed_in),
     agrees: draft.agrees,
     has_prose: not draft.content.parts.prose.is_empty(),
   }

@@ -1,9 +1,11 @@
 // Versions of the library, in the order that semantic versioning gives them.
+import server/store
 
 const longest_name = 64  // A name is used as a key in the store.
 
 // `prerelease` is "" for a full release.
 pub type Version { major: u64, minor: u64, patch: u64, prerelease: Text }
+pub Version is store.Row
 
 // Reads "2.1.0", "v2.1" or "3.0.0-beta.2". A number that's left out is 0. One number alone is a
 // version only after a "v".
@@ -31,6 +33,11 @@ fn is_label(text: Str) -> Bool {
 pub fn Version.name(self) -> Text {
   release = "{@major}.{@minor}.{@patch}"
   if @prerelease.is_empty() { release } else { "{release}-{@prerelease}" }
+}
+
+// The version that `name` came from.
+pub fn Version.named(name: Str) -> Version {
+  Version.parse(name) else panic("a version's name reads back")
 }
 
 // A key that sorts older versions first.

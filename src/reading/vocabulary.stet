@@ -29,7 +29,8 @@ const doubt = """
   work, works, worked, working, fine, ok, okay, good, fix, fixes, fixed, resolved, solved, gone,
   went away, unaffected, not, no, never, cant, cannot, couldnt, unable, dont, doesnt, didnt, isnt,
   wasnt, arent, havent, except, unlike, try, you, anyone, does it, does this, maybe, might, should,
-  will, released, downgrade, downgraded, downgrading, reverted, reverting, rolled back, workaround
+  will, released, downgrade, downgraded, downgrading, reverted, reverting, rolled back, workaround,
+  upgrade to, update to, shipped, landed, published, thanks for
   """
 
 const filler = """

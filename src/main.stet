@@ -11,6 +11,7 @@ import server/saved_state
 import server/saved_state_disk
 import ./access
 import ./accounts
+import ./affected
 import ./comments
 import ./inbox
 import ./issues
@@ -20,6 +21,7 @@ fn add_routes(edit router: http.Router<Text>) {
   accounts.add_routes(edit router)
   issues.add_routes(edit router)
   comments.add_routes(edit router)
+  affected.add_routes(edit router)
   inbox.add_routes(edit router)
   router.health("/healthz", () => true)
 }

@@ -1,0 +1,83 @@
+// The routes for the table of who is affected.
+import error
+import json { Json }
+import server/http { Anyone, Request }
+import server/verbs { Verbs }
+import ./folding
+import ./paging { Page }
+import ./state { database, Issue, State }
+import ./tally { Report }
+import ./version { Version }
+
+pub fn add_routes(edit router: http.Router<Text>) {
+  router.read("GET /issues/:issue/tally", show_table)
+  router.read("GET /issues/:issue/affected", list_people)
+}
+
+data Cell { platform: Text, people: Size }
+data Row { version: Text, supposedly_fixed: Bool, people: Size, platforms: List<Cell> }
+Row is Json
+
+data TableView is Json {
+  people: Size,
+  folded_comments: Size,
+  platforms: List<Cell>,
+  versions: Page<Row>,
+}
+
+fn show_table(_: Anyone, request: Request, issue: Int, wanted: paging.Wanted) -> TableView {
+  database.read(request, state => {
+    found = error.found(state.issues.get(issue))
+    reports = reports_in(state, issue)
+    page = paging.of_names(tally.versions(reports), wanted)
+
+    var folded_comments = 0
+    for row in state.comments.all().under(issue) {
+      if folding.is_folded(state.comments, row.key(), row.value()) { folded_comments += 1 }
+    }
+
+    TableView {
+      people: tally.affected(reports, none, none).size,
+      folded_comments,
+      platforms: cells(reports, none),
+      versions: Page {
+        items: page.items.map(version => row_of(found, reports, version)),
+        next: page.next,
+      },
+    }
+  })
+}
+
+fn reports_in(state: State, issue: Int) -> List<Report> {
+  state.comments.all().under(issue).filter_map(row => tally.report_of(row.value()))
+}
+
+fn row_of(issue: Issue, reports: [Report], version: Text) -> Row {
+  Row {
+    version,
+    supposedly_fixed: version != tally.unspecified
+      and issue.fixed_in is some(fix)
+      and Version.named(version).is_at_least(fix),
+    people: tally.affected(reports, version, none).size,
+    platforms: cells(reports, version),
+  }
+}
+
+fn cells(reports: [Report], version: Text?) -> List<Cell> {
+  counted =
+    tally.row(reports, version).map((platform, people) => Cell { platform, people: people.size })
+  counted.sorted_by(cell => (-cell.people, cell.platform[..]))
+}
+
+// Leave out either field to list a whole row or column.
+data Place is http.Query { version: Text?, platform: Text? }
+data People is Json { people: List<Text> }
+
+fn list_people(_: Anyone, request: Request, issue: Int, place: Place) -> People {
+  database.read(request, state => {
+    if not state.issues.has(issue) { fail error.not_found() }
+    People {
+      people: tally.affected(reports_in(state, issue), place.version, place.platform).keys(),
+    }
+  })
+}

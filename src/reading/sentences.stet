@@ -83,8 +83,9 @@ fn first_term(words: [Text], library: [Text], follows_unknown: Bool) -> (Term, S
   term: Term = match meaning {
     some(:platform(name)) => {
       platform = report(:platform, name)
-      if words.get(size) is some(next) and platform_version(next) is some(number) {
-        return (:facts([platform, report(:platform_version, "{name} {number}")]), size + 1)
+      number_at = if words.get(size) == "version" { size + 1 } else { size }
+      if words.get(number_at) is some(next) and platform_version(next) is some(number) {
+        return (:facts([platform, report(:platform_version, "{name} {number}")]), number_at + 1)
       }
 
       :facts([platform])
@@ -114,7 +115,8 @@ fn is_our_version(words: [Text], follows_unknown: Bool) -> Bool {
 
 // Reads the number after a platform's name. Zeros at its end are dropped, so 17.0 is 17.
 fn platform_version(word: Str) -> Text? {
-  if word.size > 32 { return none }
+  if word.has('-') { return Version.parse(word)?.name() }
+  if word.size > 64 { return none }
 
   var numbers = List<u64>()
   for digits in word.trim_prefix("v").split('.') { numbers.push(try digits.to_u64()) }

@@ -47,6 +47,8 @@ test "anything else is prose" {
 test "a number after a platform is that platform's version" {
   expect facts_in("Same on 2.1, OS X 14.0") == "2.1.0, macOS, macOS 14"
   expect facts_in("@acme/ui@2.1.0 with react@18.2.0") == "2.1.0, React, React 18.2"
+  expect facts_in("Node version: 20.11.0") == "Node.js, Node.js 20.11"
+  expect facts_in("React 19.0.0-rc.1") == "React, React 19.0.0-rc.1"
   expect facts_in("Chrome/Firefox +1") == "Chrome, Firefox"
 }
 

@@ -14,7 +14,9 @@ fn last_reason(replies: [Str]) -> Reason? {
 }
 
 test "agreement, quotes and known facts are folded" {
-  expect last_reason([each("+1", "Same on v2, Google Chrome", "> jumps on 2.0.0\nMe too")]) is none
+  expect last_reason([
+    each("+1", "Same on v2, Google Chrome", "> The menu jumps on 2.0.0 in Chrome\nMe too"),
+  ]) is none
   expect last_reason(["TypeError: x\nat f (/a/f.js:1:1)", "+1 TypeError: x\nat f (/b/f.js:2:2)"])
     is none
 }

@@ -2,6 +2,7 @@
 import error
 import ./fact { Fact, Facts, Stance }
 import ./folding
+import ./quoting
 import ./reading/comment_text
 import ./state {
   Body, Comment, CommentId, Comments, Content, Issue, Notification, Origin, Person, State, Title,
@@ -9,7 +10,7 @@ import ./state {
 import ./version { Version }
 
 // A comment that has been read, but not yet posted.
-pub data Draft { content: Content, facts: Facts, agrees: Bool }
+pub data Draft { content: Content, facts: Facts, agrees: Bool, quoted_prose: List<Text> }
 
 pub fn Draft.new(body: Body, library: Str) -> Draft {
   reading = comment_text.separate(body, library)
@@ -18,7 +19,12 @@ pub fn Draft.new(body: Body, library: Str) -> Draft {
     code: "too_many_facts",
   )
 
-  Draft { content: Content { body, parts: reading.parts }, facts, agrees: reading.agrees }
+  Draft {
+    content: Content { body, parts: reading.parts },
+    facts,
+    agrees: reading.agrees,
+    quoted_prose: reading.quoted_prose,
+  }
 }
 
 // A fact for each version that the draft reports at or after the fix. These are facts of their own,
@@ -60,8 +66,16 @@ pub fn post(
       and state.comments.differs_only_at(old state.comments, result)
       and state.comments.row(result) is some(saved)
       and draft.facts.all(fact => saved.facts.has(fact))
-      and saved.has_prose == not draft.content.parts.prose.is_empty()
       and state.contents.row(result) == draft.content
+  }
+
+  // A quote of something outside the thread counts as prose.
+  claim if succeeds and state.comments.row(result) is some(saved) {
+    if not draft.content.parts.prose.is_empty() {
+      saved.has_prose
+    } else {
+      not saved.has_prose or not draft.quoted_prose.is_empty()
+    }
   }
 
   // Maintainers are notified if it adds something, and only then.
@@ -86,7 +100,8 @@ pub fn post(
     posted_at: now,
     facts: draft.facts + draft.still_broken(issue.fixed_in),
     agrees: draft.agrees,
-    has_prose: not draft.content.parts.prose.is_empty(),
+    has_prose: not draft.content.parts.prose.is_empty()
+      or not quoting.is_from_thread(state, issue_number, draft.quoted_prose),
   }
 
   state.issues.put(issue_number, issue)

@@ -15,14 +15,21 @@ pub data Parts {
 pub Parts is Json
 
 // `agrees` is true if the writer says anywhere that they have the bug, even in prose.
-pub data Reading { parts: Parts = Parts {}, facts: List<Fact> = [], agrees: Bool = false }
+pub data Reading {
+  parts: Parts = Parts {},
+  facts: List<Fact> = [],
+  agrees: Bool = false,
+  quoted_prose: List<Text> = [],
+}
 
 // Each fact is listed once, and as reported if any part of the comment reports it. `library` is the
 // name of the library that the threads are about, or "".
 pub fn separate(body: Str, library: Str) -> Reading {
   var reading = read_lines(body.lines(), library)
   for quote in reading.parts.quotes {
-    reading.facts += read_lines(quote.lines(), library).facts.map(Fact.as_mention)
+    quoted = read_lines(quote.lines(), library)
+    reading.facts += quoted.facts.map(Fact.as_mention)
+    reading.quoted_prose += quoted.parts.prose
   }
 
   outranked = Set.of(reading.facts.filter(fact => fact.stance is :reported).map(Fact.as_mention))

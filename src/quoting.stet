@@ -1,0 +1,39 @@
+// Tells a quote of the thread, which adds nothing, from a quote of something else. People paste
+// errors as quotes, and one that isn't recognized as a trace still mustn't be folded.
+import ./state { State }
+
+// Other writers wait for the search, so it reads only this many bytes of a thread. A quote that it
+// doesn't reach is shown.
+const search_budget = 1 << 20
+const cost_of_a_read = 1 << 10
+
+// Whether each of these quoted passages is found in the prose of a thread's comments.
+pub fn is_from_thread(state: State, issue: Int, passages: [Text]) -> Bool {
+  claim if passages.is_empty() { result }
+
+  if passages.is_empty() { return true }
+
+  var missing = Set.of(lines_of(passages)), spent = 0
+  for row in state.comments.all().under(issue) {
+    if missing.is_empty() or spent > search_budget { break }
+    if not row.value().has_prose { continue }
+
+    content = state.contents.get(row.key()) else panic("every comment has its text")
+    for line in lines_of(content.parts.prose) { _ = missing.swap_remove(line) }
+    spent += content.body.size + cost_of_a_read
+  }
+
+  missing.is_empty()
+}
+
+// Code is compared line by line, since quoting it loses its indentation.
+fn lines_of(passages: [Text]) -> List<Text> {
+  var lines = List<Text>()
+  for passage in passages {
+    for line in passage.lines() {
+      if not line.is_blank() { lines.push(line.trim()) }
+    }
+  }
+
+  lines
+}

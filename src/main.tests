@@ -1,7 +1,8 @@
 // Tests of the whole server. Each feature's own scenes are beside its routes.
+import tasks
 import server/access_test { Customer }
 import server/request_search
-import server/scenarios
+import server/scenarios { Reply, TestClient }
 import ./scenes { open_issue, say, sign_in_as, sign_up, with_server }
 
 fn set_up_customer(name: Str) -> Customer {
@@ -14,6 +15,10 @@ fn set_up_customer(name: Str) -> Customer {
   Customer {
     people: [member],
     staff: [olive],
+    staff_only: [
+      "/maintainers/*", "/notifications/*", "/issues/:issue/fix",
+      "/issues/:issue/comments/:number/unfold",
+    ],
     leavers: [(spare, spare.new_request("POST", "/logout", ""))],
   }
 }
@@ -21,4 +26,62 @@ fn set_up_customer(name: Str) -> Customer {
 // This fails if a generated request breaks a rule in state.stet, causes a panic or gets a 500.
 test "no sequence of requests breaks a rule" (seed: request_search.Seed) with scenarios {
   request_search.run(with_server, seed, set_up_customer)
+}
+
+// Threads are public, so this is only about roles and credentials.
+test "members are kept out of the maintainers' routes" with scenarios {
+  set_time_limit(5m)
+  access_test.run(with_server, set_up_customer, [:shared("/*"), :shared_reply("GET /issues/*")])
+}
+
+test "of several first reports at once, just one is shown and notified" with scenarios {
+  with_server(() => {
+    people = ["ann", "bo", "cy"].map(sign_up)
+    _ = open_issue(people[0], "The menu jumps")
+    replies = simulate(only: [], () => tasks.map_index(4, i => say(people[i % 3], "Same on iOS")))
+
+    olive = sign_in_as("olive")
+    expect replies.count(reply => reply.json_at("folded") == "false") == 1
+    expect olive.get("/notifications").int_at("items.size") == 2
+    expect olive.get("/issues/1/tally").json_at("platforms.0") == `{"platform":"iOS","people":3}`
+  })
+}
+
+test "a report that races with the deletion of the earlier ones is shown and notified"
+    with scenarios {
+  with_server(() => {
+    (ann, bo) = (sign_up("ann"), sign_up("bo"))
+    _ = open_issue(ann, "The menu jumps")
+    for _ in 0..2 { _ = say(ann, "Same on iOS") }
+    _ = simulate(only: [], () => tasks.map_index(3, i => if i == 0 {
+      say(bo, "iOS too")
+    } else {
+      ann.delete("/issues/1/comments/{i + 1}")
+    }))
+
+    inbox = sign_in_as("olive").get("/notifications")
+    expect inbox.int_at("items.size") == 2 and inbox.text_at("items.1.author") == "bo"
+    expect bo.get("/issues/1/comments/4").text_at("shown_for") == "new_facts"
+  })
+}
+
+fn report_and_delete(ann: TestClient) -> (Reply, Reply) {
+  posted = say(ann.with_header("idempotency-key", "post"), "iOS too")
+  (posted, ann.with_header("idempotency-key", "delete").delete("/issues/1/comments/1"))
+}
+
+test "whatever fails, an acknowledged comment is kept and a retry repeats nothing" with scenarios {
+  with_server(() => {
+    ann = sign_up("ann")
+    _ = open_issue(ann, "The menu jumps on iOS")
+    (first_try, _) = simulate(() => report_and_delete(ann))
+    if first_try.end is :status(201) {
+      expect ann.get("/issues/1/comments/2").text_at("body") == "iOS too"
+    }
+
+    (posted, deleted) = report_and_delete(ann)
+    expect posted.int_at("number") == 2 and deleted.status() == 204
+    inbox = sign_in_as("olive").get("/notifications")
+    expect inbox.int_at("items.size") == 1 and inbox.int_at("items.0.comment") == 2
+  })
 }

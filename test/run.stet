@@ -1,13 +1,22 @@
-// Runs the built server on real sockets and files.
+// Runs the built server on real sockets and files, with the largest comments and a full thread.
 import exec
 import json { Json }
 import settings
+import tasks
 import unix
 import web
 
 data Login is Json { name: Text, password: Text }
 data Joined is Json { token: Text }
-data Issue is Json { number: Int, title: Text }
+data Numbered is Json { number: Int }
+data Listing is Json { items: List<Numbered> }
+data Comment is Json { body: Text }
+data Tally is Json { people: Int, folded_comments: Int }
+
+const longest_body = 65_536
+const most_facts = 64
+const most_comments = 5_000
+const crowd = 20
 
 // Starts the server, and waits until it says that it's ready.
 fn start() -> exec.Child {
@@ -18,18 +27,53 @@ fn start() -> exec.Child {
   server
 }
 
+fn join(url: Url, name: Str) -> web.Client {
+  var client = web.Client { site: web.site(url) }
+  login = Login { name, password: "a long password" }
+  token = client.post_json<Joined>("/join", json.encode(login)).token
+  client.auth = web.bearer_from_secret(copy token, url)
+  client
+}
+
+fn post(author: web.Client, issue: Int, body: Str) {
+  saved = author.post_json<Comment>("/issues/{issue}/comments", json.encode(Comment { body }))
+  if saved.body != body { panic("a comment's words were changed") }
+}
+
+// Has the crowd fill issue 1 with the same reply, which names as many facts as a comment may.
+fn fill_thread(url: Url) {
+  platforms = "Windows macOS Linux Android iOS Chrome Firefox Safari"
+  versions = List.filled_by(most_facts - platforms.words().count(), minor => "v1.{minor}")
+  body = "Same on {versions.join(" ")} {platforms}"
+  people = List.filled_by(crowd, n => join(url, "user{n}"))
+  _ = tasks.map_index(crowd, n => {
+    for _ in n + 1..most_comments by crowd { post(people[n], 1, body) }
+  })
+}
+
 fn main() {
   url = settings.url("URL") else panic("URL isn't set")
-  var api = web.Client { site: web.site(url) }, server = start()
-  login = Login { name: "ann", password: "a long password" }
-  token = api.post_json<Joined>("/join", json.encode(login)).token
-  api.auth = web.bearer_from_secret(copy token, url)
-  issue = api.post_json<Issue>("/issues", `{"title":"Menu jumps","body":"It jumps"}`)
+  var server = start()
+  ann = join(url, "ann")
+  for _ in 0..2 {
+    _ = ann.post_json<Numbered>("/issues", `{"title":"Menu jumps","body":"It jumps"}`)
+  }
 
-  // The issue is really on the disk.
+  for piece in ["a\n", "\u{1}", "> a\n", "at a.js:1\n", "+1 "] {
+    post(ann, 2, piece.repeat(longest_body / piece.size))
+  }
+
+  fill_thread(url)
+
+  // It's all really on the disk.
   _ = exec.stop(server, :kill, 0s)
   server = start()
-  if api.get_json<Issue>("/issues/1") != issue { panic("the issue is lost") }
+  tally = ann.get_json<Tally>("/issues/1/tally")
+  if tally != (Tally { people: crowd + 1, folded_comments: most_comments - 2 }) {
+    panic("the tally is wrong")
+  }
+
+  if ann.get_json<Listing>("/issues/1/comments").items.size != 2 { panic("the thread is wrong") }
 
   // On Windows, :term is a kill.
   stopped = exec.stop(server, :term, 10s)

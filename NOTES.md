@@ -19,3 +19,27 @@
 5. Maintainers hear of every comment that adds something, and of no other. The first report on a
    supposedly fixed version always adds something.
 6. Only a maintainer can unfold a comment, and it then stays unfolded.
+
+## Other rules
+- An issue's opening report and a maintainer's comments are never folded. Nobody is notified of
+  their own comment, and unfolding notifies nobody.
+- A comment can't be edited. Issues and accounts can't be deleted. Deleting a comment removes its
+  notifications, and each comment that it promotes gets a new one.
+- A comment is read once, when it's posted. A later change to the vocabulary, or a fix that's
+  announced or withdrawn later, doesn't change its facts.
+- "v2" and "2.0" are 2.0.0. Every version from the fix on is supposedly fixed, but not the fix's own
+  prereleases. The first report of each after the announcement is a new `still_broken` fact.
+- Systems, browsers and frameworks are all platforms. "Safari 17.2" is a fact of its own, and counts
+  in the Safari column.
+- A version after an unknown word, as in "webpack 5.88.0", is only a mention.
+- Two traces are the same if they differ only in folders, line numbers, bundle hashes and addresses.
+  A code block with an error in it is one trace. Traces and code aren't searched for versions or
+  platforms, unless a block lists nothing else.
+- A quote counts as prose unless its sentences are stock, or are found whole in about the first
+  megabyte, or thousand comments, of the thread's prose.
+- A comment counts its author under every pair of the versions and platforms that it reports, and
+  under "unspecified" where it names none. Prose that neither agrees nor reports a fact isn't
+  counted, and a maintainer's reply is counted only if it agrees.
+- A title has up to 256 characters, and a comment up to 65,536 bytes and 64 facts (400 beyond that).
+  A member may have 500 issues and 1,000 comments, and a thread takes 5,000 comments (409 beyond
+  that). Maintainers have no quotas.

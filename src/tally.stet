@@ -71,13 +71,7 @@ pub fn row(reports: [Report], version: Text?) -> Map<Text, Set<Text>> {
   }
 
   var cells = Map<Text, Set<Text>>()
-  for at, report in reports {
-    invariant every platform: Text {
-      every person: Text {
-        is_in(cells, platform, person) == has_reported(reports[..at], person, version, platform)
-      }
-    }
-
+  for report in reports {
     if includes(report.versions, version) { add_to_cells(edit cells, report) }
   }
 

@@ -1,5 +1,5 @@
-import server/scenarios { anonymous, kill, start }
-import ./scenes { open_issue, say, sign_in_as, sign_up, with_server }
+import server/scenarios { TestClient, anonymous, kill, start }
+import ./scenes { notified_comments, open_issue, say, sign_in_as, sign_up, with_server }
 
 test "a member opens an issue, which anyone can read after a crash" with scenarios {
   with_server(() => {
@@ -56,5 +56,87 @@ test "the first report on a fixed version is news, even if that version was seen
     // A second try at the fix can fail too.
     _ = olive.put("/issues/1/fix", `{"version":"2.10.0"}`)
     expect say(ann, "Same on 2.10.0").text_at("new_facts.0.kind") == "still_broken"
+  })
+}
+
+const broken_report =
+  `{"kind":"still_broken","name":"2.1.0, though fixed in 2.1.0","stance":"reported"}`
+
+const broken_mention =
+  `{"kind":"still_broken","name":"2.1.0, though fixed in 2.1.0","stance":"mentioned"}`
+
+// Opens an issue on 2.0.0 that's said to be fixed in 2.1.0, and returns Bob, Cyd and Dee.
+fn open_fixed_issue() -> (TestClient, TestClient, TestClient) {
+  _ = open_issue(sign_up("ann"), "The menu jumps on 2.0.0")
+  _ = sign_in_as("olive").put("/issues/1/fix", `{"version":"2.1.0"}`)
+  (sign_up("bob"), sign_up("cyd"), sign_up("dee"))
+}
+
+test "talk of a fixed version doesn't use up its first report" with scenarios {
+  talk = each(
+    "Same here on 2.0.0. Looking forward to 2.1.0!",
+    "+1, waiting for 2.1.0",
+    "Any ETA for 2.1.0",
+    "I had the same problem. After updating to 2.1.0 the menu stays put.",
+  )
+  with_server(() => {
+    (bob, cyd, dee) = open_fixed_issue()
+    mention = say(bob, talk)
+    first = say(cyd, "Still broken on 2.1.0")
+    expect first.text_at("shown_for") == "new_facts"
+    expect first.json_at("new_facts") == "[{broken_report}]"
+    expect mention.json_at("folded") == "false"
+    expect mention.contains(broken_mention) and not mention.contains(broken_report)
+    expect say(dee, "Same on 2.1.0").json_at("folded") == "true"
+    expect notified_comments() == [1, 2, 3]
+  })
+}
+
+test "a fixed version is reported only with agreement, which may be another sentence"
+    with scenarios {
+  with_server(() => {
+    (bob, cyd, dee) = open_fixed_issue()
+    _ = say(bob, "2.1.0 is out!")
+    bare = say(cyd, "Version: 2.1.0")
+    expect bare.contains(broken_mention) and not bare.contains(broken_report)
+    expect bare.json_at("new_facts") == "[]" and bare.text_at("shown_for") == "prose"
+    expect cyd.get("/issues/1/affected?version=2.1.0").json_at("people") == `["bob","cyd"]`
+
+    first = say(dee, "Same here.\nVersion: 2.1.0")
+    expect first.text_at("shown_for") == "new_facts"
+    expect first.json_at("new_facts") == "[{broken_report}]"
+    expect notified_comments() == [1, 2, 3, 4]
+  })
+}
+
+test "a plain report on a fixed version may have prose beside it" with scenarios {
+  with_server(() => {
+    (bob, cyd, _) = open_fixed_issue()
+    expect say(bob, "Still broken on 2.1.0. Zooming triggers it.").contains(broken_report)
+    expect say(cyd, "Same on 2.1.0").json_at("folded") == "true"
+  })
+}
+
+test "deleting the first report on a fixed version promotes a report, and not a mention"
+    with scenarios {
+  with_server(() => {
+    (bob, cyd, dee) = open_fixed_issue()
+    _ = say(bob, "Still broken on 2.1.0")
+    _ = say(cyd, "+1, waiting for 2.1.0")
+    expect say(dee, "Same on 2.1.0").json_at("folded") == "true"
+
+    _ = bob.delete("/issues/1/comments/2")
+    expect dee.get("/issues/1/comments/4").text_at("shown_for") == "new_facts"
+    expect notified_comments() == [1, 3, 3, 4]
+    inbox = sign_in_as("olive").get("/notifications")
+    expect inbox.text_at("items.3.cause") == "promoted"
+    expect inbox.json_at("items.3.new_facts") == "[{broken_report}]"
+  })
+}
+
+test "asking for news of a version that isn't supposedly fixed is folded" with scenarios {
+  with_server(() => {
+    (bob, _, _) = open_fixed_issue()
+    expect say(bob, "Any ETA for 2.0.0").json_at("folded") == "true"
   })
 }

@@ -23,3 +23,9 @@ pub fn open_issue(author: TestClient, body: Str) -> Reply {
 pub fn say(author: TestClient, body: Str) -> Reply {
   author.post("/issues/1/comments", json.object().put("body", body).finish())
 }
+
+// The number of the comment that each of Olive's notifications is about.
+pub fn notified_comments() -> List<Int> {
+  inbox = sign_in_as("olive").get("/notifications")
+  List.filled_by(inbox.int_at("items.size"), at => inbox.int_at("items.{at}.comment"))
+}

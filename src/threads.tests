@@ -11,16 +11,40 @@ table Subject | written: Str {
   crash       | "TypeError: x"
 }
 
+// How a comment begins. Only the first says in the writer's own stock words that they have the bug.
+table Opener    | written: Str {
+  me_too        | "Me too"
+  thanks        | "Hi, thanks!"
+  asks_for_news | "Any ETA"
+  asks_if_same  | "Same here?"
+  quotes_me_too | "> Me too"
+  tells_a_story | "I had the same trouble"
+}
+
 type Writer = ann | bo | cy
-data Post { writer: Writer, reports: List<Subject>, quotes: Subject?, has_prose: Bool }
+
+data Post {
+  writer: Writer,
+  opener: Opener,
+  reports: List<Subject>,
+  reports_in_prose: Subject?,
+  quotes: Subject?,
+  has_prose: Bool,
+}
+
 type Step = post(Post) | delete(u8) | unfold(u8) | fix_in_new_version
 
 fn Post.body(self) -> Text {
-  var lines: List<Text> = ["Me too"]
+  var lines: List<Text> = [@opener.written]
   for subject in @reports { lines.push(subject.written) }
+  if @reports_in_prose is some(subject) { lines.push("It flickers with {subject.written}") }
   if @quotes is some(subject) { lines.push("> {subject.written}") }
   if @has_prose { lines.push("Only when zoomed") }
   lines.join("\n\n")
+}
+
+fn Post.names(self, subject: Subject) -> Bool {
+  @reports.has(subject) or @reports_in_prose == subject
 }
 
 // A fact here is a text, which begins with "?" if it's only mentioned.
@@ -49,14 +73,28 @@ fn Model.announce(edit self, at: Int, facts: Set<Text>) {
 
 fn Model.add(edit self, new: Post) {
   var facts = Set<Text>()
-  for subject in new.reports { facts.add(subject.written) }
-  if new.quotes is some(quoted) and not new.reports.has(quoted) { facts.add("?{quoted.written}") }
-  if @is_fixed and new.reports.has(:new_version) { facts.add("2.0.0, though fixed in 2.0.0") }
+  for subject in Subject.all {
+    if new.names(subject) {
+      facts.add(subject.written)
+    } else if new.quotes == subject {
+      facts.add("?{subject.written}")
+    }
+  }
+
+  var is_prose = new.has_prose or new.opener is :tells_a_story or new.reports_in_prose is not none
+  if @is_fixed and new.names(:new_version) {
+    if new.opener is :me_too and new.reports.has(:new_version) {
+      facts.add("2.0.0, though fixed in 2.0.0")
+    } else {
+      facts.add("?2.0.0, though fixed in 2.0.0")
+      is_prose = true
+    }
+  }
 
   @last += 1
   @entries.push(Entry { number: @last, post: new, facts, is_shown: false })
   unseen = @unseen_at(@entries.size - 1)
-  if new.has_prose or not unseen.is_empty() { @announce(@entries.size - 1, unseen) }
+  if is_prose or not unseen.is_empty() { @announce(@entries.size - 1, unseen) }
 }
 
 fn Model.remove(edit self, gone: Int) {
@@ -73,8 +111,8 @@ fn Model.people(self, version: Subject, platform: Subject) -> Int {
   Writer.all.count(
     writer => @entries.any(
       entry => entry.post.writer == writer
-        and entry.post.reports.has(version)
-        and entry.post.reports.has(platform)
+        and entry.post.names(version)
+        and entry.post.names(platform)
     )
   )
 }
@@ -135,4 +173,36 @@ test "a thread agrees with a plain model" (steps: List<Step>) {
 
     expect_same(state, model)
   }
+}
+
+// What people write about a release without plainly saying that it has the bug.
+table Talk     | written: Str {
+  hope         | "Looking forward to 2.1.0!"
+  eager        | "+1, waiting for 2.1.0."
+  relief       | "After updating to 2.1.0 the menu stays put."
+  notice       | "2.1.0 is out!"
+  cheers       | "Hello, 2.1.0 🙏"
+  thanks       | "Thanks for 2.1.0!"
+  eta          | "Any ETA for 2.1.0"
+  question     | "Still broken on 2.1.0?"
+  quote        | "> Still broken on 2.1.0"
+  past_trouble | "I had the same problem before."
+}
+
+test "no prose or thanks hides the first plain report on a fixed version" (
+  earlier: List<(Talk, List<Talk>)>,
+) {
+  var state = State {}
+  open_by(edit state, "ann", "The menu jumps on 2.0.0")
+  expect state.issues.update(1, issue => { issue.fixed_in = Version.parse("2.1.0") })
+  for (first, rest) in earlier {
+    post_by(edit state, "bo", ([first] + rest).map(talk => talk.written).join("\n"))
+  }
+
+  post_by(edit state, "cy", "Still broken on 2.1.0")
+  (id, comment) = state.comments.all().reversed().limit(1).to_list()[0]
+  expect folding.reason_shown(state.comments, id, comment) == :new_facts
+
+  news = state.notifications.get(state.last_notification) else panic("opening an issue is news")
+  expect news.comment == id and news.new_facts.map(label).has("2.1.0, though fixed in 2.1.0")
 }

@@ -1,14 +1,8 @@
 # Notes
 
 ## Open questions
-- **Does a version or a platform count when it's only quoted, asked about or said to work?** Taken as
-  a *mention*, which is weaker than a *report*. The first mention of a fact is shown, but it puts
-  nobody in the table, and the first real report after it is shown too. Otherwise "Fixed in 2.1.0"
-  would fold the first "Same on 2.1.0".
-- **Is a fact unseen in its thread, or in the whole project?** Taken as its thread.
-- **How are maintainers notified?** By an inbox that they read over HTTP. The spec names no mail
-  server or webhook, so the service calls none.
-- **Who is a maintainer?** The owner, whose account the operator sets up, and whoever they appoint.
+- **Should a `still_broken` report that was saved under an older rule still fold later ones?** Taken
+  as yes, since saved comments keep their facts. Deleting such a comment promotes the next report.
 
 ## Rules that must always hold
 1. Folding never deletes my comment or changes its words. Only I or a maintainer can delete it.
@@ -19,8 +13,16 @@
 5. Maintainers hear of every comment that adds something, and of no other. The first report on a
    supposedly fixed version always adds something.
 6. Only a maintainer can unfold a comment, and it then stays unfolded.
+7. The first comment that plainly says that a supposedly fixed version is still broken is shown and
+   notified, whatever prose or thanks about that version came before it.
 
 ## Other rules
+- A version or a platform that's only quoted, asked about or said to work is a *mention*, which is
+  weaker than a *report*. The first mention of a fact is shown, but it puts nobody in the table, and
+  the first report after it is shown too.
+- A fact is unseen if no earlier comment of its own thread has it.
+- Notifications are an inbox that maintainers read over HTTP. The service sends no mail or webhook.
+- The maintainers are the owner, whose account the operator sets up, and those whom they appoint.
 - An issue's opening report and a maintainer's comments are never folded. Nobody is notified of
   their own comment, and unfolding notifies nobody.
 - A comment can't be edited. Issues and accounts can't be deleted. Deleting a comment removes its
@@ -28,7 +30,8 @@
 - A comment is read once, when it's posted. A later change to the vocabulary, or a fix that's
   announced or withdrawn later, doesn't change its facts.
 - "v2" and "2.0" are 2.0.0. Every version from the fix on is supposedly fixed, but not the fix's own
-  prereleases. The first report of each after the announcement is a new `still_broken` fact.
+  prereleases. Each has a `still_broken` fact of its own, which is new after the announcement. A
+  comment that only mentions the version doesn't get that fact at all.
 - Systems, browsers and frameworks are all platforms. "Safari 17.2" is a fact of its own, and counts
   in the Safari column.
 - A version after an unknown word, as in "webpack 5.88.0", is only a mention.

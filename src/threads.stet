@@ -3,14 +3,20 @@ import error
 import ./fact { Fact, Facts, Stance }
 import ./folding
 import ./quoting
-import ./reading/comment_text
+import ./reading/comment_text { Stock }
 import ./state {
   Body, Comment, CommentId, Comments, Content, Issue, Notification, Origin, Person, State, Title,
 }
 import ./version { Version }
 
 // A comment that has been read, but not yet posted.
-pub data Draft { content: Content, facts: Facts, agrees: Bool, quoted_prose: List<Text> }
+pub data Draft {
+  content: Content,
+  facts: Facts,
+  agrees: Bool,
+  stock: Stock,
+  quoted_prose: List<Text>,
+}
 
 pub fn Draft.new(body: Body, library: Str) -> Draft {
   reading = comment_text.separate(body, library)
@@ -23,6 +29,7 @@ pub fn Draft.new(body: Body, library: Str) -> Draft {
     content: Content { body, parts: reading.parts },
     facts,
     agrees: reading.agrees,
+    stock: reading.stock,
     quoted_prose: reading.quoted_prose,
   }
 }
@@ -31,14 +38,19 @@ pub fn Draft.new(body: Body, library: Str) -> Draft {
 // so the first is new even if its version was seen before the fix was announced.
 fn Draft.still_broken(self, fixed_in: Version?) -> List<Fact> {
   fix = fixed_in else return []
-
-  // Prose such as "2.1.0 is out!" mustn't use up the first report.
-  stance: Stance = if @agrees or @content.parts.prose.is_empty() { :reported } else { :mentioned }
   @facts.filter_map(fact => {
     if fact.kind is not :version or fact.stance is not :reported { return none }
     if not Version.named(fact.name).is_at_least(fix) { return none }
+
+    // What prose means is a guess, so only stock sentences can use up the first report.
+    stance: Stance = if @stock.agrees and @stock.facts.has(fact) { :reported } else { :mentioned }
     Fact { kind: :still_broken, name: "{fact.name}, though fixed in {fix.name()}", stance }
   })
+}
+
+// Such a fact may be a real report that wasn't put in stock words, so its comment counts as prose.
+fn is_mention_of_still_broken(fact: Fact) -> Bool {
+  fact.kind is :still_broken and fact.stance is :mentioned
 }
 
 // Returns the new issue's number. The draft is its first comment.
@@ -69,9 +81,13 @@ pub fn post(
       and state.contents.row(result) == draft.content
   }
 
-  // A quote of something outside the thread counts as prose.
+  // A mention of `still_broken` counts as prose, and so does a quote from outside the thread.
   claim if succeeds and state.comments.row(result) is some(saved) {
-    if not draft.content.parts.prose.is_empty() {
+    mentions_still_broken = any fact in saved.facts {
+      fact.kind is :still_broken and fact.stance is :mentioned
+    }
+
+    if not draft.content.parts.prose.is_empty() or mentions_still_broken {
       saved.has_prose
     } else {
       not saved.has_prose or not draft.quoted_prose.is_empty()
@@ -94,13 +110,15 @@ pub fn post(
   var issue = error.found(state.issues.get(issue_number))
   issue.last_comment += 1
   id = (issue_number, issue.last_comment)
+  facts = draft.facts + draft.still_broken(issue.fixed_in)
   comment = Comment {
     author,
     origin,
     posted_at: now,
-    facts: draft.facts + draft.still_broken(issue.fixed_in),
+    facts,
     agrees: draft.agrees,
     has_prose: not draft.content.parts.prose.is_empty()
+      or facts.any(is_mention_of_still_broken)
       or not quoting.is_from_thread(state, issue_number, draft.quoted_prose),
   }
 

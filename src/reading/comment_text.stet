@@ -14,11 +14,15 @@ pub data Parts {
 
 pub Parts is Json
 
+// What the writer's own stock sentences say between them, leaving out prose and quotes.
+pub data Stock { agrees: Bool = false, facts: Set<Fact> = Set() }
+
 // `agrees` is true if the writer says anywhere that they have the bug, even in prose.
 pub data Reading {
   parts: Parts = Parts {},
   facts: List<Fact> = [],
   agrees: Bool = false,
+  stock: Stock = Stock {},
   quoted_prose: List<Text> = [],
 }
 
@@ -114,7 +118,14 @@ fn Reading.add_trace(edit self, take text: Text) {
 fn Reading.add_sentences(edit self, line: Str, library: Str) {
   for text in sentences.split(line) {
     sentence = sentences.read(text, library)
-    if sentence.is_stock { @parts.agreement.push(text) } else { @parts.prose.push(text) }
+    if sentence.is_stock {
+      @parts.agreement.push(text)
+      @stock.agrees = @stock.agrees or sentence.agrees
+      @stock.facts.extend(sentence.facts)
+    } else {
+      @parts.prose.push(text)
+    }
+
     @agrees = @agrees or sentence.agrees
     @facts += sentence.facts
   }

@@ -1,5 +1,5 @@
 import server/scenarios { anonymous }
-import ./scenes { open_issue, say, sign_in_as, sign_up, with_server }
+import ./scenes { notified_comments, open_issue, say, sign_in_as, sign_up, with_server }
 
 fn table_at(query: Str) -> TableView {
   json.decode<TableView>(anonymous().get("/issues/1/tally{query}").body)
@@ -63,5 +63,35 @@ test "rows come in pages, and say whether they're supposedly fixed" with scenari
     expect first.items.map(row => row.supposedly_fixed) == [true, true] and first.next == "1.0.0"
     second = table_at("?from=1.0.0").versions
     expect second.items.map(row => row.supposedly_fixed) == [false] and second.next is none
+  })
+}
+
+test "a box that's left unticked counts nobody and folds no report" with scenarios {
+  with_server(() => {
+    checklist = "- [x] Safari\n- [ ] Chrome\n- [ ] Firefox"
+    _ = open_issue(sign_up("ann"), "The menu jumps on 2.0.0.\n\n{checklist}")
+    expect table_at("").versions.items.map(Row.line) == ["2.0.0 1: Safari 1"]
+    expect people_at("?version=2.0.0&platform=Safari") == `["ann"]`
+
+    first = say(sign_up("bob"), "Same on Firefox")
+    expect first.text_at("shown_for") == "new_facts"
+    expect first.json_at("new_facts")
+      == `[{"kind":"platform","name":"Firefox","stance":"reported"}]`
+    expect say(sign_up("cyd"), "Firefox too").json_at("folded") == "true"
+    expect notified_comments() == [1, 2]
+  })
+}
+
+test "a ticked item is read without its box, and all of an unticked one is prose" with scenarios {
+  with_server(() => {
+    _ = open_issue(sign_up("ann"), "The menu jumps on 2.0.0 in Safari")
+    expect say(sign_up("bob"), "- [x] 2.0.0\n* [X] Safari").json_at("folded") == "true"
+    expect people_at("?version=2.0.0&platform=Safari") == `["ann","bob"]`
+
+    unticked = say(sign_up("cyd"), "- [ ] Same on Linux. Also on 1.9.0")
+    expect unticked.json_at("folded") == "false"
+    expect unticked.json_at("facts")
+      == `[{"kind":"platform","name":"Linux","stance":"mentioned"},{"kind":"version","name":"1.9.0","stance":"mentioned"}]`
+    expect people_at("") == `["ann","bob"]`
   })
 }

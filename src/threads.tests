@@ -27,7 +27,9 @@ data Post {
   writer: Writer,
   opener: Opener,
   reports: List<Subject>,
+  uses_checklist: Bool,
   reports_in_prose: Subject?,
+  leaves_unticked: Subject?,
   quotes: Subject?,
   has_prose: Bool,
 }
@@ -36,7 +38,11 @@ type Step = post(Post) | delete(u8) | unfold(u8) | fix_in_new_version
 
 fn Post.body(self) -> Text {
   var lines: List<Text> = [@opener.written]
-  for subject in @reports { lines.push(subject.written) }
+  for subject in @reports {
+    lines.push(if @uses_checklist { "- [x] {subject.written}" } else { subject.written })
+  }
+
+  if @leaves_unticked is some(subject) { lines.push("- [ ] Same with {subject.written}") }
   if @reports_in_prose is some(subject) { lines.push("It flickers with {subject.written}") }
   if @quotes is some(subject) { lines.push("> {subject.written}") }
   if @has_prose { lines.push("Only when zoomed") }
@@ -76,12 +82,15 @@ fn Model.add(edit self, new: Post) {
   for subject in Subject.all {
     if new.names(subject) {
       facts.add(subject.written)
-    } else if new.quotes == subject {
+    } else if new.quotes == subject or (new.leaves_unticked == subject and subject is not :crash) {
       facts.add("?{subject.written}")
     }
   }
 
-  var is_prose = new.has_prose or new.opener is :tells_a_story or new.reports_in_prose is not none
+  var is_prose = new.has_prose
+    or new.opener is :tells_a_story
+    or new.reports_in_prose is not none
+    or new.leaves_unticked is not none
   if @is_fixed and new.names(:new_version) {
     if new.opener is :me_too and new.reports.has(:new_version) {
       facts.add("2.0.0, though fixed in 2.0.0")

@@ -88,3 +88,58 @@ test "any text can be separated" (body: Text, library: Text) {
   facts = separate(body, library).facts
   expect Set.of(facts.map(Fact.as_mention)).size == facts.size
 }
+
+// What a line of a comment, or of a checklist, may say.
+table Line  | written: Str {
+  blank     | ""
+  fence     | "```"
+  quote     | "> Same on Linux"
+  error     | "TypeError: x is null"
+  ending    | "open is not a function"
+  frame     | "at open (menu.js:1:2)"
+  agreement | "Me too"
+  platform  | "iOS 17"
+  version   | "2.1.0"
+  sentences | "Thanks. Same on Chrome! Also on v3"
+  prose     | "It flickers in Safari"
+  unticked  | "- [ ] Edge"
+}
+
+table Bullet | written: Str {
+  dash       | "-"
+  star       | "*"
+  indented   | " \t-"
+  pasted     | "\u{a0}\u{a0}*"
+}
+
+fn amid(before: [Line], line: Str, after: [Line]) -> Text {
+  (before.map(other => other.written) + [line] + after.map(other => other.written)).join("\n")
+}
+
+fn Reading.reports(self) -> List<Fact> { @facts.filter(fact => fact.stance is :reported) }
+
+test "wherever an unticked item stands, it's prose, and reports nothing" (
+  before: List<Line>,
+  bullet: Bullet,
+  item: Line,
+  after: List<Line>,
+) {
+  line = "{bullet.written} [ ] {item.written}"
+  listed = separate(amid(before, "{line}\n", after), "")
+  left_out = separate(amid(before, "\n", after), "")
+  expect listed.reports() == left_out.reports()
+  expect listed.agrees == left_out.agrees and listed.stock == left_out.stock
+  expect listed.parts.agreement == left_out.parts.agreement
+  expect sentences.split(line).all(sentence => listed.parts.prose.has(sentence))
+}
+
+test "wherever a ticked item stands, it's read as its text alone" (
+  before: List<Line>,
+  bullet: Bullet,
+  is_capital: Bool,
+  item: Line,
+  after: List<Line>,
+) {
+  line = "{bullet.written} [{if is_capital { "X" } else { "x" }}] {item.written}"
+  expect separate(amid(before, line, after), "") == separate(amid(before, item.written, after), "")
+}

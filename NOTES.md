@@ -3,6 +3,8 @@
 ## Open questions
 - **Should a `still_broken` report that was saved under an older rule still fold later ones?** Taken
   as yes, since saved comments keep their facts. Deleting such a comment promotes the next report.
+- **Are "+ [ ] Chrome" and "1. [ ] Chrome" checklist items?** Markdown shows a box for them, but the
+  owner's rule names only `-` and `*`. Taken as no, so they still report Chrome.
 
 ## Rules that must always hold
 1. Folding never deletes my comment or changes its words. Only I or a maintainer can delete it.
@@ -15,6 +17,7 @@
 6. Only a maintainer can unfold a comment, and it then stays unfolded.
 7. The first comment that plainly says that a supposedly fixed version is still broken is shown and
    notified, whatever prose or thanks about that version came before it.
+8. A box that I leave unticked never puts me in the table, and never folds anyone's report.
 
 ## Other rules
 - A version or a platform that's only quoted, asked about or said to work is a *mention*, which is
@@ -38,6 +41,9 @@
 - Two traces are the same if they differ only in folders, line numbers, bundle hashes and addresses.
   A code block with an error in it is one trace. Traces and code aren't searched for versions or
   platforms, unless a block lists nothing else.
+- A checklist item is one even in a code block. An error in an unticked item is prose and not a
+  trace, and so are the frames right under it, outside a code block. A ticked item is listed in a
+  comment's `parts` without its bullet and box, unless it's quoted.
 - A quote counts as prose unless its sentences are stock, or are found whole in about the first
   megabyte, or thousand comments, of the thread's prose.
 - A comment counts its author under every pair of the versions and platforms that it reports, and

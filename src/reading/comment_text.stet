@@ -1,6 +1,7 @@
 // Separates a comment into stock agreement, quoted text, facts, error traces and remaining prose.
 import json { Json }
 import ../fact { Fact }
+import ./checklist { is_unticked, unticked_text, without_tick }
 import ./sentences
 import ./traces
 
@@ -29,9 +30,9 @@ pub data Reading {
 // Each fact is listed once, and as reported if any part of the comment reports it. `library` is the
 // name of the library that the threads are about, or "".
 pub fn separate(body: Str, library: Str) -> Reading {
-  var reading = read_lines(body.lines(), library)
+  var reading = read_lines(body.lines().map(without_tick), library)
   for quote in reading.parts.quotes {
-    quoted = read_lines(quote.lines(), library)
+    quoted = read_lines(quote.lines().map(innermost), library)
     reading.facts += quoted.facts.map(Fact.as_mention)
     reading.quoted_prose += quoted.parts.prose
   }
@@ -53,8 +54,18 @@ fn read_lines(lines: [Str], library: Str) -> Reading {
       quote = leading(rest, is_quote)
       reading.parts.quotes.push(quote.map(unquoted).join("\n"))
       rest = rest[quote.size..]
+    } else if unticked_text(line) is some(item) {
+      // An error that's left unticked isn't reported by the frames under it either.
+      has_error = find_error(item) is not none
+      frames = leading(
+        rest[1..],
+        next => has_error and continues_trace(next) and traces.is_frame(next.trim()),
+      )
+      reading.add_unticked(line, library)
+      for frame in frames { reading.parts.prose.push(frame.trim()) }
+      rest = rest[frames.size + 1..]
     } else if find_error(line.trim()) is some((before, message, after)) {
-      frames = leading(rest[1..], next => not is_quote(next) and traces.is_trace_line(next.trim()))
+      frames = leading(rest[1..], continues_trace)
       reading.add_sentences("{before}{after.trim()}", library)
       reading.add_trace(([message] + frames).join("\n"))
       rest = rest[frames.size + 1..]
@@ -91,6 +102,17 @@ fn unquoted(line: Str) -> Str {
   rest
 }
 
+// A quoted line's text, without the ticked boxes and further quotes that it may begin with.
+fn innermost(line: Str) -> Str {
+  var rest = without_tick(line)
+  while is_quote(rest) { rest = without_tick(unquoted(rest)) }
+  rest
+}
+
+fn continues_trace(line: Str) -> Bool {
+  not is_quote(line) and not is_unticked(line) and traces.is_trace_line(line.trim())
+}
+
 // Returns the text before a line's error, the error and the text after it.
 fn find_error(line: Str) -> (Str, Str, Str)? {
   cut = traces.cut_error(line)
@@ -99,14 +121,25 @@ fn find_error(line: Str) -> (Str, Str, Str)? {
 }
 
 // A code block is one trace if it has an error in it. Otherwise it's prose, unless it only lists
-// versions and platforms.
-fn Reading.add_code(edit self, lines: [Str], library: Str) {
+// versions and platforms. Its unticked items are read apart from the rest.
+fn Reading.add_code(edit self, block: [Str], library: Str) {
+  lines = block.filter(line => not is_unticked(line))
   if lines.any(line => find_error(line.trim()) is not none) {
     @add_trace(lines.join("\n"))
   } else if lines.all(line => line.is_blank() or sentences.read(line, library).is_stock) {
     for line in lines { @add_sentences(line, library) }
   } else {
     @parts.prose.push(lines.join("\n"))
+  }
+
+  for line in block.filter(is_unticked) { @add_unticked(line, library) }
+}
+
+// Whatever an unticked item says, it isn't what its writer is saying.
+fn Reading.add_unticked(edit self, line: Str, library: Str) {
+  for text in sentences.split(line) {
+    @parts.prose.push(text)
+    @facts += sentences.read(text, library).facts.map(Fact.as_mention)
   }
 }
 

@@ -72,6 +72,8 @@ table Piece | written: Str {
   emoji     | "👍"
   platform  | "iOS"
   number    | "2.1"
+  ticked    | "- [x] "
+  unticked  | "- [ ] "
 }
 
 test "a word of the writer's own is never lost or taken for agreement" (
@@ -142,4 +144,19 @@ test "wherever a ticked item stands, it's read as its text alone" (
 ) {
   line = "{bullet.written} [{if is_capital { "X" } else { "x" }}] {item.written}"
   expect separate(amid(before, line, after), "") == separate(amid(before, item.written, after), "")
+}
+
+test "an unticked error isn't a trace, and nor are its frames" {
+  expect separate("- [ ] {crash}", "") == Reading {
+    parts: Parts { prose: ["- [ ] TypeError: x is null", "at open (/app/menu.js:10:5)"] },
+  }
+
+  expect facts_of("- [ ] RangeError: y\n- [x] {crash}") == facts_of(crash)
+}
+
+test "a quoted checklist keeps its boxes, and only mentions its facts" {
+  items = "- [x] 2.0.0\n- [ ] iOS\n- [x] > 3.0.0"
+  quote = items.lines().map(line => "> {line}").join("\n")
+  expect parts_of(quote) == Parts { quotes: [items] }
+  expect facts_of(quote) == facts_of("2.0.0\niOS\n3.0.0").map(Fact.as_mention)
 }

@@ -63,7 +63,7 @@ fn find_error_class(line: Str) -> Size? {
 }
 
 // Whether a line is a stack frame, as V8, Java, Firefox, Safari or Python prints one.
-fn is_frame(line: Str) -> Bool {
+pub fn is_frame(line: Str) -> Bool {
   if line.starts_with(`File "`) { return line.contains(`", line `) }
 
   place = line.trim_suffix(")")

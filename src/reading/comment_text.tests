@@ -114,8 +114,10 @@ table Bullet | written: Str {
   pasted     | "\u{a0}\u{a0}*"
 }
 
+// The last line is ended too, or it wouldn't count as a line if it were empty.
 fn amid(before: [Line], line: Str, after: [Line]) -> Text {
-  (before.map(other => other.written) + [line] + after.map(other => other.written)).join("\n")
+  lines = before.map(other => other.written) + [line] + after.map(other => other.written)
+  "{lines.join("\n")}\n"
 }
 
 fn Reading.reports(self) -> List<Fact> { @facts.filter(fact => fact.stance is :reported) }

@@ -19,6 +19,20 @@ pub data Draft {
 }
 
 pub fn Draft.new(body: Body, library: Str) -> Draft {
+  // A draft has the writer's words, and just what the reader found in them.
+  claim if comment_text.separate(body, library) returns reading {
+    if reading.facts.size > 64 {
+      fails
+    } else {
+      succeeds
+        and result.content == Content { body, parts: reading.parts }
+        and result.facts == reading.facts
+        and result.agrees == reading.agrees
+        and result.stock == reading.stock
+        and result.quoted_prose == reading.quoted_prose
+    }
+  }
+
   reading = comment_text.separate(body, library)
   facts = Facts.of(reading.facts) else fail error.bad_request(
     "it names too many versions, platforms and traces, so put long listings in a code block",
@@ -55,6 +69,15 @@ fn is_mention_of_still_broken(fact: Fact) -> Bool {
 
 // Returns the new issue's number. The draft is its first comment.
 pub fn open(edit state: State, title: Title, draft: Draft, author: Person, now: Moment) -> Int {
+  claim succeeds
+    and (old state).issues.row(result) is none
+    and state.comments.differs_only_at(old state.comments, (result, 1))
+    and state.comments.row((result, 1)) is some(saved)
+    and saved.origin is :opening
+    and saved.author == author
+    and saved.facts == draft.facts
+    and state.contents.row((result, 1)) == draft.content
+
   number = state.issues.size() + 1
   state.issues.insert(number, Issue { title, author, opened_at: now })
   _ = post(edit state, number, draft, author, :opening, now)
@@ -79,6 +102,16 @@ pub fn post(
       and state.comments.row(result) is some(saved)
       and draft.facts.all(fact => saved.facts.has(fact))
       and state.contents.row(result) == draft.content
+  }
+
+  // Nothing is made up. A stray fact would fold its real first report, and the wrong writer or
+  // agreement would put someone in the table.
+  claim if succeeds and state.comments.row(result) is some(saved) {
+    saved.author == author
+      and saved.origin == origin
+      and saved.agrees == draft.agrees
+      and not saved.is_unfolded
+      and every fact in saved.facts { draft.facts.has(fact) or fact.kind is :still_broken }
   }
 
   // A mention of `still_broken` counts as prose, and so does a quote from outside the thread.

@@ -88,5 +88,11 @@ pub fn reason_shown(comments: Comments, id: CommentId, comment: Comment) -> Reas
 }
 
 pub fn is_folded(comments: Comments, id: CommentId, comment: Comment) -> Bool {
+  claim result
+    == (comment.origin is :member
+      and not comment.has_prose
+      and not comment.is_unfolded
+      and every fact in comment.facts { not is_unseen(comments, id, fact) })
+
   reason_shown(comments, id, comment) is none
 }

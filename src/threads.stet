@@ -62,6 +62,39 @@ fn Draft.still_broken(self, fixed_in: Version?) -> List<Fact> {
   })
 }
 
+// Whether a fact is a report of a version that's supposedly fixed.
+spec fn is_report_since(fact: Fact, fix: Version) -> Bool {
+  fact.kind is :version
+    and fact.stance is :reported
+    and Version.parse(fact.name) is some(version)
+    and version.is_at_least(fix)
+}
+
+// Whether `fact` is what a draft gets for such a version. It's reported if the writer's stock
+// sentences both name the version and agree, and otherwise it's mentioned.
+spec fn is_still_broken_for(draft: Draft, fix: Version, version: Fact, fact: Fact) -> Bool {
+  fact.kind is :still_broken
+    and fact.name == "{version.name}, though fixed in {fix.name()}"
+    and (fact.stance is :reported) == (draft.stock.agrees and draft.stock.facts.has(version))
+}
+
+spec fn is_due(draft: Draft, fixed_in: Version?, fact: Fact) -> Bool {
+  fixed_in is some(fix) and any version in draft.facts {
+    is_report_since(version, fix) and is_still_broken_for(draft, fix, version, fact)
+  }
+}
+
+// Whether some comment of a thread reports that a version is still broken.
+spec fn was_reported(comments: Comments, issue: Int, version: Fact, fix: Version) -> Bool {
+  any number: Int {
+    comments.row((issue, number)) is some(comment) and any fact in comment.facts {
+      fact.kind is :still_broken
+        and fact.stance is :reported
+        and fact.name == "{version.name}, though fixed in {fix.name()}"
+    }
+  }
+}
+
 // Such a fact may be a real report that wasn't put in stock words, so its comment counts as prose.
 fn is_mention_of_still_broken(fact: Fact) -> Bool {
   fact.kind is :still_broken and fact.stance is :mentioned
@@ -106,12 +139,33 @@ pub fn post(
 
   // Nothing is made up. A stray fact would fold its real first report, and the wrong writer or
   // agreement would put someone in the table.
+  spec fixed_in = (old state).issues.row(issue_number)?.fixed_in
   claim if succeeds and state.comments.row(result) is some(saved) {
     saved.author == author
       and saved.origin == origin
       and saved.agrees == draft.agrees
       and not saved.is_unfolded
-      and every fact in saved.facts { draft.facts.has(fact) or fact.kind is :still_broken }
+      and every fact in saved.facts { draft.facts.has(fact) or is_due(draft, fixed_in, fact) }
+  }
+
+  // Each supposedly fixed version that it reports gets its `still_broken` fact.
+  claim if succeeds and state.comments.row(result) is some(saved) and fixed_in is some(fix) {
+    every version in draft.facts {
+      if is_report_since(version, fix) {
+        any fact in saved.facts { is_still_broken_for(draft, fix, version, fact) }
+      }
+    }
+  }
+
+  // However such a report is worded, it's shown and notified unless that fact was reported before.
+  claim if succeeds and state.comments.row(result) is some(saved) and fixed_in is some(fix) {
+    every version in draft.facts {
+      if is_report_since(version, fix)
+          and not was_reported(old state.comments, issue_number, version, fix) {
+        not folding.is_folded(state.comments, result, saved)
+          and state.notifications.row(state.last_notification)?.comment == result
+      }
+    }
   }
 
   // A mention of `still_broken` counts as prose, and so does a quote from outside the thread.

@@ -50,4 +50,19 @@ fn label_rank(label: Str) -> (Bool, u64, Text) {
   if label.to_u64() is some(number) { (false, number, "") } else { (true, 0, label) }
 }
 
-pub fn Version.is_at_least(self, other: Version) -> Bool { @rank() >= other.rank() }
+pub fn Version.is_at_least(self, other: Version) -> Bool {
+  // The first number that differs decides.
+  claim if @major != other.major {
+    result == (@major > other.major)
+  } else if @minor != other.minor {
+    result == (@minor > other.minor)
+  } else if @patch != other.patch {
+    result == (@patch > other.patch)
+  } else if @prerelease.is_empty() or other.prerelease.is_empty() {
+    result == @prerelease.is_empty()  // A release comes after its own prereleases.
+  }
+
+  claim if self == other { result }
+
+  @rank() >= other.rank()
+}

@@ -101,7 +101,7 @@ pub State is saved_state.Stored {
 
   fn rules(before: State, after: State, edit tx: Tx) {
     // A new table won't compile until it's listed here.
-    State { issues, comments, contents, notifications, last_notification: _, last_read } = after
+    State { issues, comments, contents, notifications, last_notification, last_read } = after
     is_maintainer = tx.role >= access.maintainer_role
 
     issues_stay = issues.all_changes(before.issues, (_, _, issue) => issue is not none)
@@ -120,6 +120,17 @@ pub State is saved_state.Stored {
       comments.all_new_values(before.comments, comment => comment.author.id, id => id == tx.user_id)
     kept_true_author = tx.keeps_rule("nobody comments in another's name", true_author)
     proved require kept_true_author
+
+    counts_up = issues.all_changes(
+      before.issues,
+      (number, _, _) => last_comment_of(after, number) >= last_comment_of(before, number),
+    )
+      and comments.all_changes(before.comments, ((issue, number), was, _) => {
+        was is not none or last_comment_of(before, issue) < number <= last_comment_of(after, issue)
+      })
+
+    kept_counts_up = tx.keeps_rule("a new comment's number is the highest so far", counts_up)
+    proved require kept_counts_up
 
     deleted_by_right = comments.all_changes(before.comments, (_, was, now) => {
       now is not none or was?.author.id == tx.user_id or is_maintainer
@@ -158,14 +169,59 @@ pub State is saved_state.Stored {
       )
     tx.guard_rule("a notification goes with its comment", no_stray_news)
 
+    // A maintainer's place is a number, so they would miss a notification that's saved below it.
+    news_comes_last = last_notification >= before.last_notification
+      and notifications.all_changes(before.notifications, (number, _, now) => {
+        now is none or before.last_notification < number <= last_notification
+      })
+
+    kept_news_comes_last =
+      tx.keeps_rule("a notification gets a new number, and never changes", news_comes_last)
+    proved require kept_news_comes_last
+
     own_place = last_read.all_changes(before.last_read, (id, _, _) => id == tx.user_id)
     kept_own_place = tx.keeps_rule("nobody marks another's notifications as read", own_place)
     proved require kept_own_place
 
     // A maintainer can still answer in a thread that others have filled.
     if not is_maintainer { guard_quotas(before, after, edit tx) }
+
+    // These are proved, and aren't checked as the server runs.
+    if not tx.skips_proof {
+      proved require if is_numbered(before) {
+        is_numbered(after) and adds_at_the_end(before, after)
+      }
+    }
   }
 }
+
+fn last_comment_of(state: State, issue: Int) -> Int { state.issues.get(issue)?.last_comment else 0 }
+
+// Whether no comment's number is above its issue's `last_comment`.
+pub spec fn is_numbered(state: State) -> Bool {
+  every id: CommentId {
+    if state.comments.row(id) is not none {
+      state.issues.row(id.0) is some(issue) and id.1 <= issue.last_comment
+    }
+  }
+}
+
+// Whether each new comment has a higher number than all those that its thread already had. That's
+// why a lower number can stand for "earlier" in the claims on folding.
+spec fn adds_at_the_end(before: State, after: State) -> Bool {
+  every new: CommentId {
+    every other: CommentId {
+      if before.comments.row(new) is none
+          and after.comments.row(new) is not none
+          and before.comments.row(other) is not none
+          and other.0 == new.0 {
+        other.1 < new.1
+      }
+    }
+  }
+}
+
+pub proof fn new_state_is_numbered() { claim is_numbered(State {}) }
 
 // A request may break these rules, and then gets 409 with the message.
 fn guard_quotas(before: State, after: State, edit tx: Tx) {

@@ -25,6 +25,27 @@ test "nobody comments in another's name" {
   expect not is_allowed("mia", state => post_by(edit state, "bo", "+1"))
 }
 
+// Saves Bo's reply again under another number.
+fn copy_reply(edit state: State, number: Int) {
+  state.comments.put((1, number), state.comments.get((1, 2)) else panic("Bo has agreed"))
+  state.contents.put((1, number), state.contents.get((1, 2)) else panic("Bo has agreed"))
+}
+
+fn set_last_comment(edit state: State, number: Int) {
+  _ = state.issues.update(1, issue => { issue.last_comment = number })
+}
+
+test "a new comment's number is the highest so far" {
+  number = each(0, 3, 4)
+  allowed = is_allowed("bo", state => {
+    copy_reply(edit state, number)
+    set_last_comment(edit state, 3)
+  })
+
+  expect allowed == (number == 3)
+  expect not is_allowed("mia", state => set_last_comment(edit state, 1))
+}
+
 test "only its author or a maintainer deletes a comment" {
   name = each("ann", "bo", "mia")
   allowed = is_allowed(name, state => {
@@ -56,11 +77,27 @@ test "a comment changes only when a maintainer unfolds it" {
 
 test "a notification goes with its comment" {
   stray = Notification { comment: (1, 3), cause: :posted, new_facts: [], at: Moment.epoch() }
-  expect not is_allowed("mia", state => state.notifications.put(2, stray))
+  expect not is_allowed("mia", state => {
+    state.notifications.put(2, stray)
+    state.last_notification = 2
+  })
+
   expect not is_allowed("mia", state => {
     state.comments.remove((1, 1))
     state.contents.remove((1, 1))
   })
+}
+
+test "a notification gets a new number, and never changes" {
+  number = each(0, 1, 2, 3)
+  news = Notification { comment: (1, 2), cause: :posted, new_facts: [], at: Moment.epoch() }
+  allowed = is_allowed("mia", state => {
+    state.notifications.put(number, news)
+    state.last_notification = 2
+  })
+
+  expect allowed == (number == 2)
+  expect not is_allowed("mia", state => { state.last_notification = 0 })
 }
 
 test "nobody marks another's notifications as read" {

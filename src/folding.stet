@@ -44,11 +44,58 @@ pub fn new_facts(comments: Comments, id: CommentId, comment: Comment) -> List<Fa
   comment.facts.filter(fact => is_new(comments, id, fact))
 }
 
+// Whether `heir` came after `deleted`, and is the first with a fact that they both had.
+pub spec fn inherits(
+  comments: Comments,
+  id: CommentId,
+  deleted: Comment,
+  heir: CommentId,
+  fact: Fact,
+) -> Bool {
+  heir.0 == id.0
+    and heir.1 > id.1
+    and deleted.facts.any(own => own == fact or own.as_mention() == fact)
+    and comments.row(heir) is some(comment)
+    and comment.facts.has(fact)
+    and is_unseen(comments, heir, fact)
+}
+
 // The comments that have become the first with a fact now that `deleted` is gone from `id`, in the
 // thread's order, each with those facts.
 pub fn heirs(comments: Comments, id: CommentId, deleted: Comment) -> List<(CommentId, List<Fact>)> {
+  claim every entry in result {
+    not entry.1.is_empty() and every fact: Fact {
+      entry.1.has(fact) == inherits(comments, id, deleted, entry.0, fact)
+    }
+  }
+
+  claim every heir: CommentId {
+    every fact: Fact {
+      if inherits(comments, id, deleted, heir, fact) {
+        any entry in result { entry.0 == heir }
+      }
+    }
+  }
+
+  claim every j in 0..result.size {
+    every i in 0..j { result[i].0 != result[j].0 }
+  }
+
+  lost = Set.of(deleted.facts + deleted.facts.map(Fact.as_mention)).keys()
+  prove every fact: Fact {
+    lost.has(fact) == deleted.facts.any(own => own == fact or own.as_mention() == fact)
+  }
+
   var gained = Map<CommentId, List<Fact>>()
-  for fact in Set.of(deleted.facts + deleted.facts.map(Fact.as_mention)) {
+  for at, fact in lost {
+    invariant every _, facts in gained { not facts.is_empty() }
+    invariant every heir: CommentId {
+      every other: Fact {
+        is_listed(gained, heir, other)
+          == (lost[..at].has(other) and inherits(comments, id, deleted, heir, other))
+      }
+    }
+
     first = first_with(comments, id.0, fact) else continue
     next = comments.get(first) else panic("the index has just found it")
 
@@ -57,6 +104,10 @@ pub fn heirs(comments: Comments, id: CommentId, deleted: Comment) -> List<(Comme
   }
 
   gained.map((heir, facts) => (heir, facts)).sorted_by(((heir, _)) => heir)
+}
+
+spec fn is_listed(gained: Map<CommentId, List<Fact>>, heir: CommentId, fact: Fact) -> Bool {
+  gained.get(heir) is some(facts) and facts.has(fact)
 }
 
 // Why a comment is shown. The first that applies is given.

@@ -251,15 +251,110 @@ pub fn delete(edit state: State, id: CommentId, now: Moment) {
     }
   }
 
+  // Each comment that's promoted gets one new notification, which lists the facts that it gained.
+  spec last = old state.last_notification
+  claim every heir: CommentId {
+    every fact: Fact {
+      if gains(old state.comments, state.comments, heir, fact) {
+        any number: Int {
+          last < number <= state.last_notification
+            and state.notifications.row(number)?.comment == heir
+        }
+      }
+    }
+  }
+
+  claim every j in last + 1..state.last_notification + 1 {
+    every i in last + 1..j {
+      state.notifications.row(i)?.comment != state.notifications.row(j)?.comment
+    }
+  }
+
+  // No other comment gets one, and only the deleted comment loses any.
+  claim if succeeds {
+    every number: Int {
+      was = (old state).notifications.row(number)
+      row = state.notifications.row(number)
+      if last < number <= state.last_notification {
+        row is some(news) and tells_of_promotion(old state.comments, state.comments, news)
+      } else {
+        row == if was?.comment == id { none } else { was }
+      }
+    }
+  }
+
   deleted = error.found(state.comments.get(id))
   state.comments.remove(id)
   state.contents.remove(id)
-  for number in state.notifications.all_with_key(it => it.comment, id).keys() {
-    state.notifications.remove(number)
+  withdraw_notifications(edit state, id)
+
+  prove every heir: CommentId {
+    every fact: Fact {
+      folding.inherits(state.comments, id, deleted, heir, fact)
+        == gains(old state.comments, state.comments, heir, fact)
+    }
   }
 
-  for (heir, new_facts) in folding.heirs(state.comments, id, deleted) {
+  notify_of_heirs(edit state, folding.heirs(state.comments, id, deleted), now)
+}
+
+fn withdraw_notifications(edit state: State, id: CommentId) {
+  claim every number: Int {
+    was = (old state).notifications.row(number)
+    state.notifications.row(number) == if was?.comment == id { none } else { was }
+  }
+
+  numbers = state.notifications.all_with_key(it => it.comment, id).keys()
+  prove every number: Int {
+    numbers.has(number) == (state.notifications.row(number)?.comment == id)
+  }
+
+  for at, gone in numbers {
+    invariant every number: Int {
+      state.notifications.row(number)
+        == if numbers[..at].has(number) { none } else { (old state).notifications.row(number) }
+    }
+
+    state.notifications.remove(gone)
+  }
+}
+
+fn notify_of_heirs(edit state: State, heirs: [(CommentId, List<Fact>)], now: Moment) {
+  claim has_news_of(old state, state, heirs)
+
+  for at, (heir, new_facts) in heirs {
+    invariant has_news_of(old state, state, heirs[..at])
+
     notify(edit state, Notification { comment: heir, cause: :promoted, new_facts, at: now })
+  }
+}
+
+// Whether a change has added a notification for each heir in turn, and touched no other.
+spec fn has_news_of(before: State, after: State, heirs: [(CommentId, List<Fact>)]) -> Bool {
+  first = before.last_notification + 1
+  after.last_notification == before.last_notification + heirs.size and every number: Int {
+    if first <= number <= after.last_notification {
+      after.notifications.row(number) is some(news)
+        and news.cause is :promoted
+        and news.comment == heirs[number - first].0
+        and news.new_facts == heirs[number - first].1
+    } else {
+      after.notifications.row(number) == before.notifications.row(number)
+    }
+  }
+}
+
+// Whether a change has left a comment as the first with one of its facts. That's a promotion.
+spec fn gains(before: Comments, after: Comments, id: CommentId, fact: Fact) -> Bool {
+  after.row(id) is some(comment)
+    and comment.facts.has(fact)
+    and folding.is_unseen(after, id, fact)
+    and not folding.is_unseen(before, id, fact)
+}
+
+spec fn tells_of_promotion(before: Comments, after: Comments, news: Notification) -> Bool {
+  news.cause is :promoted and not news.new_facts.is_empty() and every fact: Fact {
+    news.new_facts.has(fact) == gains(before, after, news.comment, fact)
   }
 }
 

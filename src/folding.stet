@@ -19,6 +19,14 @@ pub spec fn is_unseen(comments: Comments, id: CommentId, fact: Fact) -> Bool {
   }
 }
 
+// Whether a change has left a comment as the first with one of its facts. That's a promotion.
+pub spec fn gains(before: Comments, after: Comments, id: CommentId, fact: Fact) -> Bool {
+  after.row(id) is some(comment)
+    and comment.facts.has(fact)
+    and is_unseen(after, id, fact)
+    and not is_unseen(before, id, fact)
+}
+
 // The first comment of a thread that contains a fact.
 pub fn first_with(comments: Comments, issue: Int, fact: Fact) -> CommentId? {
   claim if result is some(first) { first.0 == issue and contains(comments, first, fact) }

@@ -3,6 +3,7 @@ import server/saved_state { Tx }
 import server/store
 import ./access
 import ./fact { Fact, FactKey }
+import ./invariants
 import ./reading/comment_text { Parts }
 import ./version { Version }
 
@@ -188,40 +189,18 @@ pub State is saved_state.Stored {
 
     // These are proved, and aren't checked as the server runs.
     if not tx.skips_proof {
-      proved require if is_numbered(before) {
-        is_numbered(after) and adds_at_the_end(before, after)
+      proved require if invariants.is_numbered(before) {
+        invariants.is_numbered(after) and invariants.adds_at_the_end(before, after)
+      }
+
+      proved require if invariants.is_numbered(before) and invariants.has_right_news(before) {
+        invariants.has_right_news(after)
       }
     }
   }
 }
 
 fn last_comment_of(state: State, issue: Int) -> Int { state.issues.get(issue)?.last_comment else 0 }
-
-// Whether no comment's number is above its issue's `last_comment`.
-pub spec fn is_numbered(state: State) -> Bool {
-  every id: CommentId {
-    if state.comments.row(id) is not none {
-      state.issues.row(id.0) is some(issue) and id.1 <= issue.last_comment
-    }
-  }
-}
-
-// Whether each new comment has a higher number than all those that its thread already had. That's
-// why a lower number can stand for "earlier" in the claims on folding.
-spec fn adds_at_the_end(before: State, after: State) -> Bool {
-  every new: CommentId {
-    every other: CommentId {
-      if before.comments.row(new) is none
-          and after.comments.row(new) is not none
-          and before.comments.row(other) is not none
-          and other.0 == new.0 {
-        other.1 < new.1
-      }
-    }
-  }
-}
-
-pub proof fn new_state_is_numbered() { claim is_numbered(State {}) }
 
 // A request may break these rules, and then gets 409 with the message.
 fn guard_quotas(before: State, after: State, edit tx: Tx) {

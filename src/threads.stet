@@ -1,7 +1,8 @@
 // The changes that can be made to a thread.
 import error
 import ./fact { Fact, Facts, Stance }
-import ./folding
+import ./folding { gains }
+import ./invariants { adds_something, has_right_news, is_notified, is_numbered }
 import ./quoting
 import ./reading/comment_text { Stock }
 import ./state {
@@ -183,16 +184,23 @@ pub fn post(
 
   // Maintainers are notified if it adds something, and only then.
   claim if succeeds and state.comments.row(result) is some(saved) {
-    adds_something = origin is :opening
-      or saved.has_prose
-      or any fact in saved.facts { folding.is_unseen(state.comments, result, fact) }
-    if adds_something {
-      state.last_notification > old state.last_notification
-        and state.notifications.row(state.last_notification)?.comment == result
+    if adds_something(state.comments, result) {
+      state.last_notification == old state.last_notification + 1
+        and (old state).notifications.row(state.last_notification) is none
+        and state.notifications.differs_only_at(old state.notifications, state.last_notification)
+        and state.notifications.row(state.last_notification) is some(news)
+        and news.comment == result
+        and news.cause is :posted
+        and every fact: Fact {
+          news.new_facts.has(fact)
+            == (saved.facts.has(fact) and folding.is_unseen(state.comments, result, fact))
+        }
     } else {
       identical(state.notifications, old state.notifications)
     }
   }
+
+  claim if is_numbered(old state) and has_right_news(old state) { has_right_news(state) }
 
   var issue = error.found(state.issues.get(issue_number))
   issue.last_comment += 1
@@ -218,6 +226,34 @@ pub fn post(
     notify(edit state, Notification { comment: id, cause: :posted, new_facts, at: now })
   }
 
+  prove if fixed_in is some(fix) {
+    every version in draft.facts {
+      if is_report_since(version, fix)
+          and not was_reported(old state.comments, issue_number, version, fix) {
+        comment.has_prose
+          or any fact in comment.facts { folding.is_unseen(state.comments, id, fact) }
+      }
+    }
+  }
+
+  // It comes last in its thread, so it takes no fact from another comment.
+  prove if is_numbered(old state) {
+    every other: CommentId {
+      other == id
+        or adds_something(state.comments, other) == adds_something(old state.comments, other)
+    }
+  } by {
+    invariants.last_takes_nothing(old state.comments, state.comments, id)
+  }
+
+  prove every other: CommentId {
+    other == id or is_notified(state, other) == is_notified(old state, other)
+  }
+
+  prove if has_right_news(old state) {
+    is_notified(state, id) == adds_something(state.comments, id)
+  }
+
   id
 }
 
@@ -229,6 +265,7 @@ fn notify(edit state: State, take notification: Notification) {
 pub fn unfold(edit state: State, id: CommentId) {
   claim succeeds == ((old state).comments.row(id) is not none)
   claim if succeeds { state.comments.row(id)?.is_unfolded == true }
+  claim if has_right_news(old state) { has_right_news(state) }
 
   if not state.comments.update(id, comment => { comment.is_unfolded = true }) {
     fail error.not_found()
@@ -274,14 +311,18 @@ pub fn delete(edit state: State, id: CommentId, now: Moment) {
   claim if succeeds {
     every number: Int {
       was = (old state).notifications.row(number)
-      row = state.notifications.row(number)
+      kept = if was?.comment == id { none } else { was }
       if last < number <= state.last_notification {
-        row is some(news) and tells_of_promotion(old state.comments, state.comments, news)
+        kept is none
+          and state.notifications.row(number) is some(news)
+          and tells_of_promotion(old state.comments, state.comments, news)
       } else {
-        row == if was?.comment == id { none } else { was }
+        state.notifications.row(number) == kept
       }
     }
   }
+
+  claim if has_right_news(old state) { has_right_news(state) }
 
   deleted = error.found(state.comments.get(id))
   state.comments.remove(id)
@@ -296,6 +337,13 @@ pub fn delete(edit state: State, id: CommentId, now: Moment) {
   }
 
   notify_of_heirs(edit state, folding.heirs(state.comments, id, deleted), now)
+
+  proof invariants.deleting_only_promotes(old state.comments, state.comments, id)
+  prove every other: CommentId {
+    is_notified(state, other)
+      == ((other != id and is_notified(old state, other))
+        or any fact: Fact { gains(old state.comments, state.comments, other, fact) })
+  }
 }
 
 fn withdraw_notifications(edit state: State, id: CommentId) {
@@ -334,7 +382,8 @@ spec fn has_news_of(before: State, after: State, heirs: [(CommentId, List<Fact>)
   first = before.last_notification + 1
   after.last_notification == before.last_notification + heirs.size and every number: Int {
     if first <= number <= after.last_notification {
-      after.notifications.row(number) is some(news)
+      before.notifications.row(number) is none
+        and after.notifications.row(number) is some(news)
         and news.cause is :promoted
         and news.comment == heirs[number - first].0
         and news.new_facts == heirs[number - first].1
@@ -342,14 +391,6 @@ spec fn has_news_of(before: State, after: State, heirs: [(CommentId, List<Fact>)
       after.notifications.row(number) == before.notifications.row(number)
     }
   }
-}
-
-// Whether a change has left a comment as the first with one of its facts. That's a promotion.
-spec fn gains(before: Comments, after: Comments, id: CommentId, fact: Fact) -> Bool {
-  after.row(id) is some(comment)
-    and comment.facts.has(fact)
-    and folding.is_unseen(after, id, fact)
-    and not folding.is_unseen(before, id, fact)
 }
 
 spec fn tells_of_promotion(before: Comments, after: Comments, news: Notification) -> Bool {

@@ -5,7 +5,7 @@ import server/http { Anyone, Request }
 import server/verbs { Verbs }
 import ./folding
 import ./paging { Page }
-import ./state { database, Issue, State }
+import ./state { database, Issue }
 import ./tally { Report }
 import ./version { Version }
 
@@ -28,7 +28,7 @@ data TableView is Json {
 fn show_table(_: Anyone, request: Request, issue: Int, wanted: paging.Wanted) -> TableView {
   database.read(request, state => {
     found = error.found(state.issues.get(issue))
-    reports = reports_in(state, issue)
+    reports = tally.reports_in(state.comments, issue)
     page = paging.of_names(tally.versions(reports), wanted)
 
     var folded_comments = 0
@@ -46,10 +46,6 @@ fn show_table(_: Anyone, request: Request, issue: Int, wanted: paging.Wanted) ->
       },
     }
   })
-}
-
-fn reports_in(state: State, issue: Int) -> List<Report> {
-  state.comments.all().under(issue).filter_map(row => tally.report_of(row.value()))
 }
 
 fn row_of(issue: Issue, reports: [Report], version: Text) -> Row {
@@ -77,7 +73,8 @@ fn list_people(_: Anyone, request: Request, issue: Int, place: Place) -> People 
   database.read(request, state => {
     if not state.issues.has(issue) { fail error.not_found() }
     People {
-      people: tally.affected(reports_in(state, issue), place.version, place.platform).keys(),
+      people: tally.affected(tally.reports_in(state.comments, issue), place.version, place.platform)
+        .keys(),
     }
   })
 }

@@ -1,7 +1,7 @@
 // Works out who is affected, on which versions and platforms. Like folding, this isn't stored, so
 // it always matches the comments that exist.
-import ./fact { Kind }
-import ./state { Comment }
+import ./fact { Fact, Kind }
+import ./state { Comment, Comments }
 import ./version { Version }
 
 // The row or the column of those who named no version or no platform.
@@ -14,7 +14,13 @@ pub data Report { person: Text, versions: List<Text>, platforms: List<Text> }
 pub fn report_of(comment: Comment) -> Report? {
   // No comment that could be folded is left out of the table.
   claim if comment.origin is :member and not comment.has_prose { result is not none }
-  claim if result is some(report) { report.person == comment.author.name }
+  claim (result is not none) == is_counted(comment)
+  claim if result is some(report) {
+    report.person == comment.author.name and every name: Text {
+      report.versions.has(name) == is_under(comment, :version, name)
+        and report.platforms.has(name) == is_under(comment, :platform, name)
+    }
+  }
 
   is_affected = match comment.origin {
     :opening => true
@@ -31,9 +37,94 @@ pub fn report_of(comment: Comment) -> Report? {
   }
 }
 
+// Whether a comment puts its author in the table at all.
+spec fn is_counted(comment: Comment) -> Bool {
+  reports_something = any fact in comment.facts { fact.stance is :reported }
+  comment.origin is :opening
+    or comment.agrees
+    or (comment.origin is :member and (reports_something or not comment.has_prose))
+}
+
+// Whether a comment belongs in the row or the column that has this name.
+spec fn is_under(comment: Comment, kind: Kind, name: Text) -> Bool {
+  if any fact in comment.facts { fact.kind == kind and fact.stance is :reported } {
+    any fact in comment.facts {
+      fact.kind == kind and fact.stance is :reported and fact.name == name
+    }
+  } else {
+    name == unspecified
+  }
+}
+
 fn reported(comment: Comment, kind: Kind) -> List<Text> {
   facts = comment.facts.filter(fact => fact.kind == kind and fact.stance is :reported)
   if facts.is_empty() { [unspecified] } else { facts.map(fact => fact.name) }
+}
+
+// The reports that a thread's comments make, folded or not.
+pub fn reports_in(comments: Comments, issue: Int) -> List<Report> {
+  claim every report in result {
+    any number: Int {
+      comments.row((issue, number)) is some(comment) and report_of(comment) == report
+    }
+  }
+
+  claim every number: Int {
+    if comments.row((issue, number)) is some(comment) and report_of(comment) is some(report) {
+      result.has(report)
+    }
+  }
+
+  var reports = List<Report>()
+  for row in comments.all().under(issue) {
+    invariant every report in reports {
+      any number: Int {
+        comments.row((issue, number)) is some(comment) and report_of(comment) == report
+      }
+    }
+
+    invariant every number: Int {
+      if comments.row((issue, number)) is some(comment) and report_of(comment) is some(report) {
+        reports.has(report) or _rest.rows_left().has((issue, number))
+      }
+    }
+
+    prove row.key().0 == issue and comments.row((issue, row.key().1)) == row.value()
+    reports.push(report_of(row.value()) else continue)
+  }
+
+  reports
+}
+
+// From the saved comments to the table: a person is in a cell, a row, a column or the total just if
+// one of their comments in that thread belongs there.
+pub proof fn table_matches_thread(
+  comments: Comments,
+  issue: Int,
+  version: Text?,
+  platform: Text?,
+  person: Text,
+) {
+  claim affected(reports_in(comments, issue), version, platform).has(person) == any number: Int {
+    comments.row((issue, number)) is some(comment)
+      and comment.author.name == person
+      and is_counted(comment)
+      and (if version is some(name) { is_under(comment, :version, name) })
+      and (if platform is some(name) { is_under(comment, :platform, name) })
+  }
+}
+
+// A mention, such as an unticked box, neither puts anyone in the table nor moves them in it.
+pub proof fn mentions_count_for_nothing(
+  comment: Comment,
+  mention: Fact,
+  at: Size,
+  with_mention: Comment,
+) {
+  require mention.stance is :mentioned and at <= comment.facts.size
+  require with_mention.facts == comment.facts[..at] + [mention] + comment.facts[at..]
+  require with_mention == Comment { ..comment, facts: with_mention.facts }
+  claim report_of(with_mention) == report_of(comment)
 }
 
 // Who has reported a version and a platform in one comment. None stands for any.

@@ -60,6 +60,20 @@ fn row_of(issue: Issue, reports: [Report], version: Text) -> Row {
 }
 
 fn cells(reports: [Report], version: Text?) -> List<Cell> {
+  // Each platform with anyone in it is listed once, with how many different people that is.
+  claim if tally.row(reports, version) returns row {
+    (every cell in result {
+      row.get(cell.platform) is some(people) and cell.people == people.size
+    })
+      and every platform, _ in row {
+        any cell in result { cell.platform == platform }
+      }
+  }
+
+  claim every j in 0..result.size {
+    every i in 0..j { result[i].platform != result[j].platform }
+  }
+
   counted =
     tally.row(reports, version).map((platform, people) => Cell { platform, people: people.size })
   counted.sorted_by(cell => (-cell.people, cell.platform[..]))

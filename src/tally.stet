@@ -205,10 +205,28 @@ spec fn is_in(cells: Map<Text, Set<Text>>, platform: Text, person: Text) -> Bool
 
 // The table's rows, with the newest version first and `unspecified` last.
 pub fn versions(reports: [Report]) -> List<Text> {
+  claim every name: Text {
+    result.has(name) == any report in reports { report.versions.has(name) }
+  }
+
   var names = Set<Text>()
-  for report in reports { names.extend(report.versions) }
+  for at, report in reports {
+    invariant every name: Text {
+      names.has(name) == any done in reports[..at] { done.versions.has(name) }
+    }
+
+    names.extend(report.versions)
+  }
 
   ranked = names.filter(name => name != unspecified).map(name => (Version.named(name).rank(), name))
+  prove every name: Text {
+    (names.has(name) and name != unspecified) == any entry in ranked { entry.1 == name }
+  }
+
   newest_first = ranked.sorted().reversed().map(((_, name)) => name)
+  prove every name: Text {
+    newest_first.has(name) == (names.has(name) and name != unspecified)
+  }
+
   if names.has(unspecified) { newest_first + [unspecified] } else { newest_first }
 }

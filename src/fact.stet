@@ -18,6 +18,11 @@ pub Fact is Json
 // One comment's facts.
 pub type Facts = List<Fact> where it.size <= 64
 
+// Whether these could all come from a comment's text. `still_broken` depends on its issue too.
+pub spec fn are_textual(facts: [Fact]) -> Bool {
+  every fact in facts { fact.kind is not :still_broken }
+}
+
 pub fn Fact.as_mention(self) -> Fact { Fact { ..self, stance: :mentioned } }
 
 // What a fact is found by, within one issue's thread.

@@ -1,6 +1,6 @@
 // Separates a comment into stock agreement, quoted text, facts, error traces and remaining prose.
 import json { Json }
-import ../fact { Fact }
+import ../fact { Fact, are_textual }
 import ./checklist { is_unticked, unticked_text, without_tick }
 import ./sentences
 import ./traces
@@ -30,8 +30,26 @@ pub data Reading {
 // Each fact is listed once, and as reported if any part of the comment reports it. `library` is the
 // name of the library that the threads are about, or "".
 pub fn separate(body: Str, library: Str) -> Reading {
+  claim are_textual(result.facts)
+
+  // A quote reports nothing and agrees with nothing, and none of the writer's own reports is lost.
+  claim if read_lines(body.lines().map(without_tick), library) returns own {
+    result.agrees == own.agrees
+      and result.stock == own.stock
+      and result.parts == own.parts
+      and every fact: Fact {
+        if fact.stance is :reported { result.facts.has(fact) == own.facts.has(fact) }
+      }
+  }
+
   var reading = read_lines(body.lines().map(without_tick), library)
+  spec before = reading
   for quote in reading.parts.quotes {
+    invariant are_textual(reading.facts)
+    invariant every fact: Fact {
+      if fact.stance is :reported { reading.facts.has(fact) == before.facts.has(fact) }
+    }
+
     quoted = read_lines(quote.lines().map(innermost), library)
     reading.facts += quoted.facts.map(Fact.as_mention)
     reading.quoted_prose += quoted.parts.prose
@@ -44,8 +62,12 @@ pub fn separate(body: Str, library: Str) -> Reading {
 
 // Reads the writer's own text, and sets the quotes aside.
 fn read_lines(lines: [Str], library: Str) -> Reading {
+  claim are_textual(result.facts)
+
   var reading = Reading {}, rest = lines
   while rest.first() is some(line) {
+    invariant are_textual(reading.facts)
+
     if opening_fence(line) is some(fence) {
       code = leading(rest[1..], next => next.trim() != fence)
       reading.add_code(code, library)
@@ -123,6 +145,8 @@ fn find_error(line: Str) -> (Str, Str, Str)? {
 // A code block is one trace if it has an error in it. Otherwise it's prose, unless it only lists
 // versions and platforms. Its unticked items are read apart from the rest.
 fn Reading.add_code(edit self, block: [Str], library: Str) {
+  claim if are_textual(old @facts) { are_textual(@facts) }
+
   lines = block.filter(line => not is_unticked(line))
   if lines.any(line => find_error(line.trim()) is not none) {
     @add_trace(lines.join("\n"))
@@ -137,6 +161,10 @@ fn Reading.add_code(edit self, block: [Str], library: Str) {
 
 // Whatever an unticked item says, it isn't what its writer is saying.
 fn Reading.add_unticked(edit self, line: Str, library: Str) {
+  claim if are_textual(old @facts) { are_textual(@facts) }
+  claim every fact in @facts { (old @facts).has(fact) or fact.stance is :mentioned }
+  claim @agrees == old @agrees and identical(@stock, old @stock)
+
   for text in sentences.split(line) {
     @parts.prose.push(text)
     @facts += sentences.read(text, library).facts.map(Fact.as_mention)
@@ -149,6 +177,8 @@ fn Reading.add_trace(edit self, take text: Text) {
 }
 
 fn Reading.add_sentences(edit self, line: Str, library: Str) {
+  claim if are_textual(old @facts) { are_textual(@facts) }
+
   for text in sentences.split(line) {
     sentence = sentences.read(text, library)
     if sentence.is_stock {

@@ -1,5 +1,5 @@
 // Reads one sentence of a comment: whether it's stock, and which facts it states.
-import ../fact { Fact, Kind }
+import ../fact { Fact, Kind, are_textual }
 import ../version { Version }
 import ./vocabulary
 
@@ -22,6 +22,8 @@ pub fn split(line: Str) -> List<Str> {
 
 // `library` is the name of the library that the threads are about, or "" if that isn't known.
 pub fn read(text: Str, library: Str) -> Sentence {
+  claim are_textual(result.facts)
+
   terms = terms_of(vocabulary.words_of(text), vocabulary.words_of(library))
   clauses = terms.split_where(term => term is :pause).list()
   var tones = clauses.map(tone_of)
@@ -31,8 +33,12 @@ pub fn read(text: Str, library: Str) -> Sentence {
   // start it takes the next, as in "on Chrome, it works".
   var facts = List<Fact>(), tone = tones.filter_map(own => own).first() else Tone.agreeing
   for at, clause in clauses {
+    invariant are_textual(facts)
+
     tone = tones[at] else tone
     for term in clause {
+      invariant are_textual(facts)
+
       :facts(named) = term else continue
       facts += named.map(fact => if tone is :doubting { fact.as_mention() } else { fact })
     }
@@ -53,6 +59,10 @@ fn tone_of(clause: [Term]) -> Tone? {
 }
 
 fn terms_of(words: [Text], library: [Text]) -> List<Term> {
+  claim every term in result {
+    if term is :facts(facts) { are_textual(facts) }
+  }
+
   var terms = List<Term>(), at = 0
   while at < words.size {
     (term, size) = first_term(words[at..], library, follows_unknown: terms.last() == :unknown)
@@ -66,6 +76,7 @@ fn terms_of(words: [Text], library: [Text]) -> List<Term> {
 // Returns the term that `words` begins with, and how many words it takes.
 fn first_term(words: [Text], library: [Text], follows_unknown: Bool) -> (Term, Size) {
   require not words.is_empty()
+  claim if result.0 is :facts(facts) { are_textual(facts) }
 
   if not library.is_empty() and words.first_items(library.size) == library {
     return (:filler, library.size)

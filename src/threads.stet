@@ -175,7 +175,8 @@ pub fn post(
       fact.kind is :still_broken and fact.stance is :mentioned
     }
 
-    if not draft.content.parts.prose.is_empty() or mentions_still_broken {
+    quotes_outside = not quoting.has_all(old state, issue_number, draft.quoted_prose)
+    if not draft.content.parts.prose.is_empty() or mentions_still_broken or quotes_outside {
       saved.has_prose
     } else {
       not saved.has_prose or not draft.quoted_prose.is_empty()

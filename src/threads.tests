@@ -1,4 +1,4 @@
-// Compares a thread with a plain model, from each comment's text to the notifications and the
+// Compares two threads with a plain model, from each comment's text to the notifications and the
 // table. Unlike the code, the model stores which comments are shown, and calls none of it.
 import ./samples { open_by, post_by }
 import ./tally
@@ -12,16 +12,18 @@ table Subject | written: Str {
 }
 
 // How a comment begins. Only the first says in the writer's own stock words that they have the bug.
-table Opener    | written: Str {
-  me_too        | "Me too"
-  thanks        | "Hi, thanks!"
-  asks_for_news | "Any ETA"
-  asks_if_same  | "Same here?"
-  quotes_me_too | "> Me too"
-  tells_a_story | "I had the same trouble"
+table Opener    | written: Str             | agrees: Bool {
+  me_too        | "Me too"                 | true
+  thanks        | "Hi, thanks!"            | false
+  asks_for_news | "Any ETA"                | false
+  asks_if_same  | "Same here?"             | false
+  quotes_me_too | "> Me too"               | false
+  quotes_prose  | "> Only when zoomed"     | false
+  tells_a_story | "I had the same trouble" | true
 }
 
-type Writer = ann | bo | cy
+// Olive is a maintainer.
+type Writer = ann | bo | cy | olive
 
 data Post {
   writer: Writer,
@@ -34,7 +36,33 @@ data Post {
   has_prose: Bool,
 }
 
-type Step = post(Post) | delete(u8) | unfold(u8) | fix_in_new_version
+type IssueNumber = Int where 1 <= it <= 2
+
+// Few drawn posts have no prose, so `agree` is there to make more that could be folded.
+type Step =
+  | post(Post)
+  | agree(Writer, List<Subject>)
+  | delete(u8)
+  | unfold(u8)
+  | fix_in_old_version
+  | fix_in_new_version
+  | withdraw_fix
+
+// A step as the code takes it, once the model has picked the comment that it's about.
+type Action = post(Post) | delete(Int) | unfold(Int) | set_fix(Text?)
+
+fn Post.plain(writer: Writer, opener: Opener, reports: List<Subject>) -> Post {
+  Post {
+    writer,
+    opener,
+    reports,
+    uses_checklist: false,
+    reports_in_prose: none,
+    leaves_unticked: none,
+    quotes: none,
+    has_prose: false,
+  }
+}
 
 fn Post.body(self) -> Text {
   var lines: List<Text> = [@opener.written]
@@ -53,18 +81,30 @@ fn Post.names(self, subject: Subject) -> Bool {
   @reports.has(subject) or @reports_in_prose == subject
 }
 
-// A fact here is a text, which begins with "?" if it's only mentioned.
-data Entry { number: Int, post: Post, facts: Set<Text>, is_shown: Bool }
-data News { comment: Int, facts: Set<Text> }
+const versions: List<Subject> = [:old_version, :new_version]
+const platforms: List<Subject> = [:ios, :linux]
 
-data Model {
-  entries: List<Entry> = [],
-  news: List<News> = [],
-  last: Int = 1,
-  is_fixed: Bool = false,
+// Whether it belongs in a row or a column of the table. None stands for any.
+fn Post.is_under(self, subjects: [Subject], wanted: Text?) -> Bool {
+  name = wanted else return true
+  named = subjects.filter(subject => @names(subject))
+  if named.is_empty() {
+    name == "unspecified"
+  } else {
+    named.any(subject => subject.written == name)
+  }
 }
 
-fn Model.unseen_at(self, at: Int) -> Set<Text> {
+// A fact here is a text, which begins with "?" if it's only mentioned.
+data Entry { number: Int, post: Post, facts: Set<Text>, is_counted: Bool, is_shown: Bool }
+data News { issue: Int, comment: Int, cause: Text, facts: Set<Text> }
+
+data Thread { issue: Int, entries: List<Entry> = [], last: Int = 0, fix: Subject? = none }
+
+// The threads share only the list of notifications.
+data Model { threads: List<Thread> = [], news: List<News> = [] }
+
+fn Thread.unseen_at(self, at: Int) -> Set<Text> {
   @entries[at].facts.filter(fact => {
     not @entries[..at].any(
       earlier => earlier.facts.has(fact) or earlier.facts.has(fact.trim_prefix("?"))
@@ -72,12 +112,12 @@ fn Model.unseen_at(self, at: Int) -> Set<Text> {
   })
 }
 
-fn Model.announce(edit self, at: Int, facts: Set<Text>) {
+fn Thread.announce(edit self, at: Int, cause: Str, facts: Set<Text>, edit news: List<News>) {
   @entries[at].is_shown = true
-  @news.push(News { comment: @entries[at].number, facts })
+  news.push(News { issue: @issue, comment: @entries[at].number, cause, facts })
 }
 
-fn Model.add(edit self, new: Post) {
+fn Thread.add(edit self, new: Post, edit news: List<News>) {
   var facts = Set<Text>()
   for subject in Subject.all {
     if new.names(subject) {
@@ -89,41 +129,98 @@ fn Model.add(edit self, new: Post) {
 
   var is_prose = new.has_prose
     or new.opener is :tells_a_story
+    or (new.opener is :quotes_prose and not @entries.any(entry => entry.post.has_prose))
     or new.reports_in_prose is not none
     or new.leaves_unticked is not none
-  if @is_fixed and new.names(:new_version) {
-    if new.opener is :me_too and new.reports.has(:new_version) {
-      facts.add("2.0.0, though fixed in 2.0.0")
+  for version in versions {
+    fix = @fix else break
+    if not new.names(version) or Int(version) < Int(fix) { continue }
+
+    still_broken = "{version.written}, though fixed in {fix.written}"
+    if new.opener is :me_too and new.reports.has(version) {
+      facts.add(still_broken)
     } else {
-      facts.add("?2.0.0, though fixed in 2.0.0")
+      facts.add("?{still_broken}")
       is_prose = true
     }
   }
 
   @last += 1
-  @entries.push(Entry { number: @last, post: new, facts, is_shown: false })
+  (is_opening, is_maintainers) = (@last == 1, new.writer is :olive)
+  is_counted = is_opening
+    or new.opener.agrees
+    or (not is_maintainers and (not is_prose or Subject.all.any(subject => new.names(subject))))
+  @entries.push(Entry { number: @last, post: new, facts, is_counted, is_shown: is_maintainers })
   unseen = @unseen_at(@entries.size - 1)
-  if is_prose or not unseen.is_empty() { @announce(@entries.size - 1, unseen) }
-}
-
-fn Model.remove(edit self, gone: Int) {
-  before = copy self
-  entry = @entries.remove(gone)
-  @news.retain(news => news.comment != entry.number)
-  for at in gone..@entries.size {
-    gained = @unseen_at(at).difference(before.unseen_at(at + 1))
-    if not gained.is_empty() { @announce(at, gained) }
+  if is_opening or is_prose or not unseen.is_empty() {
+    @announce(@entries.size - 1, "posted", unseen, edit news)
   }
 }
 
-fn Model.people(self, version: Subject, platform: Subject) -> Int {
-  Writer.all.count(
-    writer => @entries.any(
-      entry => entry.post.writer == writer
-        and entry.post.names(version)
-        and entry.post.names(platform)
-    )
+fn Thread.remove(edit self, gone: Int, edit news: List<News>) {
+  before = copy self
+  entry = @entries.remove(gone)
+  news.retain(sent => (sent.issue, sent.comment) != (@issue, entry.number))
+  for at in gone..@entries.size {
+    gained = @unseen_at(at).difference(before.unseen_at(at + 1))
+    if not gained.is_empty() { @announce(at, "promoted", gained, edit news) }
+  }
+}
+
+// Returns none if the step needs a comment, and there's none left.
+fn Thread.follow(edit self, step: Step, edit news: List<News>) -> Action? {
+  match step {
+    :post(new) => {
+      @add(new, edit news)
+      :post(new)
+    }
+    :agree(writer, subjects) => @follow(:post(Post.plain(writer, :me_too, subjects)), edit news)
+    :delete(_) | :unfold(_) if @entries.is_empty() => none
+    :delete(choice) => {
+      at = Int(choice) % @entries.size
+      number = @entries[at].number
+      @remove(at, edit news)
+      :delete(number)
+    }
+    :unfold(choice) => {
+      at = Int(choice) % @entries.size
+      @entries[at].is_shown = true
+      :unfold(@entries[at].number)
+    }
+    :fix_in_old_version => @set_fix(:old_version)
+    :fix_in_new_version => @set_fix(:new_version)
+    :withdraw_fix => @set_fix(none)
+  }
+}
+
+fn Thread.set_fix(edit self, fix: Subject?) -> Action {
+  @fix = fix
+  :set_fix(fix?.written)
+}
+
+fn Thread.people(self, version: Text?, platform: Text?) -> Set<Text> {
+  counted = @entries.filter(
+    entry => entry.is_counted
+      and entry.post.is_under(versions, version)
+      and entry.post.is_under(platforms, platform)
   )
+  Set.of(counted.map(entry => copy entry.post.writer.name))
+}
+
+// The first issue is opened with no facts, so that each is still to be reported there.
+fn Model.new(second_opening: Post) -> Model {
+  var model = Model {}
+  for at, opening in [Post.plain(:ann, :tells_a_story, []), second_opening] {
+    var thread = Thread { issue: at + 1 }
+    thread.add(opening, edit model.news)
+    model.threads.push(thread)
+  }
+
+  model
+}
+
+fn Model.follow(edit self, issue: IssueNumber, step: Step) -> Action? {
+  @threads[issue - 1].follow(step, edit @news)
 }
 
 fn label(fact: Fact) -> Text {
@@ -131,52 +228,62 @@ fn label(fact: Fact) -> Text {
   if fact.stance is :mentioned { "?{name}" } else { name }
 }
 
-fn expect_same(state: State, model: Model) {
-  replies = state.comments.all().after((1, 1)).to_list()
-  expect replies.map(((id, comment)) => (id.1, not folding.is_folded(state.comments, id, comment)))
-    == model.entries.map(entry => (entry.number, entry.is_shown))
-  for entry in model.entries {
-    expect state.contents.get((1, entry.number))?.body == entry.post.body()
+// The table's rows and columns, and none for all of them together.
+const rows: List<Text?> = ["1.0.0", "2.0.0", "unspecified", none]
+const columns: List<Text?> = ["iOS", "Linux", "unspecified", none]
+
+fn expect_same_thread(state: State, thread: Thread) {
+  saved = state.comments.all().under(thread.issue).to_list()
+  expect saved.map(((id, comment)) => (id.1, not folding.is_folded(state.comments, id, comment)))
+    == thread.entries.map(entry => (entry.number, entry.is_shown))
+  expect saved.map(((_, comment)) => Set.of(comment.facts.map(label)))
+    == thread.entries.map(entry => entry.facts)
+  for entry in thread.entries {
+    expect state.contents.get((thread.issue, entry.number))?.body == entry.post.body()
   }
 
-  notifications = state.notifications.all().after(1).values()
-  expect notifications.map(sent => News {
-    comment: sent.comment.1,
-    facts: Set.of(sent.new_facts.map(label)),
-  }) == model.news
-
-  reports = replies.filter_map(((_, comment)) => tally.report_of(comment))
-  for version in [Subject.old_version, Subject.new_version] {
-    cells = tally.row(reports, version.written)
-    for platform in [Subject.ios, Subject.linux] {
-      expect (cells.get(platform.written)?.size else 0) == model.people(version, platform)
+  reports = tally.reports_in(state.comments, thread.issue)
+  for version in rows {
+    cells = tally.row(reports, version)
+    for platform in columns {
+      people = thread.people(version, platform)
+      expect tally.affected(reports, version, platform) == people
+      if platform is some(name) { expect (cells.get(name)?.size else 0) == people.size }
     }
   }
 }
 
-test "a thread agrees with a plain model" (steps: List<Step>) {
-  var state = State {}, model = Model {}
-  open_by(edit state, "ann", "The menu jumps")
-  for step in steps {
-    match step {
+fn expect_same(state: State, model: Model) {
+  for thread in model.threads { expect_same_thread(state, thread) }
+  expect state.notifications.all().values().map(sent => News {
+    issue: sent.comment.0,
+    comment: sent.comment.1,
+    cause: sent.cause.name,
+    facts: Set.of(sent.new_facts.map(label)),
+  }) == model.news
+}
+
+test "two threads agree with a plain model" (
+  second_opening: Post,
+  steps: List<(IssueNumber, Step)>,
+) {
+  var state = State {}, model = Model(second_opening)
+  for thread in model.threads {
+    opening = thread.entries[0].post
+    open_by(edit state, opening.writer.name, opening.body())
+  }
+
+  expect_same(state, model)
+  for (issue, step) in steps {
+    match model.follow(issue, step) else continue {
       :post(new) => {
-        post_by(edit state, new.writer.name, new.body())
-        model.add(new)
+        origin: Origin = if new.writer is :olive { :maintainer } else { :member }
+        post_by(edit state, new.writer.name, new.body(), issue, origin)
       }
-      :delete(_) | :unfold(_) if model.entries.is_empty() => {}
-      :delete(choice) => {
-        at = Int(choice) % model.entries.size
-        delete(edit state, (1, model.entries[at].number), Moment.epoch())
-        model.remove(at)
-      }
-      :unfold(choice) => {
-        at = Int(choice) % model.entries.size
-        unfold(edit state, (1, model.entries[at].number))
-        model.entries[at].is_shown = true
-      }
-      :fix_in_new_version => {
-        expect state.issues.update(1, issue => { issue.fixed_in = Version.parse("2.0.0") })
-        model.is_fixed = true
+      :delete(number) => delete(edit state, (issue, number), Moment.epoch())
+      :unfold(number) => unfold(edit state, (issue, number))
+      :set_fix(name) => {
+        expect state.issues.update(issue, row => { row.fixed_in = name.map(Version.named) })
       }
     }
 

@@ -1,6 +1,9 @@
 // Compares two threads with a plain model, from each comment's text to the notifications and the
 // table. Unlike the code, the model stores which comments are shown, and calls none of it.
+import json { Json }
+import server/scenarios { TestClient, anonymous, kill, start }
 import ./samples { open_by, post_by }
+import ./scenes { open_issue, sign_in_as, sign_up, with_server }
 import ./tally
 
 table Subject | written: Str {
@@ -112,6 +115,10 @@ fn Thread.unseen_at(self, at: Int) -> Set<Text> {
   })
 }
 
+fn Thread.is_fixed_in(self, version: Subject) -> Bool {
+  @fix is some(fix) and Int(version) >= Int(fix)
+}
+
 fn Thread.announce(edit self, at: Int, cause: Str, facts: Set<Text>, edit news: List<News>) {
   @entries[at].is_shown = true
   news.push(News { issue: @issue, comment: @entries[at].number, cause, facts })
@@ -134,7 +141,7 @@ fn Thread.add(edit self, new: Post, edit news: List<News>) {
     or new.leaves_unticked is not none
   for version in versions {
     fix = @fix else break
-    if not new.names(version) or Int(version) < Int(fix) { continue }
+    if not new.names(version) or not @is_fixed_in(version) { continue }
 
     still_broken = "{version.written}, though fixed in {fix.written}"
     if new.opener is :me_too and new.reports.has(version) {
@@ -289,6 +296,131 @@ test "two threads agree with a plain model" (
 
     expect_same(state, model)
   }
+}
+
+// The parts of the replies that the model knows about.
+data Listed is Json { number: Int, body: Text, folded: Bool, new_facts: List<Fact> }
+data Notified is Json { issue: Int, comment: Int, cause: Text, new_facts: List<Fact> }
+data Counted is Json { platform: Text, people: Int }
+
+data TableRow is Json {
+  version: Text,
+  supposedly_fixed: Bool,
+  people: Int,
+  platforms: List<Counted>,
+}
+
+fn expect_same_comments(thread: Thread) {
+  for folded in [false, true] {
+    page = anonymous().get("/issues/{thread.issue}/comments?folded={folded}")
+    listed = json.decode<List<Listed>>(page.json_at("items"))
+    expect listed.map(item => item.number)
+      == thread.entries.filter(entry => entry.is_shown != folded).map(entry => entry.number)
+    for item in listed {
+      at = thread.entries.find_where(entry => entry.number == item.number) else panic("it's listed")
+      expect item.folded == folded and item.body == thread.entries[at].post.body()
+      expect Set.of(item.new_facts.map(label)) == thread.unseen_at(at)
+    }
+  }
+}
+
+// A row's cells as the server orders them, with the most people first.
+fn Thread.cells(self, version: Text?) -> List<Counted> {
+  all = columns
+    .filter_map(name => name)
+    .map(platform => Counted { platform, people: @people(version, platform).size })
+  all.filter(cell => cell.people > 0).sorted_by(cell => (-cell.people, cell.platform[..]))
+}
+
+fn expect_same_table(thread: Thread) {
+  shown = anonymous().get("/issues/{thread.issue}/tally")
+  expect shown.int_at("people") == thread.people(none, none).size
+  expect shown.int_at("folded_comments") == thread.entries.count(entry => not entry.is_shown)
+  expect shown.json_at("platforms") == json.encode(thread.cells(none))
+
+  all_rows = ["2.0.0", "1.0.0", "unspecified"].map(version => TableRow {
+    version,
+    supposedly_fixed: versions.any(
+      subject => subject.written == version and thread.is_fixed_in(subject)
+    ),
+    people: thread.people(version, none).size,
+    platforms: thread.cells(version),
+  })
+
+  expect shown.json_at("versions.items") == json.encode(all_rows.filter(row => row.people > 0))
+
+  cell = anonymous().get("/issues/{thread.issue}/affected?version=2.0.0&platform=iOS")
+  expect json.decode<List<Text>>(cell.json_at("people")).sorted()
+    == thread.people("2.0.0", "iOS").keys().sorted()
+}
+
+fn inbox_of(maintainer: TestClient) -> List<News> {
+  items = json.decode<List<Notified>>(maintainer.get("/notifications?limit=200").json_at("items"))
+  items.map(item => News {
+    issue: item.issue,
+    comment: item.comment,
+    cause: item.cause,
+    facts: Set.of(item.new_facts.map(label)),
+  })
+}
+
+fn Model.is_by_olive(self, news: News) -> Bool {
+  @threads[news.issue - 1].entries.any(
+    entry => entry.number == news.comment and entry.post.writer is :olive
+  )
+}
+
+// A thread this short fits on one page.
+type FewSteps = List<(IssueNumber, Step)> where it.size <= 40
+
+// Mia is a maintainer who never writes, so she hears of everything.
+test "the routes agree with the plain model" (second_opening: Post, steps: FewSteps)
+    with scenarios {
+  with_server(() => {
+    (olive, mia) = (sign_in_as("olive"), sign_up("mia"))
+    clients = Writer.all.map(writer => if writer is :olive { olive } else { sign_up(writer.name) })
+    expect olive.put("/maintainers/mia", "").status() == 204
+
+    var model = Model(second_opening)
+    for thread in model.threads {
+      opening = thread.entries[0].post
+      expect open_issue(clients[Int(opening.writer)], opening.body()).int_at("number")
+        == thread.issue
+    }
+
+    for (issue, step) in steps {
+      path = "/issues/{issue}"
+      (reply, status) = match model.follow(issue, step) else continue {
+        :post(new) => (
+          clients[Int(new.writer)].post(
+            "{path}/comments",
+            json.object().put("body", new.body()).finish(),
+          ),
+          201,
+        )
+        :delete(number) => (mia.delete("{path}/comments/{number}"), 204)
+        :unfold(number) => (mia.post("{path}/comments/{number}/unfold", ""), 200)
+        :set_fix(some(name)) =>
+          (mia.put("{path}/fix", json.object().put("version", name).finish()), 200)
+        :set_fix(none) => (mia.delete("{path}/fix"), 200)
+      }
+
+      expect reply.status() == status
+      expect_same_comments(model.threads[issue - 1])
+      expect_same_table(model.threads[issue - 1])
+      expect inbox_of(mia) == model.news
+    }
+
+    // The indexes that folding reads are built again at a start.
+    kill()
+    start([])
+    for thread in model.threads {
+      expect_same_comments(thread)
+      expect_same_table(thread)
+    }
+
+    expect inbox_of(olive) == model.news.filter(news => not model.is_by_olive(news))
+  })
 }
 
 // What people write about a release without plainly saying that it has the bug.

@@ -20,6 +20,15 @@ test "an issue is never removed" {
   expect not is_allowed("mia", state => state.issues.remove(1))
 }
 
+test "only a maintainer says where an issue is fixed" {
+  name = each("ann", "mia")
+  allowed = is_allowed(name, state => {
+    _ = state.issues.update(1, issue => { issue.fixed_in = Version.parse("2.1.0") })
+  })
+
+  expect allowed == (name == "mia")
+}
+
 test "nobody comments in another's name" {
   expect is_allowed("bo", state => post_by(edit state, "bo", "+1"))
   expect not is_allowed("mia", state => post_by(edit state, "bo", "+1"))
@@ -73,6 +82,18 @@ test "a comment changes only when a maintainer unfolds it" {
     is_allowed(name, state => edit_reply(edit state, reply => { reply.is_unfolded = true }))
   expect may_unfold == (name == "mia")
   expect not is_allowed(name, state => edit_reply(edit state, reply => { reply.has_prose = true }))
+}
+
+test "not even a maintainer folds a comment again" {
+  var before = State {}
+  open_by(edit before, "ann", "The menu jumps")
+  post_by(edit before, "bo", "+1")
+  edit_reply(edit before, reply => { reply.is_unfolded = true })
+
+  var after = copy before, tx = saved_state.fake_tx("mia", Moment.epoch(), access.maintainer_role)
+  edit_reply(edit after, reply => { reply.is_unfolded = false })
+  saved_state.run_rules(before, after, edit tx)
+  expect tx.broken_rule is not none
 }
 
 test "a notification goes with its comment" {

@@ -1,6 +1,5 @@
 // What's true of all the stored data at once. It's true of a new server, and `State.rules` has
 // every change prove that it stays true.
-import ./fact { Fact }
 import ./folding
 import ./state { CommentId, Comments, State }
 
@@ -55,30 +54,5 @@ pub proof fn last_takes_nothing(before: Comments, after: Comments, id: CommentId
 
   claim every other: CommentId {
     other == id or adds_something(after, other) == adds_something(before, other)
-  }
-
-  prove every other: CommentId {
-    every fact: Fact {
-      if before.row(other) is not none {
-        folding.is_unseen(after, other, fact) == folding.is_unseen(before, other, fact)
-      }
-    }
-  }
-}
-
-// After a deletion, the other comments that add something are those that did and those promoted.
-pub proof fn deleting_only_promotes(before: Comments, after: Comments, id: CommentId) {
-  require after.row(id) is none
-  require every other: CommentId { other == id or after.row(other) == before.row(other) }
-  claim every other: CommentId {
-    adds_something(after, other)
-      == ((other != id and adds_something(before, other))
-        or any fact: Fact { folding.gains(before, after, other, fact) })
-  }
-
-  prove every other: CommentId {
-    every fact: Fact {
-      if folding.is_unseen(before, other, fact) { folding.is_unseen(after, other, fact) }
-    }
   }
 }

@@ -210,13 +210,7 @@ pub fn versions(reports: [Report]) -> List<Text> {
   }
 
   var names = Set<Text>()
-  for at, report in reports {
-    invariant every name: Text {
-      names.has(name) == any done in reports[..at] { done.versions.has(name) }
-    }
-
-    names.extend(report.versions)
-  }
+  for report in reports { names.extend(report.versions) }
 
   ranked = names.filter(name => name != unspecified).map(name => (Version.named(name).rank(), name))
   prove every name: Text {

@@ -103,6 +103,7 @@ fn is_mention_of_still_broken(fact: Fact) -> Bool {
 
 // Returns the new issue's number. The draft is its first comment.
 pub fn open(edit state: State, title: Title, draft: Draft, author: Person, now: Moment) -> Int {
+  // The issue is a new one, so it has no fix yet, and the draft is saved with just its own facts.
   claim succeeds
     and (old state).issues.row(result) is none
     and state.comments.differs_only_at(old state.comments, (result, 1))
@@ -201,6 +202,7 @@ pub fn post(
     }
   }
 
+  // It keeps every other comment's notifications right too.
   claim if is_numbered(old state) and has_right_news(old state) { has_right_news(state) }
 
   var issue = error.found(state.issues.get(issue_number))
@@ -339,7 +341,6 @@ pub fn delete(edit state: State, id: CommentId, now: Moment) {
 
   notify_of_heirs(edit state, folding.heirs(state.comments, id, deleted), now)
 
-  proof invariants.deleting_only_promotes(old state.comments, state.comments, id)
   prove every other: CommentId {
     is_notified(state, other)
       == ((other != id and is_notified(old state, other))
@@ -371,9 +372,7 @@ fn withdraw_notifications(edit state: State, id: CommentId) {
 fn notify_of_heirs(edit state: State, heirs: [(CommentId, List<Fact>)], now: Moment) {
   claim has_news_of(old state, state, heirs)
 
-  for at, (heir, new_facts) in heirs {
-    invariant has_news_of(old state, state, heirs[..at])
-
+  for (heir, new_facts) in heirs {
     notify(edit state, Notification { comment: heir, cause: :promoted, new_facts, at: now })
   }
 }

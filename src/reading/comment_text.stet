@@ -66,8 +66,6 @@ fn read_lines(lines: [Str], library: Str) -> Reading {
 
   var reading = Reading {}, rest = lines
   while rest.first() is some(line) {
-    invariant are_textual(reading.facts)
-
     if opening_fence(line) is some(fence) {
       code = leading(rest[1..], next => next.trim() != fence)
       reading.add_code(code, library)

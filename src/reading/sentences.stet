@@ -37,8 +37,6 @@ pub fn read(text: Str, library: Str) -> Sentence {
 
     tone = tones[at] else tone
     for term in clause {
-      invariant are_textual(facts)
-
       :facts(named) = term else continue
       facts += named.map(fact => if tone is :doubting { fact.as_mention() } else { fact })
     }

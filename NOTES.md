@@ -5,6 +5,9 @@
   as yes, since saved comments keep their facts. Deleting such a comment promotes the next report.
 - **Are "+ [ ] Chrome" and "1. [ ] Chrome" checklist items?** Markdown shows a box for them, but the
   owner's rule names only `-` and `*`. Taken as no, so they still report Chrome.
+- **If a fix is withdrawn and then announced again in the same version, is the next report news?**
+  Taken as no while a report from the first announcement remains. A fix in another version starts
+  afresh.
 
 ## Rules that must always hold
 1. Folding never deletes my comment or changes its words. Only I or a maintainer can delete it.
@@ -18,6 +21,7 @@
 7. The first comment that plainly says that a supposedly fixed version is still broken is shown and
    notified, whatever prose or thanks about that version came before it.
 8. A box that I leave unticked never puts me in the table, and never folds anyone's report.
+9. A thread's comments are numbered in the order they came, and no number is used twice.
 
 ## Other rules
 - A version or a platform that's only quoted, asked about or said to work is a *mention*, which is
@@ -48,7 +52,7 @@
   megabyte, or thousand comments, of the thread's prose.
 - A comment counts its author under every pair of the versions and platforms that it reports, and
   under "unspecified" where it names none. Prose that neither agrees nor reports a fact isn't
-  counted, and a maintainer's reply is counted only if it agrees.
+  counted, unless it opens the issue, and a maintainer's reply is counted only if it agrees.
 - A title has up to 256 characters, and a comment up to 65,536 bytes and 64 facts (400 beyond that).
   A member may have 500 issues and 1,000 comments, and a thread takes 5,000 comments (409 beyond
   that). Maintainers have no quotas.

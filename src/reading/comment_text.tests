@@ -162,3 +162,57 @@ test "a quoted checklist keeps its boxes, and only mentions its facts" {
   expect parts_of(quote) == Parts { quotes: [items] }
   expect facts_of(quote) == facts_of("2.0.0\niOS\n3.0.0").map(Fact.as_mention)
 }
+
+// Each has room for a subject at its "_". Some are questions even without their mark.
+table Question | written: Str                  | needs_mark: Bool {
+  bare         | "_"                           | true
+  echo         | "Still broken on _"           | true
+  addressed    | "Same on _, guys"             | true
+  listed       | "Also on _, Linux, and v3"    | true
+  inverted     | "Is this still broken on _"   | false
+  greeted      | "Hi is it happening on _ too" | false
+  polite       | "Is it the same on _, please" | false
+  request      | "Please confirm on _"         | false
+}
+
+table Mark | written: Str {
+  plain    | "?"
+  spaced   | " ?"
+  urgent   | "?!"
+  trailing | "?..."
+  pleading | "?🙏"
+  wide     | "？"
+}
+
+table Wrapping | opening: Str | closing: Str {
+  bare         | ""           | ""
+  bold         | "**"         | "**"
+  italic       | "_"          | "_"
+  aside        | "("          | ")"
+}
+
+table Gap | written: Str {
+  space   | " "
+  pasted  | "\u{a0}"
+  newline | "\n"
+}
+
+test "however a question is written, it reports nothing, and the report after it stands" (
+  question: Question,
+  is_of_version: Bool,
+  mark: Mark?,
+  wrapping: Wrapping,
+  gap: Gap,
+) {
+  subject = if is_of_version { "2.1.0" } else { "Windows" }
+  ending = mark?.written else if question.needs_mark { "?" } else { "" }
+  asked = "{wrapping.opening}{question.written.replace("_", subject)}{ending}{wrapping.closing}"
+
+  alone = separate(asked, "")
+  expect alone.reports().is_empty() and not alone.agrees
+  expect alone.facts.any(fact => fact.name == subject)
+
+  // Without a mark, only the end of its line says where a question stops.
+  between = if ending.is_empty() { "\n" } else { gap.written }
+  expect separate("{asked}{between}Same on Safari", "").reports() == facts_of("Safari")
+}

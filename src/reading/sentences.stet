@@ -26,8 +26,7 @@ pub fn read(text: Str, library: Str) -> Sentence {
 
   terms = terms_of(vocabulary.words_of(text), vocabulary.words_of(library))
   clauses = terms.split_where(term => term is :pause).list()
-  var tones = clauses.map(tone_of)
-  if text.ends_with("?") and not tones.is_empty() { tones[tones.size - 1] = :doubting }
+  tones = tones_of(clauses)
 
   // A clause with no tone takes the last one, as in "works on Chrome, Firefox and Safari". At the
   // start it takes the next, as in "on Chrome, it works".
@@ -49,11 +48,25 @@ pub fn read(text: Str, library: Str) -> Sentence {
   Sentence { is_stock, agrees: tones.has(:agreeing), facts }
 }
 
-type Term = agreement | courtesy | doubt | filler | pause | facts(List<Fact>) | unknown
+type Term = agreement | courtesy | doubt | asking | filler | pause | facts(List<Fact>) | unknown
 type Tone = agreeing | doubting
 
+fn tones_of(clauses: [[Term]]) -> List<Tone?> {
+  var tones = clauses.map(tone_of), is_asked = false
+  for at, clause in reverse clauses {
+    if is_asked { tones[at] = :doubting }
+
+    // A clause that says nothing itself carries on the one before, as in "Same on iOS, guys?"
+    is_asked = (is_asked or clause.last() == :asking)
+      and clause.all(term => term is :asking | :filler | :facts(_))
+  }
+
+  tones
+}
+
 fn tone_of(clause: [Term]) -> Tone? {
-  if clause.has(:doubt) { :doubting } else if clause.has(:agreement) { :agreeing } else { none }
+  if clause.any(term => term is :doubt | :asking) { return :doubting }
+  if clause.has(:agreement) { :agreeing } else { none }
 }
 
 fn terms_of(words: [Text], library: [Text]) -> List<Term> {
@@ -65,6 +78,7 @@ fn terms_of(words: [Text], library: [Text]) -> List<Term> {
   while at < words.size {
     (term, size) = first_term(words[at..], library, follows_unknown: terms.last() == :unknown)
     terms.push(term)
+    if words[at] == "?" { terms.push(:pause) }
     at += size
   }
 
@@ -102,6 +116,7 @@ fn first_term(words: [Text], library: [Text], follows_unknown: Bool) -> (Term, S
     some(:agreement) => :agreement
     some(:courtesy) => :courtesy
     some(:doubt) => :doubt
+    some(:asking) => :asking
     some(:filler) => :filler
     some(:pause) => :pause
     none => :unknown

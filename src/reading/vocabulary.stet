@@ -4,9 +4,10 @@ import unicode
 
 // - `agreement` says that the writer has the bug, and `courtesy` says nothing about it.
 // - `doubt` says that the facts near it may not be where the bug is.
+// - `asking` marks a question, whose facts are in doubt too, though it may still be stock.
 // - `filler` only joins other words.
 // - `pause` ends a clause.
-pub type Meaning = agreement | courtesy | doubt | filler | pause | platform(Text)
+pub type Meaning = agreement | courtesy | doubt | asking | filler | pause | platform(Text)
 
 // Phrases are separated by commas. The longest one wins, so "not fixed" isn't read as "fixed".
 const agreement = """
@@ -32,6 +33,8 @@ const doubt = """
   will, released, downgrade, downgraded, downgrading, reverted, reverting, rolled back, workaround,
   upgrade to, update to, shipped, landed, published, thanks for
   """
+
+const asking = "?, is it, is this, please confirm, pls confirm"
 
 const filler = """
   i, im, ive, we, were, weve, me, us, my, our, it, its, this, that, the, a, an, am, is, are, be, been,
@@ -93,6 +96,7 @@ fn all_meanings() -> Map<Text, Meaning?> {
   define(edit all, agreement, :agreement)
   define(edit all, courtesy, :courtesy)
   define(edit all, doubt, :doubt)
+  define(edit all, asking, :asking)
   define(edit all, filler, :filler)
   define(edit all, false_platforms, none)
   for names in platforms.lines() { define(edit all, names, :platform(names.cut(',').0)) }
@@ -117,8 +121,8 @@ pub fn look_up(words: [Text]) -> (Meaning?, Size) {
   (none, 1)
 }
 
-// Splits text into lower-case words, without Markdown's marks or apostrophes. A comma, a semicolon
-// and an emoji are each a word.
+// Splits text into lower-case words, without Markdown's marks or apostrophes. A comma, a semicolon,
+// an emoji and a question mark at the end of a word are each a word.
 pub fn words_of(text: Str) -> List<Text> {
   var spaced = ""
   for c in unicode.lower(text).chars {
@@ -126,6 +130,7 @@ pub fn words_of(text: Str) -> List<Text> {
       // The last two are an emoji's style and skin tone.
       '\'' | '’' | '\u{fe0f}' | '\u{1f3fb}'..='\u{1f3ff}' => {}
       '*' | '_' | '`' | '"' | '(' | ')' | '[' | ']' | ':' | '|' | '…' => spaced.push(' ')
+      '？' => spaced.add("? ")
       else => if stands_alone(c) { spaced.add(" {c} ") } else { spaced.push_char(c) }
     }
   }
@@ -142,6 +147,15 @@ const edge_marks = ascii_set(".!?-#")
 
 // Splits "chrome/firefox" and "acme-ui@2.1.0". A link stays whole, so that its path names no facts.
 fn split_word(word: Str) -> List<Text> {
-  if word.starts_with("//") { return [word] }
-  word.split_in(joiners).map(piece => copy piece.trim_chars(edge_marks))
+  var pieces: List<Text> = if word.starts_with("//") {
+    [word]
+  } else {
+    word.split_in(joiners).map(piece => copy piece.trim_chars(edge_marks))
+  }
+
+  if word.cut_last('?').1 is some(rest) and rest.trim_chars(edge_marks).is_empty() {
+    pieces.push("?")
+  }
+
+  pieces
 }

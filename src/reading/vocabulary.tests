@@ -17,7 +17,15 @@ test "every phrase is found as it's written" {
 }
 
 test "no phrase has two meanings" {
-  lists = [agreement, courtesy, doubt, filler, false_platforms, platforms.replace("\n", ",")]
+  lists = [
+    agreement,
+    courtesy,
+    doubt,
+    asking,
+    filler,
+    false_platforms,
+    platforms.replace("\n", ","),
+  ]
   phrases = lists.join(",").split(',').map(phrase => phrase.trim().lower_ascii())
   expect Set.of(phrases).size == phrases.size
 }

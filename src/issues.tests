@@ -108,6 +108,16 @@ test "asking whether a fixed version is broken doesn't use up its first report" 
   })
 }
 
+test "thanks for a fixed version don't use up its first report" with scenarios {
+  with_server(() => {
+    (bob, cyd, _) = open_fixed_issue()
+    _ = say(bob, "Thank you for 2.1.0 👍")
+    expect say(cyd, "Still broken on 2.1.0").text_at("shown_for") == "new_facts"
+    expect notified_comments() == [1, 2, 3]
+    expect cyd.get("/issues/1/affected?version=2.1.0").json_at("people") == `["cyd"]`
+  })
+}
+
 test "a fixed version is reported only with agreement, which may be another sentence"
     with scenarios {
   with_server(() => {

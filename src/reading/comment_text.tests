@@ -216,3 +216,12 @@ test "however a question is written, it reports nothing, and the report after it
   between = if ending.is_empty() { "\n" } else { gap.written }
   expect separate("{asked}{between}Same on Safari", "").reports() == facts_of("Safari")
 }
+
+test "however it's worded, thanks for a version don't report it" {
+  thanks = each("Thanks", "Thank you", "Thx", "Cheers", "Thanks in advance", "🙏")
+  to = each("", " all", ", team,")
+  (before, after) = each(("", ""), ("", " 👍"), ("+1\n", ""), ("Same here, ", "!"))
+  expect facts_of("{before}{thanks}{to} for version 2.1.0{after}")
+    == facts_of("2.1.0").map(Fact.as_mention)
+  expect facts_of("{before}{thanks}{to} same for 2.1.0{after}") == facts_of("2.1.0")
+}

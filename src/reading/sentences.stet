@@ -42,13 +42,23 @@ pub fn read(text: Str, library: Str) -> Sentence {
   }
 
   is_stock = not terms.any(term => term is :unknown | :doubt)
-    and terms.any(term => term is :agreement | :courtesy | :facts(_))
+    and terms.any(term => term is :agreement | :courtesy | :thanks | :facts(_))
     and facts.all(fact => fact.stance is :reported)
 
   Sentence { is_stock, agrees: tones.has(:agreeing), facts }
 }
 
-type Term = agreement | courtesy | doubt | asking | filler | pause | facts(List<Fact>) | unknown
+type Term =
+  | agreement
+  | courtesy
+  | thanks
+  | doubt
+  | asking
+  | filler
+  | pause
+  | facts(List<Fact>)
+  | unknown
+
 type Tone = agreeing | doubting
 
 fn tones_of(clauses: [[Term]]) -> List<Tone?> {
@@ -74,11 +84,13 @@ fn terms_of(words: [Text], library: [Text]) -> List<Term> {
     if term is :facts(facts) { are_textual(facts) }
   }
 
-  var terms = List<Term>(), at = 0
+  var terms = List<Term>(), at = 0, is_thanking = false
   while at < words.size {
     (term, size) = first_term(words[at..], library, follows_unknown: terms.last() == :unknown)
-    terms.push(term)
+    terms.push(if is_thanking and words[at] == "for" { :doubt } else { term })
     if words[at] == "?" { terms.push(:pause) }
+
+    is_thanking = term is :thanks or (is_thanking and term is :filler | :pause)
     at += size
   }
 
@@ -115,6 +127,7 @@ fn first_term(words: [Text], library: [Text], follows_unknown: Bool) -> (Term, S
     }
     some(:agreement) => :agreement
     some(:courtesy) => :courtesy
+    some(:thanks) => :thanks
     some(:doubt) => :doubt
     some(:asking) => :asking
     some(:filler) => :filler

@@ -3,11 +3,12 @@
 import unicode
 
 // - `agreement` says that the writer has the bug, and `courtesy` says nothing about it.
+// - `thanks` is a courtesy too, but what someone is thanked "for" is in doubt.
 // - `doubt` says that the facts near it may not be where the bug is.
 // - `asking` marks a question, whose facts are in doubt too, though it may still be stock.
 // - `filler` only joins other words.
 // - `pause` ends a clause.
-pub type Meaning = agreement | courtesy | doubt | asking | filler | pause | platform(Text)
+pub type Meaning = agreement | courtesy | thanks | doubt | asking | filler | pause | platform(Text)
 
 // Phrases are separated by commas. The longest one wins, so "not fixed" isn't read as "fixed".
 const agreement = """
@@ -20,18 +21,19 @@ const agreement = """
   """
 
 const courtesy = """
-  hi, hello, hey, thanks, thank you, thx, thanks in advance, cheers, please, pls, 🙏, 👀, 😢, 😭, bump,
-  bumping, following, subscribing, subscribed, watching, any update, any updates, any news,
-  any progress, any fix, any workaround, any solution, any eta, eta, please fix, pls fix,
-  waiting for a fix
+  hi, hello, hey, please, pls, 👀, 😢, 😭, bump, bumping, following, subscribing, subscribed, watching,
+  any update, any updates, any news, any progress, any fix, any workaround, any solution, any eta,
+  eta, please fix, pls fix, waiting for a fix
   """
+
+const thanks = "thanks, thank you, thx, thanks in advance, cheers, 🙏"
 
 const doubt = """
   work, works, worked, working, fine, ok, okay, good, fix, fixes, fixed, resolved, solved, gone,
   went away, unaffected, not, no, never, cant, cannot, couldnt, unable, dont, doesnt, didnt, isnt,
   wasnt, arent, havent, except, unlike, try, you, anyone, does it, does this, maybe, might, should,
   will, released, downgrade, downgraded, downgrading, reverted, reverting, rolled back, workaround,
-  upgrade to, update to, shipped, landed, published, thanks for
+  upgrade to, update to, shipped, landed, published
   """
 
 const asking = "?, is it, is this, please confirm, pls confirm"
@@ -95,6 +97,7 @@ fn all_meanings() -> Map<Text, Meaning?> {
   var all = Map<Text, Meaning?>()
   define(edit all, agreement, :agreement)
   define(edit all, courtesy, :courtesy)
+  define(edit all, thanks, :thanks)
   define(edit all, doubt, :doubt)
   define(edit all, asking, :asking)
   define(edit all, filler, :filler)

@@ -20,6 +20,7 @@ test "no phrase has two meanings" {
   lists = [
     agreement,
     courtesy,
+    thanks,
     doubt,
     asking,
     filler,

@@ -95,3 +95,22 @@ test "a ticked item is read without its box, and all of an unticked one is prose
     expect people_at("") == `["ann","bob"]`
   })
 }
+
+test "code counts nobody, and the report after it does" with scenarios {
+  with_server(() => {
+    _ = open_issue(
+      sign_up("ann"),
+      "```json5\ntarget: \"Firefox\"\n```\nIt jumps on 2.0.0 in Safari",
+    )
+    expect table_at("").versions.items.map(Row.line) == ["2.0.0 1: Safari 1"]
+    expect say(sign_up("bob"), "Same on Firefox").text_at("shown_for") == "new_facts"
+  })
+}
+
+test "a platform that's typed on a fence's line isn't lost" with scenarios {
+  with_server(() => {
+    _ = open_issue(sign_up("ann"), "The menu jumps on 2.0.0")
+    expect say(sign_up("bob"), "Same on\n```Firefox\n2.0.0\n```").json_at("folded") == "false"
+    expect people_at("?version=2.0.0&platform=Firefox") == `["bob"]`
+  })
+}

@@ -57,6 +57,39 @@ test "a line that only looks like a fence or a quote is prose" {
   expect parts_of("+1\n{line}").prose == [line]
 }
 
+table Label | written: Str {
+  bare      | ""
+  letters   | "js"
+  spaced    | " js"
+  digits    | "json5"
+  signs     | "c++"
+  framework | "vue"
+  unknown   | "shell-transcript"
+  titled    | "js title=\"a.js\""
+}
+
+type FenceSize = Int where 3 <= it <= 6
+
+// As in Markdown, a block ends at a fence of the same mark that's at least as long as its first.
+test "however a block is fenced, its code reports nothing, and the text around it does" (
+  uses_tildes: Bool,
+  size: FenceSize,
+  label: Label,
+  closes_longer: Bool,
+) {
+  (mark, other) = if uses_tildes { ("~", "`") } else { ("`", "~") }
+  closing = mark.repeat(if closes_longer { size + 1 } else { size })
+  code = "target: Edge\n{mark.repeat(size - 1)}\nChrome\n{other.repeat(size)}\n3.0.0"
+  body = "On iOS\n{mark.repeat(size)}{label.written}\n{code}\n{closing}\nSame on 2.1.0"
+  expect facts_of(body) == facts_of("iOS\n2.1.0")
+}
+
+test "what's typed on a fence's line is read as the block's first line" {
+  (mark, text) = (each("```", "~~~ "), each("Firefox", "zoomed", "2.1.0", crash))
+  closing = mark.trim()
+  expect separate("{mark}{text}\n{closing}", "") == separate("{mark}\n{text}\n{closing}", "")
+}
+
 table Piece | written: Str {
   newline   | "\n"
   space     | " "

@@ -2,6 +2,7 @@
 import json { Json }
 import ../fact { Fact, are_textual }
 import ./checklist { is_unticked, unticked_text, without_tick }
+import ./fences
 import ./sentences
 import ./traces
 
@@ -66,9 +67,9 @@ fn read_lines(lines: [Str], library: Str) -> Reading {
 
   var reading = Reading {}, rest = lines
   while rest.first() is some(line) {
-    if opening_fence(line) is some(fence) {
-      code = leading(rest[1..], next => next.trim() != fence)
-      reading.add_code(code, library)
+    if fences.opening(line) is some(fence) {
+      code = leading(rest[1..], next => not fence.is_closed_by(next))
+      reading.add_code(fence.text.lines() + code, library)
       rest = rest[min(code.size + 2, rest.size)..]  // The closing fence may be missing.
     } else if is_quote(line) {
       quote = leading(rest, is_quote)
@@ -100,14 +101,6 @@ fn read_lines(lines: [Str], library: Str) -> Reading {
 
 fn leading(lines: [Str], belongs: fn(Str) -> Bool) -> [Str] {
   lines[..lines.find_where(line => not belongs(line)) else lines.size]
-}
-
-// Returns the marks that open a code block. Only a language's name may follow them, so that no
-// words are lost with the fence.
-fn opening_fence(line: Str) -> Str? {
-  text = line.trim()
-  size = text.skip(0, ascii_set("`~"))
-  if size >= 3 and text[size..].bytes.all(c => c.is_letter()) { text[..size] } else { none }
 }
 
 fn is_quote(line: Str) -> Bool {

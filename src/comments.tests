@@ -98,3 +98,12 @@ test "a fact is unseen again once its last report is deleted" with scenarios {
     expect again.text_at("shown_for") == "new_facts" and again.int_at("number") == 2
   })
 }
+
+test "a Firefox trace from another function isn't folded" with scenarios {
+  with_server(() => {
+    ann = sign_up("ann")
+    _ = open_issue(ann, "TypeError: x is null\nopenMenu/<@https://a.example/ui.js:10:5")
+    other = say(ann, "TypeError: x is null\ncloseDialog/<@https://a.example/ui.js:99:5")
+    expect other.text_at("shown_for") == "new_facts"
+  })
+}

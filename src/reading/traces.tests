@@ -48,3 +48,33 @@ test "another message, function, file or package version is another trace" {
 }
 
 expect name("Uncaught TypeError: x\nat a.js:1:2").starts_with("TypeError: x #")
+
+table Engine    | frame: Str                                 | nests_by: Str {
+  v8            | "at NAME (https://FOLDER/ui.js:LINE:5)"    | "."
+  java          | "at NAME(Ui.java:LINE)"                    | "$"
+  python        | `File "/FOLDER/ui.py", line LINE, in NAME` | "."
+  firefox       | "NAME@https://FOLDER/ui.js:LINE:5"         | "/"
+  firefox_short | "NAME/<@ui.js:LINE:5"                      | "/"
+}
+
+type Function = open | close | render
+
+data Frame { outermost: Function, inner: List<Function>, folder: u8, line: u16 }
+
+fn Frame.written_by(self, engine: Engine) -> Text {
+  function = ([@outermost] + @inner).map(part => part.name).join(engine.nests_by)
+  engine.frame.replace("NAME", function).replace("FOLDER", "f{@folder}").replace("LINE", "{@line}")
+}
+
+test "in every engine, two frames are the same just if their functions are" (
+  engine: Engine,
+  mine: Frame,
+  other: Frame,
+) {
+  theirs = Frame { ..other, inner: each(mine.inner, other.inner) }
+  is_same_function = mine.outermost == theirs.outermost and mine.inner == theirs.inner
+  expect (name(mine.written_by(engine)) == name(theirs.written_by(engine))) == is_same_function
+}
+
+// Node begins a crash with the file's path, which has an @ but names no function.
+expect name("/home/ann/@acme/ui.js:1") == name("/home/bo/app/@acme/ui.js:2")

@@ -95,9 +95,19 @@ fn essence(line: Str) -> Text {
     return message.words().map(word => if is_address(word) { "0x" } else { word }).join(" ")
   }
 
-  words = line.words().map(word => word.trim_chars(ascii_set(`(),"`)))
+  (outer, frame) = cut_outer_functions(line)
+  words = frame.words().map(word => word.trim_chars(ascii_set(`(),"`)))
   without_line_numbers = words.filter(word => word.to_u64() is none)
-  without_line_numbers.map(without_location).join(" ")
+  "{outer}{without_line_numbers.map(without_location).join(" ")}"
+}
+
+// Firefox puts the functions around a nested one before it, as in "open/onKey@menu.js:1:2". Those
+// look like folders, so this cuts them off the rest of the frame.
+fn cut_outer_functions(frame: Str) -> (Str, Str) {
+  function = frame.cut('@').0
+  is_path = function.starts_with("/") or function.find_in(ascii_set(" :\\")) is not none
+  slash = function.find_last('/') else return ("", frame)
+  if is_path { ("", frame) } else { (frame[..slash + 1], frame[slash + 1..]) }
 }
 
 // Shorter numbers in hex are often error codes, which tell one error from another.

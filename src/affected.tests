@@ -114,3 +114,11 @@ test "a platform that's typed on a fence's line isn't lost" with scenarios {
     expect people_at("?version=2.0.0&platform=Firefox") == `["bob"]`
   })
 }
+
+test "a browser and a system on one line aren't read as one name" with scenarios {
+  with_server(() => {
+    _ = open_issue(sign_up("ann"), "It jumps on 2.0.0.\nBrowser: Chrome | OS: Windows 11")
+    expect table_at("").versions.items.map(Row.line) == ["2.0.0 1: Chrome 1, Windows 1"]
+    expect say(sign_up("bob"), "Same on ChromeOS").text_at("shown_for") == "new_facts"
+  })
+}

@@ -70,3 +70,18 @@ test "a number that may not be the library's version is only mentioned" {
   expect facts_in("Same with webpack 5.88.0") == "(5.88.0)"
   expect facts_in("It hangs for 2.5 seconds") == "(2.5.0)"
 }
+
+test "what a bar, a slash, a bracket or a dash keeps apart is read apart" {
+  (left, right) = each(
+    ("Chrome", "OS: Windows 11"),
+    ("Chrome", "OS X"),
+    ("Mac", "OS X 14"),
+    ("Firefox not", "working on Linux"),
+    ("React", "Native"),
+    ("iOS on the", "Edge"),
+  )
+  (between, after) = each((" | ", ""), ("|", ""), ("/", ""), (" / ", ""), (" (", ")"), (" - ", ""))
+  expect sentence("{left}{between}{right}{after}") == sentence("{left} and {right}")
+}
+
+expect facts_in(each("Safari (17.2)", "Safari/17.2", "| Safari | 17.2 |")) == "Safari, Safari 17.2"

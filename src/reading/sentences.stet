@@ -24,7 +24,7 @@ pub fn split(line: Str) -> List<Str> {
 pub fn read(text: Str, library: Str) -> Sentence {
   claim are_textual(result.facts)
 
-  terms = terms_of(vocabulary.words_of(text), vocabulary.words_of(library))
+  terms = terms_of(vocabulary.fields_of(text), vocabulary.words_of(library))
   clauses = terms.split_where(term => term is :pause).list()
   tones = tones_of(clauses)
 
@@ -79,14 +79,18 @@ fn tone_of(clause: [Term]) -> Tone? {
   if clause.has(:agreement) { :agreeing } else { none }
 }
 
-fn terms_of(words: [Text], library: [Text]) -> List<Term> {
+fn terms_of(fields: [List<Text>], library: [Text]) -> List<Term> {
   claim every term in result {
     if term is :facts(facts) { are_textual(facts) }
   }
 
+  words = fields.flat_map(field => copy field)
+  left_in_field = fields.flat_map(field => List.filled_by(field.size, at => field.size - at))
+
   var terms = List<Term>(), at = 0, is_thanking = false
   while at < words.size {
-    (term, size) = first_term(words[at..], library, follows_unknown: terms.last() == :unknown)
+    (term, size) =
+      first_term(words[at..], left_in_field[at], library, follows_unknown: terms.last() == :unknown)
     terms.push(if is_thanking and words[at] == "for" { :doubt } else { term })
     if words[at] == "?" { terms.push(:pause) }
 
@@ -97,9 +101,15 @@ fn terms_of(words: [Text], library: [Text]) -> List<Term> {
   terms
 }
 
-// Returns the term that `words` begins with, and how many words it takes.
-fn first_term(words: [Text], library: [Text], follows_unknown: Bool) -> (Term, Size) {
-  require not words.is_empty()
+// Returns the term that `words` begins with, and how many words it takes. The first `in_field` of
+// them are in one field. A platform's number may be in the next, as in "Safari (17.2)".
+fn first_term(
+  words: [Text],
+  in_field: Int,
+  library: [Text],
+  follows_unknown: Bool,
+) -> (Term, Size) {
+  require 1 <= in_field <= words.size
   claim if result.0 is :facts(facts) { are_textual(facts) }
 
   if not library.is_empty() and words.first_items(library.size) == library {
@@ -114,7 +124,7 @@ fn first_term(words: [Text], library: [Text], follows_unknown: Bool) -> (Term, S
     )
   }
 
-  (meaning, size) = vocabulary.look_up(words)
+  (meaning, size) = vocabulary.look_up(words[..in_field])
   term: Term = match meaning {
     some(:platform(name)) => {
       platform = report(:platform, name)

@@ -126,19 +126,25 @@ pub fn look_up(words: [Text]) -> (Meaning?, Size) {
 
 // Splits text into lower-case words, without Markdown's marks or apostrophes. A comma, a semicolon,
 // an emoji and a question mark at the end of a word are each a word.
-pub fn words_of(text: Str) -> List<Text> {
+pub fn words_of(text: Str) -> List<Text> { fields_of(text).flat_map(field => copy field) }
+
+// The same words, in runs that end at each bar, slash, parenthesis or dash. A phrase lies within
+// one run, so "Chrome | OS: Linux" doesn't name ChromeOS.
+pub fn fields_of(text: Str) -> List<List<Text>> {
   var spaced = ""
   for c in unicode.lower(text).chars {
     match c {
       // The last two are an emoji's style and skin tone.
       '\'' | '’' | '\u{fe0f}' | '\u{1f3fb}'..='\u{1f3ff}' => {}
-      '*' | '_' | '`' | '"' | '(' | ')' | '[' | ']' | ':' | '|' | '…' => spaced.push(' ')
+      '*' | '_' | '`' | '"' | '[' | ']' | ':' | '…' => spaced.push(' ')
+      '(' | ')' | '|' => spaced.add(" / ")
       '？' => spaced.add("? ")
       else => if stands_alone(c) { spaced.add(" {c} ") } else { spaced.push_char(c) }
     }
   }
 
-  unicode.words(spaced).flat_map(split_word).filter(word => not word.is_empty())
+  pieces = unicode.words(spaced).flat_map(split_word)
+  pieces.split_where(piece => piece.is_empty()).map(field => copy field)
 }
 
 fn stands_alone(c: Char) -> Bool {
@@ -149,11 +155,12 @@ const joiners = ascii_set("/@")
 const edge_marks = ascii_set(".!?-#")
 
 // Splits "chrome/firefox" and "acme-ui@2.1.0". A link stays whole, so that its path names no facts.
+// A slash, or a word that's all marks, leaves an empty piece.
 fn split_word(word: Str) -> List<Text> {
   var pieces: List<Text> = if word.starts_with("//") {
     [word]
   } else {
-    word.split_in(joiners).map(piece => copy piece.trim_chars(edge_marks))
+    word.replace("/", "//").split_in(joiners).map(piece => copy piece.trim_chars(edge_marks))
   }
 
   if word.cut_last('?').1 is some(rest) and rest.trim_chars(edge_marks).is_empty() {

@@ -122,3 +122,10 @@ test "a browser and a system on one line aren't read as one name" with scenarios
     expect say(sign_up("bob"), "Same on ChromeOS").text_at("shown_for") == "new_facts"
   })
 }
+
+test "a cell is found by the short name of its version" with scenarios {
+  with_server(() => {
+    _ = open_issue(sign_up("ann"), "The menu jumps on v2")
+    expect people_at("?version=v2") == `["ann"]`
+  })
+}

@@ -129,3 +129,21 @@ test "a cell is found by the short name of its version" with scenarios {
     expect people_at("?version=v2") == `["ann"]`
   })
 }
+
+test "whatever words put someone in a cell, the same words find them there" with scenarios {
+  with_server(() => {
+    _ = open_issue(sign_up("ann"), "The menu jumps on 1.0.0 in Edge")
+    for at, (version, platform) in [
+      ("2.0", "safari"),
+      ("V3", "Mac OS X"),
+      ("4.0.0-RC.1", "node.js"),
+      ("5.1.0", "Google Chrome"),
+    ] {
+      _ = say(sign_up("user{at}"), "Same on {version} in {platform}")
+      query = "?version={version}&platform={platform.percent_encode()}"
+      expect people_at(query) == "[\"user{at}\"]"
+    }
+
+    expect people_at(each("?version=soon", "?platform=Edge+Legacy")) == "[]"
+  })
+}

@@ -5,6 +5,7 @@ import server/http { Anyone, Request }
 import server/verbs { Verbs }
 import ./folding
 import ./paging { Page }
+import ./reading/vocabulary
 import ./state { database, Issue }
 import ./tally { Report }
 import ./version { Version }
@@ -79,16 +80,16 @@ fn cells(reports: [Report], version: Text?) -> List<Cell> {
   counted.sorted_by(cell => (-cell.people, cell.platform[..]))
 }
 
-// Leave out either field to list a whole row or column.
+// Leave out either field to list a whole row or column. Each may be spelled as in a comment.
 data Place is http.Query { version: Text?, platform: Text? }
 data People is Json { people: List<Text> }
 
 fn list_people(_: Anyone, request: Request, issue: Int, place: Place) -> People {
+  version = place.version.map(text => Version.parse(text)?.name() else copy text)
+  platform = place.platform.map(text => vocabulary.platform_named(text) else copy text)
   database.read(request, state => {
     if not state.issues.has(issue) { fail error.not_found() }
-    People {
-      people: tally.affected(tally.reports_in(state.comments, issue), place.version, place.platform)
-        .keys(),
-    }
+    reports = tally.reports_in(state.comments, issue)
+    People { people: tally.affected(reports, version, platform).keys() }
   })
 }

@@ -124,6 +124,12 @@ pub fn look_up(words: [Text]) -> (Meaning?, Size) {
   (none, 1)
 }
 
+// The table's name for a platform, if the whole text is one of that platform's names.
+pub fn platform_named(text: Str) -> Text? {
+  some(some(:platform(name))) = meanings.get(words_of(text).join(" ")) else return none
+  name
+}
+
 // Splits text into lower-case words, without Markdown's marks or apostrophes. A comma, a semicolon,
 // an emoji and a question mark at the end of a word are each a word.
 pub fn words_of(text: Str) -> List<Text> { fields_of(text).flat_map(field => copy field) }

@@ -85,3 +85,4 @@ test "what a bar, a slash, a bracket or a dash keeps apart is read apart" {
 }
 
 expect facts_in(each("Safari (17.2)", "Safari/17.2", "| Safari | 17.2 |")) == "Safari, Safari 17.2"
+expect facts_in("Same on Ubuntu 22.04") == "Ubuntu, Ubuntu 22.04"

@@ -86,3 +86,14 @@ test "what a bar, a slash, a bracket or a dash keeps apart is read apart" {
 
 expect facts_in(each("Safari (17.2)", "Safari/17.2", "| Safari | 17.2 |")) == "Safari, Safari 17.2"
 expect facts_in("Same on Ubuntu 22.04") == "Ubuntu, Ubuntu 22.04"
+
+test "a platform's version is named as it's written, without zeros at its end" (
+  major: u8,
+  minor: u8,
+  is_padded: Bool,
+  ends_in_zero: Bool,
+) {
+  written = "{major}.{Int(minor).zero_pad(if is_padded { 2 } else { 1 })}"
+  name = if minor == 0 { "{major}" } else { written }
+  expect facts_in("iOS {written}{if ends_in_zero { ".0" } else { "" }}") == "iOS, iOS {name}"
+}

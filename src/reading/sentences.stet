@@ -165,9 +165,9 @@ fn platform_version(word: Str) -> Text? {
   if word.has('-') { return Version.parse(word)?.name() }
   if word.size > 64 { return none }
 
-  var numbers = List<u64>()
-  for digits in word.trim_prefix("v").split('.') { numbers.push(try digits.to_u64()) }
-  while numbers.size > 1 and numbers.last() == 0 { _ = numbers.pop() }
+  var numbers = word.trim_prefix("v").split('.').list()
+  if numbers.any(digits => digits.to_u64() is none) { return none }
+  while numbers.size > 1 and numbers.last()?.to_u64() == 0 { _ = numbers.pop() }
 
-  numbers.map(number => "{number}").join(".")
+  numbers.join(".")
 }

@@ -39,6 +39,9 @@ pub fn read(text: Str, library: Str) -> Sentence {
       :facts(named) = term else continue
       facts += named.map(fact => if tone is :doubting { fact.as_mention() } else { fact })
     }
+
+    // What follows a plain question is its answer, as in a template's "**Which browser?** Safari".
+    if clause.last() == :asking and not clause.has(:doubt) { tone = :agreeing }
   }
 
   is_stock = not terms.any(term => term is :unknown | :doubt)

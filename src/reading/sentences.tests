@@ -66,6 +66,12 @@ test "a fact that works, or that's asked about, is only mentioned" {
   expect facts_in("Same on 2.1.0, any update?") == "2.1.0"
 }
 
+test "the answer to a question on its line is a report" {
+  expect facts_in("**Which browser?** Safari") == "Safari"
+  expect facts_in("Version?: 2.1.0") == "2.1.0"
+  expect facts_in("Fixed (right?) in 2.1.0") == "(2.1.0)"
+}
+
 test "a number that may not be the library's version is only mentioned" {
   expect facts_in("Same with webpack 5.88.0") == "(5.88.0)"
   expect facts_in("It hangs for 2.5 seconds") == "(2.5.0)"

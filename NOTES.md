@@ -46,7 +46,7 @@
   A code block with an error in it is one trace. Traces and code aren't searched for versions or
   platforms, unless a block lists nothing else.
 - Code blocks are fenced as in Markdown. Text on the opening fence's line is the block's first line,
-  unless it's the name of a known language.
+  unless it's the name of a known language. Such a block may also end at the end of a line of code.
 - A checklist item is one even in a code block. An error in an unticked item is prose and not a
   trace, and so are the frames right under it, outside a code block. A ticked item is listed in a
   comment's `parts` without its bullet and box, unless it's quoted.

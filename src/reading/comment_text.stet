@@ -67,10 +67,9 @@ fn read_lines(lines: [Str], library: Str) -> Reading {
 
   var reading = Reading {}, rest = lines
   while rest.first() is some(line) {
-    if fences.opening(line) is some(fence) {
-      code = leading(rest[1..], next => not fence.is_closed_by(next))
-      reading.add_code(fence.text.lines() + code, library)
-      rest = rest[min(code.size + 2, rest.size)..]  // The closing fence may be missing.
+    if fences.leading_block(rest) is some((code, size)) {
+      reading.add_code(code, library)
+      rest = rest[size..]
     } else if is_quote(line) {
       quote = leading(rest, is_quote)
       reading.parts.quotes.push(quote.map(unquoted).join("\n"))

@@ -90,6 +90,10 @@ test "what's typed on a fence's line is read as the block's first line" {
   expect separate("{mark}{text}\n{closing}", "") == separate("{mark}\n{text}\n{closing}", "")
 }
 
+test "a block that starts on a fence's line may end on one" {
+  expect facts_of("```{crash}```\nSame on 2.1.0") == facts_of("{crash}\nSame on 2.1.0")
+}
+
 table Piece | written: Str {
   newline   | "\n"
   space     | " "

@@ -1,29 +1,43 @@
-// Recognizes the lines of backticks or tildes around a code block, as Markdown does.
-
-// `text` is what follows the marks, unless that's a language's name. People often start a block's
-// first line there.
-pub data Fence { marks: Str, text: Str }
+// Recognizes a code block by the backticks or tildes around it.
 
 const languages = """
   js javascript jsx mjs ts typescript tsx vue svelte astro html xml svg css scss sass less json
   json5 jsonc yaml yml toml md markdown mdx graphql diff sh bash zsh shell shell-session console
-  powershell text txt plain plaintext log python py java kotlin swift ruby php go rust c c++ cpp c#
+  powershell text txt plain plaintext log output python py java kotlin swift ruby php go rust c c++
+  cpp c#
   """
 
-// Returns none if the line doesn't open a block. One that has its mark again is inline code.
-pub fn opening(line: Str) -> Fence? {
-  trimmed = line.trim()
-  size = max(trimmed.skip(0, "`"), trimmed.skip(0, "~"))
+// If `lines` begin with a block, returns its code, and how many lines it takes with its fences. The
+// closing fence may be missing.
+pub fn leading_block(lines: [Str]) -> (List<Str>, Size)? {
+  (marks, first_line) = try opening(try lines.first())
+  var code = first_line.lines()
+  for at in 1..lines.size {
+    line = lines[at].trim()
+    if line.ends_with(marks) {
+      // Someone who starts the code on a fence's line may end it on one too, as in a chat.
+      last_line = line.trim_end_chars(ascii_set("`~"))
+      if last_line.is_empty() or not first_line.is_empty() {
+        return (code + last_line.lines(), at + 1)
+      }
+    }
+
+    code.push(lines[at])
+  }
+
+  (code, lines.size)
+}
+
+// Returns an opening fence's marks, and the text after them unless that's a language's name. A line
+// that has its mark again is inline code.
+fn opening(line: Str) -> (Str, Str)? {
+  text = line.trim()
+  size = max(text.skip(0, "`"), text.skip(0, "~"))
   if size < 3 { return none }
 
-  (marks, rest) = (trimmed[..size], trimmed[size..].trim())
+  (marks, rest) = (text[..size], text[size..].trim())
   if rest.contains(marks[..1]) { return none }
 
   is_language = languages.words().any(name => name.equals_no_case_ascii(rest))
-  Fence { marks, text: if is_language { "" } else { rest } }
-}
-
-pub fn Fence.is_closed_by(self, line: Str) -> Bool {
-  trimmed = line.trim()
-  trimmed.starts_with(@marks) and trimmed.bytes.all(c => c == @marks[0])
+  (marks, if is_language { "" } else { rest })
 }

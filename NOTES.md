@@ -4,10 +4,33 @@
 - **Should a `still_broken` report that was saved under an older rule still fold later ones?** Taken
   as yes, since saved comments keep their facts. Deleting such a comment promotes the next report.
 - **Are "+ [ ] Chrome" and "1. [ ] Chrome" checklist items?** Markdown shows a box for them, but the
-  owner's rule names only `-` and `*`. Taken as no, so they still report Chrome.
+  owner's rule names only `-` and `*`. Taken as no, so they still report Chrome, and fold its real
+  first report, against rule 8. So do "[ ] Chrome", "- [] Chrome" and two spaces before the box. The
+  alternative is to take any empty box at the start of a line as unticked.
 - **If a fix is withdrawn and then announced again in the same version, is the next report news?**
   Taken as no while a report from the first announcement remains. A fix in another version starts
   afresh.
+- **Should "2.1.0 👍" and "+1, any ETA for 2.1.0" report `still_broken`?** By the owner's rule they
+  do, so a real "Still broken on 2.1.0" after either is folded, with no notification. The alternative
+  is to need more than a thumb or "+1", and to leave out a version that follows a request for news.
+- **Should a platform or version that's named in prose fold a later plain report of it?** Taken as
+  yes. "Same on iOS" is folded after a maintainer's "The iOS scroll lock is to blame", a template's
+  `<!-- e.g. iOS -->` or code that's indented and not fenced. The alternative is to let only stock
+  sentences use up a first report, as for `still_broken`.
+- **Whose version is a number whose owner isn't plain?** "Safari, 17.2", "iOS 17.1 and 17.2" and
+  "TypeScript version: 17.2" put 17.2.0 in the table as the library's. "Safari (v2.1.0)" is Safari's,
+  so it's no report on a fixed 2.1.0. The alternative is to count only versions that a maintainer has
+  listed as releases.
+- **Are traces the same if their folders name other packages or releases?** Taken as yes, so a crash
+  in `acme-ui/2.1.0/menu.js` is folded behind the same one in `acme-ui/2.0.0/menu.js`. Only a folder
+  with an @ counts. The alternative is to keep versions, and the folder after `node_modules`.
+- **Should the words on an error's own line be read?** Those before a name like "TypeError: " are.
+  But "Same on 2.1.0, x is not a function" is all one trace, which is shown, and counted under
+  "unspecified". The alternative is to guess where such an error starts.
+- **Should deleting prose promote a comment that was folded for quoting it?** Taken as no, since prose
+  isn't a fact. So an error that wasn't recognized as a trace may then be left only in a folded quote.
+- **Is someone who only writes "Thanks!" or "Any news?" affected?** Taken as yes, under "unspecified",
+  so that every folded comment is in the table. The alternative is to count only those who agree.
 
 ## Rules that must always hold
 1. Folding never deletes my comment or changes its words. Only I or a maintainer can delete it.
@@ -24,9 +47,9 @@
 9. A thread's comments are numbered in the order they came, and no number is used twice.
 
 ## Other rules
-- A version or a platform that's only quoted, asked about or said to work is a *mention*, which is
-  weaker than a *report*. The first mention of a fact is shown, but it puts nobody in the table, and
-  the first report after it is shown too.
+- A version or a platform that's only quoted, asked about, thanked for or said to work is a
+  *mention*, which is weaker than a *report*. The first mention of a fact is shown, but it puts nobody
+  in the table, and the first report after it is shown too.
 - A fact is unseen if no earlier comment of its own thread has it.
 - Notifications are an inbox that maintainers read over HTTP. The service sends no mail or webhook.
 - The maintainers are the owner, whose account the operator sets up, and those whom they appoint.

@@ -96,6 +96,31 @@ test "a ticked item is read without its box, and all of an unticked one is prose
   })
 }
 
+const chrome_mention = `[{"kind":"platform","name":"Chrome","stance":"mentioned"}]`
+const chrome_report = `[{"kind":"platform","name":"Chrome","stance":"reported"}]`
+
+test "an unticked box counts nobody, whatever marks come before it" with scenarios {
+  box = each("1. [ ]", "+ [ ]", "12) [ ]", "[ ]", "- []", "-  [  ]", "- - [ ]")
+  with_server(() => {
+    _ = open_issue(sign_up("ann"), "The menu jumps on 2.0.0 in Safari")
+    item = say(sign_up("bob"), "{box} Chrome")
+    expect item.json_at("folded") == "false" and item.json_at("facts") == chrome_mention
+    expect people_at("") == `["ann"]`
+
+    first = say(sign_up("cyd"), "Same on Chrome")
+    expect first.text_at("shown_for") == "new_facts" and first.json_at("new_facts") == chrome_report
+    expect notified_comments() == [1, 2, 3]
+  })
+}
+
+test "a ticked box counts, whatever marks come before it" with scenarios {
+  with_server(() => {
+    _ = open_issue(sign_up("ann"), "The menu jumps on 2.0.0 in Safari")
+    expect say(sign_up("bob"), "1. [x] 2.0.0\n+ [ X] Safari").json_at("folded") == "true"
+    expect people_at("?version=2.0.0&platform=Safari") == `["ann","bob"]`
+  })
+}
+
 test "code counts nobody, and the report after it does" with scenarios {
   with_server(() => {
     _ = open_issue(

@@ -118,6 +118,22 @@ test "thanks for a fixed version don't use up its first report" with scenarios {
   })
 }
 
+test "a report that its writer didn't make doesn't use up a fixed version's first" with scenarios {
+  unsaid = "[ ] Still broken on 2.1.0"
+  with_server(() => {
+    _ = open_issue(sign_up("ann"), "The menu jumps on 2.0.0 in Safari")
+    _ = sign_in_as("olive").put("/issues/1/fix", `{"version":"2.1.0"}`)
+    expect say(sign_up("bob"), unsaid).json_at("facts")
+      == `[{"kind":"version","name":"2.1.0","stance":"mentioned"}]`
+
+    first = say(sign_up("cyd"), "Still broken on 2.1.0")
+    version_report = `{"kind":"version","name":"2.1.0","stance":"reported"}`
+    expect first.text_at("shown_for") == "new_facts"
+    expect first.json_at("new_facts") == "[{version_report},{broken_report}]"
+    expect notified_comments() == [1, 2, 3]
+  })
+}
+
 test "a fixed version is reported only with agreement, which may be another sentence"
     with scenarios {
   with_server(() => {

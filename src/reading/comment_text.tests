@@ -144,11 +144,37 @@ table Line  | written: Str {
   unticked  | "- [ ] Edge"
 }
 
-table Bullet | written: Str {
-  dash       | "-"
-  star       | "*"
-  indented   | " \t-"
-  pasted     | "\u{a0}\u{a0}*"
+table Indent | written: Str {
+  flush      | ""
+  indented   | " \t"
+  pasted     | "\u{a0}\u{a0}"
+}
+
+table ListMark | written: Str {
+  dash         | "-"
+  star         | "*"
+  plus         | "+"
+  dotted       | "1."
+  bracketed    | "12)"
+}
+
+table Padding | written: Str {
+  tight       | ""
+  space       | " "
+  wide        | " \t "
+}
+
+// How an item is written, up to its text.
+data Bullet { indent: Indent, marks: List<(ListMark, Padding)>, inside: (Padding, Padding) }
+
+fn Bullet.with_box(self, tick: Str) -> Text {
+  marks = @marks.map(((mark, padding)) => "{mark.written}{padding.written}").join("")
+  "{@indent.written}{marks}[{@inside.0.written}{tick}{@inside.1.written}]"
+}
+
+// In a code block, an item needs a list mark.
+fn Bullet.is_item_after(self, before: [Line]) -> Bool {
+  not @marks.is_empty() or before.count(line => line is :fence) % 2 == 0
 }
 
 // The last line is ended too, or it wouldn't count as a line if it were empty.
@@ -165,13 +191,16 @@ test "wherever an unticked item stands, it's prose, and reports nothing" (
   item: Line,
   after: List<Line>,
 ) {
-  line = "{bullet.written} [ ] {item.written}"
+  if not bullet.is_item_after(before) { return }
+
+  line = "{bullet.with_box("")} {item.written}"
   listed = separate(amid(before, "{line}\n", after), "")
   left_out = separate(amid(before, "\n", after), "")
   expect listed.reports() == left_out.reports()
   expect listed.agrees == left_out.agrees and listed.stock == left_out.stock
   expect listed.parts.agreement == left_out.parts.agreement
   expect sentences.split(line).all(sentence => listed.parts.prose.has(sentence))
+  expect facts_of(line) == facts_of("- [ ] {item.written}")
 }
 
 test "wherever a ticked item stands, it's read as its text alone" (
@@ -181,8 +210,17 @@ test "wherever a ticked item stands, it's read as its text alone" (
   item: Line,
   after: List<Line>,
 ) {
-  line = "{bullet.written} [{if is_capital { "X" } else { "x" }}] {item.written}"
+  if not bullet.is_item_after(before) { return }
+
+  line = "{bullet.with_box(if is_capital { "X" } else { "x" })} {item.written}"
   expect separate(amid(before, line, after), "") == separate(amid(before, item.written, after), "")
+}
+
+test "in a code block, brackets with no list mark are code, even in a quote" (bullet: Bullet) {
+  line = "{Bullet { ..bullet, marks: [] }.with_box(each("", "x"))} = open()"
+  expect parts_of("```\n{line}\nclose()\n```") == Parts { prose: ["{line}\nclose()"] }
+  expect parts_of("```\n{crash}\n{line}\n```") == Parts { traces: ["{crash}\n{line}"] }
+  expect separate("> ```\n> {line}\n> ```", "").quoted_prose == [line.trim()]
 }
 
 test "an unticked error isn't a trace, and nor are its frames" {

@@ -3,10 +3,6 @@
 ## Open questions
 - **Should a `still_broken` report that was saved under an older rule still fold later ones?** Taken
   as yes, since saved comments keep their facts. Deleting such a comment promotes the next report.
-- **Are "+ [ ] Chrome" and "1. [ ] Chrome" checklist items?** Markdown shows a box for them, but the
-  owner's rule names only `-` and `*`. Taken as no, so they still report Chrome, and fold its real
-  first report, against rule 8. So do "[ ] Chrome", "- [] Chrome" and two spaces before the box. The
-  alternative is to take any empty box at the start of a line as unticked.
 - **If a fix is withdrawn and then announced again in the same version, is the next report news?**
   Taken as no while a report from the first announcement remains. A fix in another version starts
   afresh.
@@ -70,9 +66,9 @@
   platforms, unless a block lists nothing else.
 - Code blocks are fenced as in Markdown. Text on the opening fence's line is the block's first line,
   unless it's the name of a known language. Such a block may also end at the end of a line of code.
-- A checklist item is one even in a code block. An error in an unticked item is prose and not a
-  trace, and so are the frames right under it, outside a code block. A ticked item is listed in a
-  comment's `parts` without its bullet and box, unless it's quoted.
+- An error in an unticked item is prose and not a trace, and so are the frames right under it,
+  outside a code block. A ticked item is listed in a comment's `parts` without its marks and box,
+  unless it's quoted.
 - A quote counts as prose unless its sentences are stock, or are found whole in about the first
   megabyte, or thousand comments, of the thread's prose.
 - A comment counts its author under every pair of the versions and platforms that it reports, and

@@ -59,7 +59,7 @@ fn main() {
     _ = ann.post_json<Numbered>("/issues", `{"title":"Menu jumps","body":"It jumps"}`)
   }
 
-  for piece in ["a\n", "\u{1}", "> a\n", "at a.js:1\n", "+1 ", "- [x] ", "- [ ] iOS\n"] {
+  for piece in ["a\n", "\u{1}", "> a\n", "at a.js:1\n", "+1 ", "- [x] ", "- [ ] iOS\n", "1. "] {
     post(ann, 2, piece.repeat(longest_body / piece.size))
   }
 

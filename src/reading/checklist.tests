@@ -1,7 +1,9 @@
-expect unticked_text(each("- [ ] iOS", "\t * [ ]iOS ")) == "iOS"
-expect without_tick(each("- [x] iOS", "  * [X]iOS", "- [x] - [x] iOS")) == "iOS"
+expect unticked_text(each("- [ ] iOS", "\t * [ ]iOS ", "[ ] iOS", "- [] iOS")) == "iOS"
+
+expect without_tick(each("- [x] iOS", "  * [X]iOS", "- [x] - [x] iOS", "-[x] iOS", "+ [x] iOS"))
+  == "iOS"
 
 test "a line that only looks like an item is left alone" {
-  line = each(" - iOS", "[ ] iOS", "-[x] iOS", "- [] iOS", "- [y] iOS", "+ [x] iOS", "a - [ ] iOS")
+  line = each(" - iOS", "- [y] iOS", "a - [ ] iOS", "1 [ ] iOS", ". [ ] iOS", "[xx] iOS", "- [")
   expect not is_unticked(line) and without_tick(line) == line
 }

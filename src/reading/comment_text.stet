@@ -34,7 +34,7 @@ pub fn separate(body: Str, library: Str) -> Reading {
   claim are_textual(result.facts)
 
   // A quote reports nothing and agrees with nothing, and none of the writer's own reports is lost.
-  claim if read_lines(body.lines().map(without_tick), library) returns own {
+  claim if read_lines(body.lines(), library) returns own {
     result.agrees == own.agrees
       and result.stock == own.stock
       and result.parts == own.parts
@@ -43,7 +43,7 @@ pub fn separate(body: Str, library: Str) -> Reading {
       }
   }
 
-  var reading = read_lines(body.lines().map(without_tick), library)
+  var reading = read_lines(body.lines(), library)
   spec before = reading
   for quote in reading.parts.quotes {
     invariant are_textual(reading.facts)
@@ -66,7 +66,8 @@ fn read_lines(lines: [Str], library: Str) -> Reading {
   claim are_textual(result.facts)
 
   var reading = Reading {}, rest = lines
-  while rest.first() is some(line) {
+  while rest.first() is some(written) {
+    line = without_tick(written)
     if fences.leading_block(rest) is some((code, size)) {
       reading.add_code(code, library)
       rest = rest[size..]
@@ -81,7 +82,7 @@ fn read_lines(lines: [Str], library: Str) -> Reading {
         rest[1..],
         next => has_error and continues_trace(next) and traces.is_frame(next.trim()),
       )
-      reading.add_unticked(line, library)
+      reading.add_unticked(line, item, library)
       for frame in frames { reading.parts.prose.push(frame.trim()) }
       rest = rest[frames.size + 1..]
     } else if find_error(line.trim()) is some((before, message, after)) {
@@ -98,8 +99,10 @@ fn read_lines(lines: [Str], library: Str) -> Reading {
   reading
 }
 
-fn leading(lines: [Str], belongs: fn(Str) -> Bool) -> [Str] {
-  lines[..lines.find_where(line => not belongs(line)) else lines.size]
+// The lines before the first that doesn't belong, without their ticked boxes.
+fn leading(lines: [Str], belongs: fn(Str) -> Bool) -> List<Str> {
+  size = lines.find_where(line => not belongs(without_tick(line))) else lines.size
+  lines[..size].map(line => without_tick(line))
 }
 
 fn is_quote(line: Str) -> Bool {
@@ -114,10 +117,10 @@ fn unquoted(line: Str) -> Str {
   rest
 }
 
-// A quoted line's text, without the ticked boxes and further quotes that it may begin with.
+// A quoted line's text, without the further quotes that it may begin with, even as ticked items.
 fn innermost(line: Str) -> Str {
-  var rest = without_tick(line)
-  while is_quote(rest) { rest = without_tick(unquoted(rest)) }
+  var rest = line
+  while is_quote(without_tick(rest)) { rest = unquoted(without_tick(rest)) }
   rest
 }
 
@@ -137,7 +140,7 @@ fn find_error(line: Str) -> (Str, Str, Str)? {
 fn Reading.add_code(edit self, block: [Str], library: Str) {
   claim if are_textual(old @facts) { are_textual(@facts) }
 
-  lines = block.filter(line => not is_unticked(line))
+  lines = block.filter(line => not is_unticked(line, in_code: true))
   if lines.any(line => find_error(line.trim()) is not none) {
     @add_trace(lines.join("\n"))
   } else if lines.all(line => line.is_blank() or sentences.read(line, library).is_stock) {
@@ -146,17 +149,20 @@ fn Reading.add_code(edit self, block: [Str], library: Str) {
     @parts.prose.push(lines.join("\n"))
   }
 
-  for line in block.filter(is_unticked) { @add_unticked(line, library) }
+  for line in block {
+    if unticked_text(line, in_code: true) is some(item) { @add_unticked(line, item, library) }
+  }
 }
 
-// Whatever an unticked item says, it isn't what its writer is saying.
-fn Reading.add_unticked(edit self, line: Str, library: Str) {
+// Whatever an unticked item says, it isn't what its writer is saying. Its facts are read from
+// `item`, the text after the box, since the marks "1.2." would look like a version.
+fn Reading.add_unticked(edit self, line: Str, item: Str, library: Str) {
   claim if are_textual(old @facts) { are_textual(@facts) }
   claim every fact in @facts { (old @facts).has(fact) or fact.stance is :mentioned }
   claim @agrees == old @agrees and identical(@stock, old @stock)
 
-  for text in sentences.split(line) {
-    @parts.prose.push(text)
+  for text in sentences.split(line) { @parts.prose.push(text) }
+  for text in sentences.split(item) {
     @facts += sentences.read(text, library).facts.map(Fact.as_mention)
   }
 }

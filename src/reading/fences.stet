@@ -1,4 +1,5 @@
 // Recognizes a code block by the backticks or tildes around it.
+import ./checklist { without_tick }
 
 const languages = """
   js javascript jsx mjs ts typescript tsx vue svelte astro html xml svg css scss sass less json
@@ -8,21 +9,21 @@ const languages = """
   """
 
 // If `lines` begin with a block, returns its code, and how many lines it takes with its fences. The
-// closing fence may be missing.
+// closing fence may be missing. Ticked items are read without their boxes.
 pub fn leading_block(lines: [Str]) -> (List<Str>, Size)? {
-  (marks, first_line) = try opening(try lines.first())
+  (marks, first_line) = try opening(without_tick(try lines.first()))
   var code = first_line.lines()
   for at in 1..lines.size {
-    line = lines[at].trim()
-    if line.ends_with(marks) {
+    line = without_tick(lines[at], in_code: true)
+    if line.trim().ends_with(marks) {
       // Someone who starts the code on a fence's line may end it on one too, as in a chat.
-      last_line = line.trim_end_chars(ascii_set("`~"))
+      last_line = line.trim().trim_end_chars(ascii_set("`~"))
       if last_line.is_empty() or not first_line.is_empty() {
         return (code + last_line.lines(), at + 1)
       }
     }
 
-    code.push(lines[at])
+    code.push(line)
   }
 
   (code, lines.size)

@@ -121,6 +121,43 @@ test "a ticked box counts, whatever marks come before it" with scenarios {
   })
 }
 
+test "a template's hints count nobody, and fold no report" with scenarios {
+  body = """
+    The menu jumps.
+    Version: <!-- e.g. 1.0.0 --> 2.0.0
+    Browser: <!-- e.g. Chrome --> Safari
+    """
+  with_server(() => {
+    _ = open_issue(sign_up("ann"), body)
+    expect anonymous().get("/issues/1/comments/1").text_at("body") == body
+    expect table_at("").versions.items.map(Row.line) == ["2.0.0 1: Safari 1"]
+    expect people_at("?version=2.0.0&platform=Safari") == `["ann"]`
+
+    first = say(sign_up("bob"), "Same on Chrome")
+    expect first.text_at("shown_for") == "new_facts" and first.json_at("new_facts") == chrome_report
+  })
+}
+
+test "a hint of several lines only mentions its platforms, and has no trace" with scenarios {
+  body = """
+    <!-- Give your browser and error, such as
+    Firefox
+    TypeError: x is null -->
+    Same on Safari
+    """
+  with_server(() => {
+    _ = open_issue(sign_up("ann"), "The menu jumps on 2.0.0 in Safari")
+    hinted = say(sign_up("bob"), body)
+    expect hinted.json_at("folded") == "false"
+    expect hinted.json_at("facts")
+      == `[{"kind":"platform","name":"Firefox","stance":"mentioned"},{"kind":"platform","name":"Safari","stance":"reported"}]`
+    expect table_at("").versions.items.map(Row.line)
+      == ["2.0.0 1: Safari 1", "unspecified 1: Safari 1"]
+    expect people_at("?version=unspecified&platform=Safari") == `["bob"]`
+    expect say(sign_up("cyd"), "Firefox too").text_at("shown_for") == "new_facts"
+  })
+}
+
 test "code counts nobody, and the report after it does" with scenarios {
   with_server(() => {
     _ = open_issue(

@@ -119,7 +119,7 @@ test "thanks for a fixed version don't use up its first report" with scenarios {
 }
 
 test "a report that its writer didn't make doesn't use up a fixed version's first" with scenarios {
-  unsaid = "[ ] Still broken on 2.1.0"
+  unsaid = each("[ ] Still broken on 2.1.0", "<!-- Still broken on 2.1.0 -->")
   with_server(() => {
     _ = open_issue(sign_up("ann"), "The menu jumps on 2.0.0 in Safari")
     _ = sign_in_as("olive").put("/issues/1/fix", `{"version":"2.1.0"}`)

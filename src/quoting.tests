@@ -14,6 +14,17 @@ test "a quote of the thread is folded" {
   expect is_folded_reply(edit state, "{quote}\nMe too")
 }
 
+test "a quote of the thread is folded with its hints" {
+  var state = State {}
+  open_by(
+    edit state,
+    "ann",
+    "It jumps <!-- when? --> in a modal.\nBrowser: <!-- e.g. Chrome --> Safari",
+  )
+  quote = each("> It jumps <!-- when? --> in a modal.", "> Browser: <!-- e.g. Chrome --> Safari")
+  expect is_folded_reply(edit state, "{quote}\nMe too")
+}
+
 test "a quote of anything else is shown" {
   var state = State {}
   open_by(edit state, "ann", "The menu jumps.")

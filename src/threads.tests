@@ -35,6 +35,7 @@ data Post {
   uses_checklist: Bool,
   reports_in_prose: Subject?,
   leaves_unticked: Subject?,
+  leaves_hidden: Subject?,
   quotes: Subject?,
   has_prose: Bool,
 }
@@ -62,6 +63,7 @@ fn Post.plain(writer: Writer, opener: Opener, reports: List<Subject>) -> Post {
     uses_checklist: false,
     reports_in_prose: none,
     leaves_unticked: none,
+    leaves_hidden: none,
     quotes: none,
     has_prose: false,
   }
@@ -74,6 +76,7 @@ fn Post.body(self) -> Text {
   }
 
   if @leaves_unticked is some(subject) { lines.push("- [ ] Same with {subject.written}") }
+  if @leaves_hidden is some(subject) { lines.push("<!-- Same with\n{subject.written} -->") }
   if @reports_in_prose is some(subject) { lines.push("It flickers with {subject.written}") }
   if @quotes is some(subject) { lines.push("> {subject.written}") }
   if @has_prose { lines.push("Only when zoomed") }
@@ -127,9 +130,10 @@ fn Thread.announce(edit self, at: Int, cause: Str, facts: Set<Text>, edit news: 
 fn Thread.add(edit self, new: Post, edit news: List<News>) {
   var facts = Set<Text>()
   for subject in Subject.all {
+    is_unsaid = new.leaves_unticked == subject or new.leaves_hidden == subject
     if new.names(subject) {
       facts.add(subject.written)
-    } else if new.quotes == subject or (new.leaves_unticked == subject and subject is not :crash) {
+    } else if new.quotes == subject or (is_unsaid and subject is not :crash) {
       facts.add("?{subject.written}")
     }
   }
@@ -139,6 +143,7 @@ fn Thread.add(edit self, new: Post, edit news: List<News>) {
     or (new.opener is :quotes_prose and not @entries.any(entry => entry.post.has_prose))
     or new.reports_in_prose is not none
     or new.leaves_unticked is not none
+    or new.leaves_hidden is not none
   for version in versions {
     fix = @fix else break
     if not new.names(version) or not @is_fixed_in(version) { continue }

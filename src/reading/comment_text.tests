@@ -111,6 +111,9 @@ table Piece | written: Str {
   number    | "2.1"
   ticked    | "- [x] "
   unticked  | "- [ ] "
+  box       | "[x]"
+  hide      | "<!--"
+  unhide    | "-->"
 }
 
 test "a word of the writer's own is never lost or taken for agreement" (
@@ -172,9 +175,11 @@ fn Bullet.with_box(self, tick: Str) -> Text {
   "{@indent.written}{marks}[{@inside.0.written}{tick}{@inside.1.written}]"
 }
 
+fn is_in_code(before: [Line]) -> Bool { before.count(line => line is :fence) % 2 == 1 }
+
 // In a code block, an item needs a list mark.
 fn Bullet.is_item_after(self, before: [Line]) -> Bool {
-  not @marks.is_empty() or before.count(line => line is :fence) % 2 == 0
+  not @marks.is_empty() or not is_in_code(before)
 }
 
 // The last line is ended too, or it wouldn't count as a line if it were empty.
@@ -236,6 +241,80 @@ test "a quoted checklist keeps its boxes, and only mentions its facts" {
   quote = items.lines().map(line => "> {line}").join("\n")
   expect parts_of(quote) == Parts { quotes: [items] }
   expect facts_of(quote) == facts_of("2.0.0\niOS\n3.0.0").map(Fact.as_mention)
+}
+
+fn hint(lines: [Line]) -> Text { "<!--{lines.map(line => line.written).join("\n")}-->" }
+
+// Each has room for hidden text at its "_", which isn't in a quote, a code block or a trace.
+table Host    | written: Str {
+  alone       | "_"
+  field       | "Browser: _ Safari"
+  twice       | "_Same on _ Firefox_"
+  mid_word    | "Same on Fire_fox"
+  ticked      | "- [x] _ Firefox"
+  in_box      | "- [_] Firefox"
+  unticked    | "_ - [ ] TypeError: y _"
+  quote       | "_> Firefox"
+  code        | "_```\nopen(Firefox)\n```\n_"
+  inline_code | "```open``` _ Firefox"
+  error       | "Same, _ RangeError: y\n_at open (menu.js:1:2) _\nat main (app.js:1:2)"
+  ending      | "_close is not defined _"
+  past_error  | "Same `RangeError: <!-- y` _ on Firefox, Error: _"
+  not_a_start | "Same _ > _ warning: _"
+}
+
+test "wherever hidden text stands, it's prose, and the rest is read as if it weren't there" (
+  before: List<Line>,
+  host: Host,
+  hidden: List<Line>,
+  after: List<Line>,
+) {
+  above = if is_in_code(before) { before + [Line.fence] } else { before }
+  hinted = separate(amid(above, host.written.replace("_", hint(hidden)), after), "")
+  left_out = separate(amid(above, host.written.replace("_", ""), after), "")
+  expect hinted.reports() == left_out.reports()
+  expect hinted.agrees == left_out.agrees and hinted.stock == left_out.stock
+  expect Parts { ..hinted.parts, prose: [] } == Parts { ..left_out.parts, prose: [] }
+  expect Set.of(hinted.parts.prose) == Set.of(left_out.parts.prose + parts_of(hint(hidden)).prose)
+}
+
+test "hidden text mentions what it would as unticked items" (hidden: List<Line>) {
+  reading = separate(hint(hidden), "")
+  expect reading.facts == facts_of(hidden.map(line => "- [ ] {line.written}").join("\n"))
+  expect not reading.parts.prose.is_empty()
+}
+
+// Each has a "_" that's in a code block, a quote or a trace.
+table Verbatim | written: Str {
+  code         | "```\n<div>_\n```"
+  fence_line   | "~~~ _\n~~~"
+  quote        | "> Same _"
+  ticked_quote | "1. [x] > _"
+  late_quote   | "<!-- a --> > _"
+  error        | "Same here, SyntaxError: unexpected _"
+  late_error   | "Same <!-- a --> here, SyntaxError: unexpected _"
+  inline_error | "Same `SyntaxError: unexpected _` on Linux"
+  opening      | "Uncaught _ in JSON"
+  frame        | "TypeError: y\nat open (_/menu.js:1:2)"
+}
+
+test "nothing is hidden from inside a code block, a quote or a trace" {
+  verbatim = each(Verbatim.all).written
+  body = "{verbatim.replace("_", "<!--")}\nSame on Chrome\n-->"
+  plain = "{verbatim.replace("_", "<")}\nSame on Chrome\n-->"
+  (marked, unmarked) = (separate(body, ""), separate(plain, ""))
+  expect marked.reports().has(facts_of("Chrome")[0])
+  expect marked.parts.traces == unmarked.parts.traces.map(text => text.replace("<", "<!--"))
+  expect marked.parts.quotes == unmarked.parts.quotes.map(text => text.replace("<", "<!--"))
+}
+
+test "a mark that's never closed hides nothing" {
+  body = each("<!--", "--> <!--", "<!-->", "<!-- iOS --> <!--")
+  expect separate("{body}\nSame on Chrome", "").reports() == facts_of("Chrome")
+}
+
+test "a quote mentions a trace between the marks" {
+  expect facts_of("> <!--\n> TypeError: y\n> -->") == facts_of("> TypeError: y")
 }
 
 // Each has room for a subject at its "_". Some are questions even without their mark.

@@ -3,8 +3,9 @@ import json { Json }
 import ../fact { Fact, are_textual }
 import ./checklist { is_unticked, unticked_text, without_tick }
 import ./fences
+import ./quotes { innermost, is_quote, unquoted }
 import ./sentences
-import ./traces
+import ./traces { find_error }
 
 // `agreement` has the stock sentences, whose versions and platforms are also among the facts.
 pub data Parts {
@@ -105,34 +106,8 @@ fn leading(lines: [Str], belongs: fn(Str) -> Bool) -> List<Str> {
   lines[..size].map(line => without_tick(line))
 }
 
-fn is_quote(line: Str) -> Bool {
-  text = line.trim_start()
-  text.starts_with(">") and not text.starts_with(">=")
-}
-
-// Drops the marks of a quote, however deeply it's nested.
-fn unquoted(line: Str) -> Str {
-  var rest = line.trim_start()
-  while is_quote(rest) { rest = rest.trim_prefix(">").trim_start() }
-  rest
-}
-
-// A quoted line's text, without the further quotes that it may begin with, even as ticked items.
-fn innermost(line: Str) -> Str {
-  var rest = line
-  while is_quote(without_tick(rest)) { rest = unquoted(without_tick(rest)) }
-  rest
-}
-
 fn continues_trace(line: Str) -> Bool {
   not is_quote(line) and not is_unticked(line) and traces.is_trace_line(line.trim())
-}
-
-// Returns the text before a line's error, the error and the text after it.
-fn find_error(line: Str) -> (Str, Str, Str)? {
-  cut = traces.cut_error(line)
-  if cut is some((before, _, _)) and not traces.is_trace_line(before) { return cut }
-  if traces.is_trace_line(line) { ("", line, "") } else { none }
 }
 
 // A code block is one trace if it has an error in it. Otherwise it's prose, unless it only lists

@@ -34,6 +34,13 @@ pub fn is_trace_line(line: Str) -> Bool {
     or error_endings.any(ending => lower.ends_with(ending))
 }
 
+// Returns the text before a line's error, the error and the text after it.
+pub fn find_error(line: Str) -> (Str, Str, Str)? {
+  cut = cut_error(line)
+  if cut is some((before, _, _)) and not is_trace_line(before) { return cut }
+  if is_trace_line(line) { ("", line, "") } else { none }
+}
+
 // Finds an error in the middle of a line, and returns the text before it, the error and the text
 // after it. The error runs to the end of the line, unless it's in backticks.
 pub fn cut_error(line: Str) -> (Str, Str, Str)? {

@@ -10,8 +10,8 @@
   do, so a real "Still broken on 2.1.0" after either is folded, with no notification. The alternative
   is to need more than a thumb or "+1", and to leave out a version that follows a request for news.
 - **Should a platform or version that's named in prose fold a later plain report of it?** Taken as
-  yes. "Same on iOS" is folded after a maintainer's "The iOS scroll lock is to blame", a template's
-  `<!-- e.g. iOS -->` or code that's indented and not fenced. The alternative is to let only stock
+  yes. "Same on iOS" is folded after a maintainer's "The iOS scroll lock is to blame",
+  or code that's indented and not fenced. The alternative is to let only stock
   sentences use up a first report, as for `still_broken`.
 - **Whose version is a number whose owner isn't plain?** "Safari, 17.2", "iOS 17.1 and 17.2" and
   "TypeScript version: 17.2" put 17.2.0 in the table as the library's. "Safari (v2.1.0)" is Safari's,
@@ -39,7 +39,8 @@
 6. Only a maintainer can unfold a comment, and it then stays unfolded.
 7. The first comment that plainly says that a supposedly fixed version is still broken is shown and
    notified, whatever prose or thanks about that version came before it.
-8. A box that I leave unticked never puts me in the table, and never folds anyone's report.
+8. A box that I leave unticked, or a hint that I leave hidden, never puts me in the table, and never
+   folds anyone's report.
 9. A thread's comments are numbered in the order they came, and no number is used twice.
 
 ## Other rules
@@ -69,6 +70,8 @@
 - An error in an unticked item is prose and not a trace, and so are the frames right under it,
   outside a code block. A ticked item is listed in a comment's `parts` without its marks and box,
   unless it's quoted.
+- A `<!--` stands in a trace if its line is a stack frame, or has an error that began before it and
+  hasn't ended at a backtick. Hidden text is listed with its marks, after a comment's other prose.
 - A quote counts as prose unless its sentences are stock, or are found whole in about the first
   megabyte, or thousand comments, of the thread's prose.
 - A comment counts its author under every pair of the versions and platforms that it reports, and

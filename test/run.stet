@@ -63,6 +63,10 @@ fn main() {
     post(ann, 2, piece.repeat(longest_body / piece.size))
   }
 
+  for piece in ["<!--\n", "a<!---->", "Error: <!--\n-->", "> <!--a-->\n"] {
+    post(ann, 2, piece.repeat(longest_body / piece.size))
+  }
+
   fill_thread(url)
 
   // It's all really on the disk.

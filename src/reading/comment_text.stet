@@ -3,6 +3,7 @@ import json { Json }
 import ../fact { Fact, are_textual }
 import ./checklist { is_unticked, unticked_text, without_tick }
 import ./fences
+import ./hidden_text
 import ./quotes { innermost, is_quote, unquoted }
 import ./sentences
 import ./traces { find_error }
@@ -35,7 +36,7 @@ pub fn separate(body: Str, library: Str) -> Reading {
   claim are_textual(result.facts)
 
   // A quote reports nothing and agrees with nothing, and none of the writer's own reports is lost.
-  claim if read_lines(body.lines(), library) returns own {
+  claim if read_with_hidden(body.lines(), library) returns own {
     result.agrees == own.agrees
       and result.stock == own.stock
       and result.parts == own.parts
@@ -44,7 +45,7 @@ pub fn separate(body: Str, library: Str) -> Reading {
       }
   }
 
-  var reading = read_lines(body.lines(), library)
+  var reading = read_with_hidden(body.lines(), library)
   spec before = reading
   for quote in reading.parts.quotes {
     invariant are_textual(reading.facts)
@@ -52,13 +53,42 @@ pub fn separate(body: Str, library: Str) -> Reading {
       if fact.stance is :reported { reading.facts.has(fact) == before.facts.has(fact) }
     }
 
-    quoted = read_lines(quote.lines().map(innermost), library)
+    lines = quote.lines().map(innermost)
+    var quoted = read_lines(lines, library)
     reading.facts += quoted.facts.map(Fact.as_mention)
+
+    // A quote hides no facts, but its prose is cut up as the original's was, so that it's found.
+    if quote.contains(hidden_text.opening) { quoted = read_with_hidden(lines, library) }
     reading.quoted_prose += quoted.parts.prose
   }
 
   outranked = Set.of(reading.facts.filter(fact => fact.stance is :reported).map(Fact.as_mention))
   reading.facts = Set.of(reading.facts).keys().filter(fact => not outranked.has(fact))
+  reading
+}
+
+// Reads the lines as if their hidden text weren't there, and then adds that as prose.
+fn read_with_hidden(lines: [Str], library: Str) -> Reading {
+  claim are_textual(result.facts)
+
+  // Hidden text reports nothing, agrees with nothing and has no trace.
+  claim if hidden_text.split(lines) returns text
+      and read_lines(text.shown.map(line => line[..]), library) returns shown {
+    result.agrees == shown.agrees
+      and result.stock == shown.stock
+      and result.parts.traces == shown.parts.traces
+      and every fact: Fact {
+        if fact.stance is :reported { result.facts.has(fact) == shown.facts.has(fact) }
+      }
+  }
+
+  text = hidden_text.split(lines)
+  var reading = read_lines(text.shown.map(line => line[..]), library)
+  reading.facts = mentions_in(text.hidden.join("\n"), library) + reading.facts
+  for inside in text.hidden {
+    reading.parts.prose += sentences_of("{hidden_text.opening}{inside}{hidden_text.closing}")
+  }
+
   reading
 }
 
@@ -69,9 +99,9 @@ fn read_lines(lines: [Str], library: Str) -> Reading {
   var reading = Reading {}, rest = lines
   while rest.first() is some(written) {
     line = without_tick(written)
-    if fences.leading_block(rest) is some((code, size)) {
+    if fences.block_after(written, rest[1..]) is some((code, size)) {
       reading.add_code(code, library)
-      rest = rest[size..]
+      rest = rest[size + 1..]
     } else if is_quote(line) {
       quote = leading(rest, is_quote)
       reading.parts.quotes.push(quote.map(unquoted).join("\n"))
@@ -136,10 +166,25 @@ fn Reading.add_unticked(edit self, line: Str, item: Str, library: Str) {
   claim every fact in @facts { (old @facts).has(fact) or fact.stance is :mentioned }
   claim @agrees == old @agrees and identical(@stock, old @stock)
 
-  for text in sentences.split(line) { @parts.prose.push(text) }
-  for text in sentences.split(item) {
-    @facts += sentences.read(text, library).facts.map(Fact.as_mention)
+  @parts.prose += sentences_of(line)
+  @facts += mentions_in(item, library)
+}
+
+fn sentences_of(text: Str) -> List<Text> {
+  text.lines().flat_map(line => sentences.split(line).map(sentence => copy sentence))
+}
+
+// The versions and platforms that a text names, whatever it says of them.
+fn mentions_in(text: Str, library: Str) -> List<Fact> {
+  claim are_textual(result)
+  claim every fact in result { fact.stance is :mentioned }
+
+  var facts = List<Fact>()
+  for sentence in sentences_of(text) {
+    facts += sentences.read(sentence, library).facts.map(Fact.as_mention)
   }
+
+  facts
 }
 
 fn Reading.add_trace(edit self, take text: Text) {

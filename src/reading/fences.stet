@@ -8,13 +8,13 @@ const languages = """
   cpp c#
   """
 
-// If `lines` begin with a block, returns its code, and how many lines it takes with its fences. The
-// closing fence may be missing. Ticked items are read without their boxes.
-pub fn leading_block(lines: [Str]) -> (List<Str>, Size)? {
-  (marks, first_line) = try opening(without_tick(try lines.first()))
+// If `fence` opens a block, returns its code, and how many of the `lines` after it the block takes.
+// The closing fence may be missing. Ticked items are read without their boxes.
+pub fn block_after(fence: Str, lines: [Str]) -> (List<Str>, Size)? {
+  (marks, first_line) = try opening(without_tick(fence))
   var code = first_line.lines()
-  for at in 1..lines.size {
-    line = without_tick(lines[at], in_code: true)
+  for at, written in lines {
+    line = without_tick(written, in_code: true)
     if line.trim().ends_with(marks) {
       // Someone who starts the code on a fence's line may end it on one too, as in a chat.
       last_line = line.trim().trim_end_chars(ascii_set("`~"))

@@ -1,5 +1,5 @@
 import server/scenarios { anonymous, power_loss, start }
-import ./scenes { open_issue, say, sign_in_as, sign_up, with_server }
+import ./scenes { notified_comments, open_issue, say, sign_in_as, sign_up, with_server }
 
 test "a comment is saved as it was written, with its parts" with scenarios {
   with_server(() => {
@@ -105,5 +105,40 @@ test "a Firefox trace from another function isn't folded" with scenarios {
     _ = open_issue(ann, "TypeError: x is null\nopenMenu/<@https://a.example/ui.js:10:5")
     other = say(ann, "TypeError: x is null\ncloseDialog/<@https://a.example/ui.js:99:5")
     expect other.text_at("shown_for") == "new_facts"
+  })
+}
+
+// Has Bob and then Cyd report the same crash, each in their own place, and returns Cyd's comment.
+fn second_crash(bobs_place: Str, cyds_place: Str) -> scenarios.Reply {
+  _ = open_issue(sign_up("ann"), "The menu jumps on 2.0.0 in Safari")
+  _ = say(sign_up("bob"), "TypeError: x is null\nat open ({bobs_place}:1:2)")
+  say(sign_up("cyd"), "TypeError: x is null\nat open ({cyds_place}:1:2)")
+}
+
+test "a trace from another release, package or component isn't folded" with scenarios {
+  (bobs, cyds) = each(
+    ("https://cdn.example/acme-ui/2.0.0/menu.js", "https://cdn.example/acme-ui/2.1.0/menu.js"),
+    ("/app/node_modules/acme-ui/menu.js", "/app/node_modules/popper/menu.js"),
+    ("/app/src/Menu/index.js", "/app/src/Dialog/index.js"),
+  )
+  with_server(() => {
+    expect second_crash(bobs, cyds).json_at("shown_for") == `"new_facts"`
+    expect notified_comments() == [1, 2, 3]
+    expect not anonymous().get("/issues/1/tally").contains("2.1.0")
+  })
+}
+
+test "the same trace from another machine is folded" with scenarios {
+  (bobs, cyds) = each(
+    (
+      "/bob/app/node_modules/acme-ui/Menu/index.js",
+      `C:\cyd\shop\node_modules\acme-ui\Menu\index.js`,
+    ),
+    ("/bob/app/menu.js", "/cyd/shop/menu.js"),
+    ("https://bob.example/index.js", "https://cyd.example/index.js"),
+  )
+  with_server(() => {
+    expect second_crash(bobs, cyds).json_at("folded") == "true"
+    expect notified_comments() == [1, 2]
   })
 }

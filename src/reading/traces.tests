@@ -78,3 +78,95 @@ test "in every engine, two frames are the same just if their functions are" (
 
 // Node begins a crash with the file's path, which has an @ but names no function.
 expect name("/home/ann/@acme/ui.js:1") == name("/home/bo/app/@acme/ui.js:2")
+
+// Where a path starts on one machine. None of this tells frames apart.
+table Root  | written: Str                | separator: Str {
+  unix      | "/"                         | "/"
+  relative  | "./"                        | "/"
+  windows   | `C:\`                       | `\`
+  escaped   | `D:\\`                      | `\\`
+  site      | "https://bob.example/"      | "/"
+  local     | "http://localhost:3000/"    | "/"
+  numbered  | "http://10.1/"              | "/"
+  no_scheme | "//cdn.example/"            | "/"
+  file      | "file:///"                  | "/"
+  bundled   | "webpack://node_modules/./" | "/"
+}
+
+table Folder   | written: Str       | always_counts: Bool {
+  src          | "src"              | false
+  menu         | "Menu"             | false
+  index        | "index"            | false
+  year         | "2024"             | false
+  packages     | "node_modules"     | false
+  not_packages | "old_node_modules" | false
+  scope        | "@acme"            | true
+  release      | "2.0.0"            | true
+  prerelease   | "2.1.0-rc.1"       | true
+  major        | "v3"               | true
+}
+
+table File | written: Str        | is_index: Bool {
+  menu     | "menu.js"           | false
+  indexer  | "indexer.js"        | false
+  helpers  | "index-utils.js"    | false
+  index    | "index.js"          | true
+  types    | "index.d.ts"        | true
+  bare     | "index"             | true
+  hashed   | "index-0a1b2c3d.js" | true
+}
+
+table Style | frame: Str {
+  v8        | "at open (PLACE:1:2)"
+  anonymous | "at PLACE?v=3/4:1:2"
+  python    | `File "PLACE", line 1, in open`
+}
+
+data Place { root: Root, folders: List<Folder> }
+
+fn Place.name_with(self, file: File, style: Style) -> Text {
+  path = (@folders.map(folder => folder.written) + [file.written]).join(@root.separator)
+  name(style.frame.replace("PLACE", "{@root.written}{path}"))
+}
+
+// The owner's rule, a folder at a time.
+fn Place.counted(self, file: File) -> List<Folder> {
+  var counted = List<Folder>()
+  for at, folder in @folders {
+    is_in_package = @folders[..at].has(:packages) and not @folders[at..].has(:packages)
+    holds_index = file.is_index and at == @folders.size - 1
+    if folder.always_counts or is_in_package or holds_index { counted.push(folder) }
+  }
+
+  counted
+}
+
+test "two frames in one file are the same just if the folders that count are" (
+  style: Style,
+  file: File,
+  mine: Place,
+  other: Place,
+  changed: u8,
+) {
+  // Paths that are drawn apart seldom come close, so some are made from mine.
+  at = Int(changed) % (mine.folders.size + 1)
+  near = mine.folders[..at]
+    + other.folders.first_items(1)
+    + mine.folders[min(at + 1, mine.folders.size)..]
+  theirs = Place { ..other, folders: each(other.folders, near, mine.folders, mine.counted(file)) }
+  expect (mine.name_with(file, style) == theirs.name_with(file, style))
+    == (mine.counted(file) == theirs.counted(file))
+}
+
+test "a folder counts after a function's @, or in a path with spaces" {
+  frame = each(
+    "open@https://a.example/node_modules/FOLDER/ui.js:1:2",
+    "open/<@node_modules/FOLDER/ui.js:1:2",
+    "open@https://a.example/FOLDER/index.js:1:2",
+    "at open (/My App/node_modules/acme-ui/My Parts/FOLDER/ui.js:1:2)",
+    "at open (/My App/FOLDER/index.js:1:2)",
+  )
+  expect name(frame.replace("FOLDER", "Menu")) != name(frame.replace("FOLDER", "Dialog"))
+}
+
+expect name("open@https://a.example/index.js:1:2") == name("open@http://localhost/index.js:3:4")

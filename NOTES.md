@@ -17,9 +17,6 @@
   "TypeScript version: 17.2" put 17.2.0 in the table as the library's. "Safari (v2.1.0)" is Safari's,
   so it's no report on a fixed 2.1.0. The alternative is to count only versions that a maintainer has
   listed as releases.
-- **Are traces the same if their folders name other packages or releases?** Taken as yes, so a crash
-  in `acme-ui/2.1.0/menu.js` is folded behind the same one in `acme-ui/2.0.0/menu.js`. Only a folder
-  with an @ counts. The alternative is to keep versions, and the folder after `node_modules`.
 - **Should the words on an error's own line be read?** Those before a name like "TypeError: " are.
   But "Same on 2.1.0, x is not a function" is all one trace, which is shown, and counted under
   "unspecified". The alternative is to guess where such an error starts.
@@ -62,9 +59,11 @@
 - Systems, browsers and frameworks are all platforms. "Safari 17.2" is a fact of its own, and counts
   in the Safari column.
 - A version after an unknown word, as in "webpack 5.88.0", is only a mention.
-- Two traces are the same if they differ only in folders, line numbers, bundle hashes and addresses.
-  A code block with an error in it is one trace. Traces and code aren't searched for versions or
+- A code block with an error in it is one trace. Traces and code aren't searched for versions or
   platforms, unless a block lists nothing else.
+- A frame's folder is a version if a comment could name one so, as with `v2` or `2.1.0-rc.1`, and
+  it's compared as it's written. `index-0a1b2c3d.js` is an `index` file, and `index-utils.js` isn't.
+  A URL's host that has an @ tells frames apart, since it may name a package.
 - Code blocks are fenced as in Markdown. Text on the opening fence's line is the block's first line,
   unless it's the name of a known language. Such a block may also end at the end of a line of code.
 - An error in an unticked item is prose and not a trace, and so are the frames right under it,

@@ -67,6 +67,7 @@ fn main() {
     post(ann, 2, piece.repeat(longest_body / piece.size))
   }
 
+  post(ann, 2, "at {"node_modules/v1 a/".repeat(longest_body / 19)}index.js:1")
   fill_thread(url)
 
   // It's all really on the disk.

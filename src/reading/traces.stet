@@ -1,6 +1,7 @@
 // Recognizes error traces, and gives the same name to the same error on different machines.
 import codec
 import sha256
+import ../version { Version }
 
 // These are compared with a line in lower case.
 const error_openings: List<Text> = [
@@ -103,9 +104,18 @@ fn essence(line: Str) -> Text {
   }
 
   (outer, frame) = cut_outer_functions(line)
-  words = frame.words().map(word => word.trim_chars(ascii_set(`(),"`)))
-  without_line_numbers = words.filter(word => word.to_u64() is none)
-  "{outer}{without_line_numbers.map(without_location).join(" ")}"
+
+  // A path with spaces goes on in the words after its node_modules, until a "(" starts another.
+  var kept = List<Text>(), is_in_package = false
+  for written in frame.words() {
+    if written.starts_with("(") { is_in_package = false }
+
+    word = written.trim_chars(ascii_set(`(),"`))
+    if word.to_u64() is none { kept.push(without_location(word, is_in_package)) }
+    is_in_package = is_in_package or word.split_in(separators).any(is_node_modules)
+  }
+
+  "{outer}{kept.join(" ")}"
 }
 
 // Firefox puts the functions around a nested one before it, as in "open/onKey@menu.js:1:2". Those
@@ -124,16 +134,53 @@ fn is_address(word: Str) -> Bool {
     and digits.parse_digits(16) is not none
 }
 
-// Cuts a path down to its file's name, without a bundler's hash. A part with an @ in it stays,
-// since it may name a function, a package or a version.
-fn without_location(word: Str) -> Text {
-  path = without_position(word).cut('?').0.replace("@https:", "@http:")
-  var folders = path.split_in(ascii_set("/\\")).list()
-  file = folders.pop() else ""
+const separators = ascii_set("/\\")
 
-  packages = folders.filter(folder => folder.has('@'))
-  pieces = file.split_in(ascii_set(".-")).filter(piece => not is_hash(piece))
-  "{packages.join("/")}/{pieces.join(".")}"
+// Cuts a path down to its file's name, without a bundler's hash, and the folders that tell frames
+// apart. A part with an @ in it is one, since it may name a function, a package or a version.
+fn without_location(word: Str, starts_in_package: Bool) -> Text {
+  path = without_host(without_position(word).cut('?').0.replace("@https:", "@http:"))
+  var parts = path.split_in(separators).list()
+  file = parts.pop() else ""
+
+  folders = parts.filter(part => part.has('@') or is_folder(part))
+  first_in_package = match folders.find_last_where(is_node_modules) {
+    some(at) => at + 1
+    none => if starts_in_package { 0 } else { folders.size }
+  }
+
+  is_index = without_hashes(file.cut('.').0) == "index"
+  var kept = List<Str>()
+  for at, folder in folders {
+    if folder.has('@')
+        or Version.parse(folder) is not none
+        or at >= first_in_package
+        or (is_index and at == folders.size - 1) {
+      kept.push(folder)
+    }
+  }
+
+  "{kept.join("/")}/{without_hashes(file)}"
+}
+
+// Drops a URL's host, unless it has an @, as the package in "webpack://@acme/ui/menu.js" does.
+fn without_host(path: Str) -> Text {
+  (scheme, some(address)) = path.cut_text("//") else return path
+  (host, some(rest)) = address.cut('/') else return path
+  is_url = scheme.is_empty() or scheme.ends_with(":")
+  if is_url and not host.has('@') { "{scheme}/{rest}" } else { path }
+}
+
+// A scheme or a drive isn't one.
+fn is_folder(part: Str) -> Bool {
+  not part.is_empty() and part != "." and not part.ends_with(":")
+}
+
+// Firefox's "open@" may come before it.
+fn is_node_modules(part: Str) -> Bool { part == "node_modules" or part.ends_with("@node_modules") }
+
+fn without_hashes(file: Str) -> Text {
+  file.split_in(ascii_set(".-")).filter(piece => not is_hash(piece)).join(".")
 }
 
 fn is_hash(piece: Str) -> Bool {

@@ -170,3 +170,7 @@ test "a folder counts after a function's @, or in a path with spaces" {
 }
 
 expect name("open@https://a.example/index.js:1:2") == name("open@http://localhost/index.js:3:4")
+
+// webpack names a function by its module's path, which says nothing of the bundle's folders.
+expect name("at ./node_modules/ui/a.js (/bob/main.js:1:2)")
+  == name("at ./node_modules/ui/a.js (/cyd/main.js:1:2)")

@@ -84,6 +84,16 @@ test "a comment changes only when a maintainer unfolds it" {
   expect not is_allowed(name, state => edit_reply(edit state, reply => { reply.has_prose = true }))
 }
 
+test "only a maintainer saves a new comment as unfolded" {
+  name = each("bo", "mia")
+  allowed = is_allowed(name, state => {
+    post_by(edit state, name, "+1")
+    _ = state.comments.update((1, 3), reply => { reply.is_unfolded = true })
+  })
+
+  expect allowed == (name == "mia")
+}
+
 test "not even a maintainer folds a comment again" {
   var before = State {}
   open_by(edit before, "ann", "The menu jumps")

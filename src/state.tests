@@ -1,6 +1,7 @@
 // These tests break each rule in `State.rules` on purpose. The routes never do, so nothing else
 // would notice if a rule were weakened or removed.
 import ./samples { open_by, post_by }
+import ./threads
 
 // Returns whether the rules let `user_id` make this edit, starting from a State in which Ann has
 // opened an issue and Bo has agreed. Mia is a maintainer.
@@ -92,6 +93,36 @@ test "only a maintainer saves a new comment as unfolded" {
   })
 
   expect allowed == (name == "mia")
+}
+
+// What a route might do to the replies in one change.
+type Edit = post | unfold(u8) | delete(u8)
+
+fn Edit.make(self, edit state: State, name: Str) {
+  replies = state.comments.all().keys()[1..]
+  match self {
+    :post => post_by(edit state, name, "+1")
+    :unfold(_) | :delete(_) if replies.is_empty() => {}
+    :unfold(choice) => threads.unfold(edit state, replies[Int(choice) % replies.size])
+    :delete(choice) =>
+      threads.delete(edit state, replies[Int(choice) % replies.size], Moment.epoch())
+  }
+}
+
+test "whatever a change does, only a maintainer's may leave a comment unfolded" (
+  edits: List<Edit>,
+) {
+  name = each("bo", "mia")
+  var has_unfolded = false
+  allowed = is_allowed(name, state => {
+    for step in edits {
+      step.make(edit state, name) catch e { panic("couldn't edit: {e}") }
+    }
+
+    has_unfolded = state.comments.all().values().any(comment => comment.is_unfolded)
+  })
+
+  expect allowed == (name == "mia" or not has_unfolded)
 }
 
 test "not even a maintainer folds a comment again" {

@@ -33,7 +33,7 @@
 4. Deleting the first report of a fact promotes the next comment that contains it.
 5. Maintainers hear of every comment that adds something, and of no other. The first report on a
    supposedly fixed version always adds something.
-6. Only a maintainer can unfold a comment, and it then stays unfolded.
+6. Only a maintainer can make a comment unfolded, whether it's new or old, and it then stays unfolded.
 7. The first comment that plainly says that a supposedly fixed version is still broken is shown and
    notified, whatever prose or thanks about that version came before it.
 8. A box that I leave unticked, or a hint that I leave hidden, never puts me in the table, and never

@@ -159,6 +159,14 @@ pub State is saved_state.Stored {
       tx.keeps_rule("a comment changes only when a maintainer unfolds it", only_unfolding)
     proved require kept_only_unfolding
 
+    starts_right = comments.all_changes(
+      before.comments,
+      (_, was, now) => is_maintainer or was is not none or now?.is_unfolded != true,
+    )
+    kept_starts_right =
+      tx.keeps_rule("only a maintainer saves a new comment as unfolded", starts_right)
+    proved require kept_starts_right
+
     no_stray_news = notifications.all_new_values(
       before.notifications,
       notification => notification.comment,

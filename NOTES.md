@@ -1,29 +1,13 @@
 # Notes
 
 ## Open questions
-- **Should a `still_broken` report that was saved under an older rule still fold later ones?** Taken
-  as yes, since saved comments keep their facts. Deleting such a comment promotes the next report.
-- **If a fix is withdrawn and then announced again in the same version, is the next report news?**
-  Taken as no while a report from the first announcement remains. A fix in another version starts
-  afresh.
-- **Should "2.1.0 👍" and "+1, any ETA for 2.1.0" report `still_broken`?** By the owner's rule they
-  do, so a real "Still broken on 2.1.0" after either is folded, with no notification. The alternative
-  is to need more than a thumb or "+1", and to leave out a version that follows a request for news.
-- **Should a platform or version that's named in prose fold a later plain report of it?** Taken as
-  yes. "Same on iOS" is folded after a maintainer's "The iOS scroll lock is to blame",
-  or code that's indented and not fenced. The alternative is to let only stock
-  sentences use up a first report, as for `still_broken`.
-- **Whose version is a number whose owner isn't plain?** "Safari, 17.2", "iOS 17.1 and 17.2" and
-  "TypeScript version: 17.2" put 17.2.0 in the table as the library's. "Safari (v2.1.0)" is Safari's,
-  so it's no report on a fixed 2.1.0. The alternative is to count only versions that a maintainer has
-  listed as releases.
-- **Should the words on an error's own line be read?** Those before a name like "TypeError: " are.
-  But "Same on 2.1.0, x is not a function" is all one trace, which is shown, and counted under
-  "unspecified". The alternative is to guess where such an error starts.
-- **Should deleting prose promote a comment that was folded for quoting it?** Taken as no, since prose
-  isn't a fact. So an error that wasn't recognized as a trace may then be left only in a folded quote.
-- **Is someone who only writes "Thanks!" or "Any news?" affected?** Taken as yes, under "unspecified",
-  so that every folded comment is in the table. The alternative is to count only those who agree.
+- **Is a hint right after the label "Error: " or "Warning: " hidden?** Taken as no. That label begins
+  a trace, and a `<!--` in a trace starts nothing. So the hint is saved as a trace, and any further
+  lines of it are read as its writer's own, against rule 8. "Error message:" and "**Error:**" are
+  safe labels. The alternative is to hide a `<!--` that comes before any of the error's message.
+- **Should "[ ] Chrome" in a code block report Chrome?** Taken as yes, if the block lists nothing but
+  versions and platforms, since it's no item without a list mark. That goes against rule 8 too. The
+  alternative is to take such a block as prose.
 
 ## Rules that must always hold
 1. Folding never deletes my comment or changes its words. Only I or a maintainer can delete it.
@@ -33,7 +17,7 @@
 4. Deleting the first report of a fact promotes the next comment that contains it.
 5. Maintainers hear of every comment that adds something, and of no other. The first report on a
    supposedly fixed version always adds something.
-6. Only a maintainer can make a comment unfolded, whether it's new or old, and it then stays unfolded.
+6. Only a maintainer can make a comment unfolded, whether it's new or old, and it stays unfolded.
 7. The first comment that plainly says that a supposedly fixed version is still broken is shown and
    notified, whatever prose or thanks about that version came before it.
 8. A box that I leave unticked, or a hint that I leave hidden, never puts me in the table, and never
@@ -52,13 +36,21 @@
 - A comment can't be edited. Issues and accounts can't be deleted. Deleting a comment removes its
   notifications, and each comment that it promotes gets a new one.
 - A comment is read once, when it's posted. A later change to the vocabulary, or a fix that's
-  announced or withdrawn later, doesn't change its facts.
+  announced or withdrawn later, doesn't change its facts. So a report that was saved under an older
+  rule still folds later ones, until it's deleted, and a saved trace may be shown once more under
+  its new name.
+- If a fix is withdrawn and then announced again in the same version, a report from the first
+  announcement still folds the next. A fix in another version starts afresh.
 - "v2" and "2.0" are 2.0.0. Every version from the fix on is supposedly fixed, but not the fix's own
   prereleases. Each has a `still_broken` fact of its own, which is new after the announcement. A
   comment that only mentions the version doesn't get that fact at all.
 - Systems, browsers and frameworks are all platforms. "Safari 17.2" is a fact of its own, and counts
   in the Safari column.
-- A version after an unknown word, as in "webpack 5.88.0", is only a mention.
+- A version after an unknown word, as in "webpack 5.88.0", is only a mention. A number whose owner
+  isn't plain may be misread: "Safari, 17.2", "iOS 17.1 and 17.2" and "TypeScript version: 17.2" put
+  17.2.0 in the table as the library's, and "Safari (v2.1.0)" is Safari's.
+- The words before a name like "TypeError: " on its line are read. But "Same on 2.1.0, x is not a
+  function" is all one trace, and is counted under "unspecified".
 - A code block with an error in it is one trace. Traces and code aren't searched for versions or
   platforms, unless a block lists nothing else.
 - A frame's folder is a version if a comment could name one so, as with `v2` or `2.1.0-rc.1`, and
@@ -72,10 +64,12 @@
 - A `<!--` stands in a trace if its line is a stack frame, or has an error that began before it and
   hasn't ended at a backtick. Hidden text is listed with its marks, after a comment's other prose.
 - A quote counts as prose unless its sentences are stock, or are found whole in about the first
-  megabyte, or thousand comments, of the thread's prose.
+  megabyte, or thousand comments, of the thread's prose. Deleting that prose doesn't promote a
+  comment that was folded for quoting it.
 - A comment counts its author under every pair of the versions and platforms that it reports, and
   under "unspecified" where it names none. Prose that neither agrees nor reports a fact isn't
-  counted, unless it opens the issue, and a maintainer's reply is counted only if it agrees.
+  counted, unless it opens the issue, and a maintainer's reply is counted only if it agrees. A
+  member's lone "Thanks!" or "Any news?" is counted, so that every folded comment is in the table.
 - A title has up to 256 characters, and a comment up to 65,536 bytes and 64 facts (400 beyond that).
   A member may have 500 issues and 1,000 comments, and a thread takes 5,000 comments (409 beyond
   that). Maintainers have no quotas.

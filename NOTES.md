@@ -61,8 +61,9 @@
 - An error in an unticked item is prose and not a trace, and so are the frames right under it,
   outside a code block. A ticked item is listed in a comment's `parts` without its marks and box,
   unless it's quoted.
-- A `<!--` stands in a trace if its line is a stack frame, or has an error that began before it and
-  hasn't ended at a backtick. Hidden text is listed with its marks, after a comment's other prose.
+- A `<!--` stands in a trace if it's in the middle of a stack frame, or if an error began before it on
+  its line and hasn't ended at a backtick. Hidden text is listed with its marks, after a comment's
+  other prose.
 - A quote counts as prose unless its sentences are stock, or are found whole in about the first
   megabyte, or thousand comments, of the thread's prose. Deleting that prose doesn't promote a
   comment that was folded for quoting it.

@@ -278,6 +278,10 @@ test "wherever hidden text stands, it's prose, and the rest is read as if it wer
   expect Set.of(hinted.parts.prose) == Set.of(left_out.parts.prose + parts_of(hint(hidden)).prose)
 }
 
+test "a hint after a whole frame is hidden, even if it begins like a frame" {
+  expect separate("{crash} <!-- at main (app.js:1:2)\nChrome -->", "").reports() == facts_of(crash)
+}
+
 test "hidden text mentions what it would as unticked items" (hidden: List<Line>) {
   reading = separate(hint(hidden), "")
   expect reading.facts == facts_of(hidden.map(line => "- [ ] {line.written}").join("\n"))

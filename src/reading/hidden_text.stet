@@ -71,7 +71,8 @@ fn verbatim_size(before: Str, after: Str) -> Size? {
   // An error that's only known by how it ends, as "x is not defined" is, may be a hint's example.
   (_, error, rest) = try traces.find_error(line)
   has_begun = traces.find_error(start) is some((_, begun, _)) and begun.ends_with(opening)
-  is_in_frame = error == line and traces.is_frame(line)
+  is_past_frame = traces.is_frame(start.trim_suffix(opening).trim())
+  is_in_frame = error == line and traces.is_frame(line) and not is_past_frame
   if has_begun or is_in_frame { after.trim_end().size - rest.size } else { none }
 }
 

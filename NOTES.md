@@ -1,16 +1,17 @@
 # Notes
 
 ## Open questions
-- **Is a hint right after the label "Error: " or "Warning: " hidden?** Taken as no. That label begins
-  a trace, and a `<!--` in a trace starts nothing. So the hint is saved as a trace, and any further
-  lines of it are read as its writer's own, against rule 8. "Error message:" and "**Error:**" are
-  safe labels. The alternative is to hide a `<!--` that comes before any of the error's message.
-- **Should "[ ] Chrome" in a code block report Chrome?** Taken as yes, if the block lists nothing but
-  versions and platforms, since it's no item without a list mark. That goes against rule 8 too. The
-  alternative is to take such a block as prose.
+- **Should sending a comment's facts back as they are make it report `still_broken`?** Taken as yes,
+  since every fixed version that the list reports gets that fact, reported. So a maintainer who only
+  drops a platform from "+1, waiting for 2.1.0 on iOS" also folds a real report after it, unless they
+  make 2.1.0 a mention. The alternative is to keep a `still_broken` mention that's sent back.
 
 ## Rules that must always hold
-1. Folding never deletes my comment or changes its words. Only I or a maintainer can delete it.
+Folding, notifications and the table go by each comment's present *reading*: its `facts`, `agrees`
+and `has_prose`. What these rules say of how words are read binds only the reading made at posting.
+
+1. Folding never deletes my comment, and nobody can change its words. Only I or a maintainer can
+   delete it.
 2. I count once in any cell of the table, however often I say the same thing.
 3. A comment with an unseen version, platform or error trace is never folded. Nor is one that says
    something in its own words.
@@ -23,6 +24,10 @@
 8. A box that I leave unticked, or a hint that I leave hidden, never puts me in the table, and never
    folds anyone's report.
 9. A thread's comments are numbered in the order they came, and no number is used twice.
+10. Only a maintainer can change how a comment is read, and the first reading is always kept.
+11. After any corrections, the first comment with each fact is shown, and the comments that have a
+    notification are just those that add something.
+12. Taking a correction back leaves the folding and the table as if it had never been made.
 
 ## Other rules
 - A version or a platform that's only quoted, asked about, thanked for or said to work is a
@@ -37,8 +42,14 @@
   notifications, and each comment that it promotes gets a new one.
 - A comment is read once, when it's posted. A later change to the vocabulary, or a fix that's
   announced or withdrawn later, doesn't change its facts. So a report that was saved under an older
-  rule still folds later ones, until it's deleted, and a saved trace may be shown once more under
-  its new name.
+  rule still folds later ones, until it's deleted or corrected, and a saved trace may be shown once
+  more under its new name.
+- A correction that arrives at the first reading, order aside, is the same as taking it back. A field
+  that's null is taken as left out.
+- In a correction, a name is one version or platform and nothing more, though a version may follow
+  the library's name. A trace from the first reading may be given either stance.
+- A correction with no `facts` leaves `still_broken` as it is, even if the fix has moved. Taking one
+  back restores the `still_broken` facts from posting.
 - If a fix is withdrawn and then announced again in the same version, a report from the first
   announcement still folds the next. A fix in another version starts afresh.
 - "v2" and "2.0" are 2.0.0. Every version from the fix on is supposedly fixed, but not the fix's own
@@ -52,7 +63,8 @@
 - The words before a name like "TypeError: " on its line are read. But "Same on 2.1.0, x is not a
   function" is all one trace, and is counted under "unspecified".
 - A code block with an error in it is one trace. Traces and code aren't searched for versions or
-  platforms, unless a block lists nothing else.
+  platforms, unless a block lists nothing else. A block with no error is prose if one of its lines
+  begins with an unticked box and has no list mark.
 - A frame's folder is a version if a comment could name one so, as with `v2` or `2.1.0-rc.1`, and
   it's compared as it's written. `index-0a1b2c3d.js` is an `index` file, and `index-utils.js` isn't.
   A URL's host that has an @ tells frames apart, since it may name a package.
@@ -61,8 +73,9 @@
 - An error in an unticked item is prose and not a trace, and so are the frames right under it,
   outside a code block. A ticked item is listed in a comment's `parts` without its marks and box,
   unless it's quoted.
-- A `<!--` stands in a trace if it's in the middle of a stack frame, or if an error began before it on
-  its line and hasn't ended at a backtick. Hidden text is listed with its marks, after a comment's
+- A `<!--` stands in a trace if it's in the middle of a stack frame, or if an error's message began
+  before it on its line and hasn't ended at a backtick. Labels, such as "Warning: ", "Uncaught " and
+  "TypeError: ", are no part of the message. Hidden text is listed with its marks, after a comment's
   other prose.
 - A quote counts as prose unless its sentences are stock, or are found whole in about the first
   megabyte, or thousand comments, of the thread's prose. Deleting that prose doesn't promote a

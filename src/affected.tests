@@ -158,6 +158,20 @@ test "a hint of several lines only mentions its platforms, and has no trace" wit
   })
 }
 
+test "a hint after an error's label counts nobody, and folds no report" with scenarios {
+  body = "Error: <!-- e.g.\nSame on Chrome\n-->"
+  with_server(() => {
+    _ = open_issue(sign_up("ann"), "The menu jumps on 2.0.0 in Safari")
+    _ = sign_in_as("olive").put("/issues/1/fix", `{"version":"2.1.0"}`)
+    unsaid = say(sign_up("bob"), body)
+    expect unsaid.json_at("folded") == "false" and unsaid.json_at("parts.traces") == "[]"
+    expect not unsaid.json_at("facts").contains("reported") and people_at("") == `["ann"]`
+
+    first = say(sign_up("cyd"), "Same on Chrome")
+    expect first.text_at("shown_for") == "new_facts" and first.json_at("new_facts") == chrome_report
+  })
+}
+
 test "code counts nobody, and the report after it does" with scenarios {
   with_server(() => {
     _ = open_issue(

@@ -63,7 +63,7 @@ fn main() {
     post(ann, 2, piece.repeat(longest_body / piece.size))
   }
 
-  for piece in ["<!--\n", "a<!---->", "Error: <!--\n-->", "> <!--a-->\n"] {
+  for piece in ["<!--\n", "a<!---->", "Error: <!--\n-->", "Error: <!---->", "> <!--a-->\n"] {
     post(ann, 2, piece.repeat(longest_body / piece.size))
   }
 

@@ -259,8 +259,11 @@ table Host    | written: Str {
   inline_code | "```open``` _ Firefox"
   error       | "Same, _ RangeError: y\n_at open (menu.js:1:2) _\nat main (app.js:1:2)"
   ending      | "_close is not defined _"
-  past_error  | "Same `RangeError: <!-- y` _ on Firefox, Error: _"
+  past_error  | "Same `RangeError: y <!--` _ on Firefox, Error: _"
   not_a_start | "Same _ > _ warning: _"
+  opening     | "Uncaught _ in JSON"
+  class       | "Same `RangeError: _ y` on Firefox"
+  labels      | "- [x] Warning: _ Uncaught _ RangeError: _ _"
 }
 
 test "wherever hidden text stands, it's prose, and the rest is read as if it weren't there" (
@@ -276,6 +279,34 @@ test "wherever hidden text stands, it's prose, and the rest is read as if it wer
   expect hinted.agrees == left_out.agrees and hinted.stock == left_out.stock
   expect Parts { ..hinted.parts, prose: [] } == Parts { ..left_out.parts, prose: [] }
   expect Set.of(hinted.parts.prose) == Set.of(left_out.parts.prose + parts_of(hint(hidden)).prose)
+}
+
+table ErrorLabel | written: Str {
+  error          | "Error: "
+  lower_case     | "error:  "
+  warning        | "Warning: "
+  class          | "java.io.IOException: "
+  uncaught       | "Uncaught TypeError: "
+  promise        | "Uncaught (in promise) Error: "
+  rejection      | "Unhandled promise rejection: "
+  compiler       | "error TS2345: "
+  panic          | "panic: "
+  fatal          | "FATAL ERROR: "
+  thread         | "Exception in thread \"main\" java.lang.Error: "
+  cause          | "Caused by: "
+  vue            | "[Vue warn]: "
+}
+
+test "whatever labels an error has, a hint before its message is hidden" (
+  labels: List<(ErrorLabel, Bool)>,
+  hidden: List<Line>,
+) {
+  start = labels.map(((label, has_hint)) => "{label.written}{if has_hint { "_" } else { "" }}")
+  line = "{start.join("")}{each("", "Uncaught ", "npm ERR! ")}_{each("", " x is null")}"
+  hinted = separate(line.replace("_", hint(hidden)), "")
+  left_out = separate(line.replace("_", ""), "")
+  expect hinted.reports() == left_out.reports() and hinted.agrees == left_out.agrees
+  expect hinted.parts.traces == left_out.parts.traces and not hinted.parts.prose.is_empty()
 }
 
 test "a hint after a whole frame is hidden, even if it begins like a frame" {
@@ -298,7 +329,12 @@ table Verbatim | written: Str {
   error        | "Same here, SyntaxError: unexpected _"
   late_error   | "Same <!-- a --> here, SyntaxError: unexpected _"
   inline_error | "Same `SyntaxError: unexpected _` on Linux"
-  opening      | "Uncaught _ in JSON"
+  opening      | "Uncaught token _ in JSON"
+  no_label     | "Cannot find module _"
+  colon        | "SyntaxError: unexpected token: _"
+  late_message | "SyntaxError: <!-- a --> <!-- b --> unexpected _"
+  late_warning | "Warning: <!-- a --> unexpected _"
+  quoted_label | "> Error: _"
   frame        | "TypeError: y\nat open (_/menu.js:1:2)"
 }
 

@@ -33,8 +33,9 @@ fn first_line(lines: [Str], edit hidden: List<Text>) -> (Text, Size) {
   var shown = "", rest = lines[0], size = 1, stage = Stage.blank
   while rest.cut_text(opening) is (before, some(after)) {
     shown.add(before)
-    is_further = Int(stage_of(before)) > Int(stage)
-    if is_further { stage = stage_of(before) }
+    reached = stage.after(before)
+    is_further = Int(reached) > Int(stage)
+    if is_further { stage = reached }
 
     if is_further and verbatim_size(shown, after) is some(end) {
       shown.add("{opening}{after[..end]}")
@@ -51,13 +52,18 @@ fn first_line(lines: [Str], edit hidden: List<Text>) -> (Text, Size) {
   (shown + rest, size)
 }
 
-// What a line has shown so far. Only its first text or its first error can begin a code block, a
-// quote or a trace, so it's searched for those twice at most, however many marks it has.
-type Stage = blank | text | error
+// What a line has shown so far, where a label such as "Warning: " isn't yet text. Only its first
+// text, its first error or that error's message can put a mark in a code block, a quote or a trace,
+// so it's searched for those three times at most, however many marks it has.
+type Stage = blank | text | error | message
 
-fn stage_of(piece: Str) -> Stage {
-  if traces.cut_error(piece) is not none { return :error }
-  if without_tick(piece).is_blank() { :blank } else { :text }
+fn Stage.after(self, piece: Str) -> Stage {
+  error = if self is :error { some(piece) } else { traces.cut_error(piece)?.1 }
+  if error is some(text) {
+    return if traces.has_message(text) { :message } else { :error }
+  }
+
+  if traces.has_message(without_tick(piece)) { :text } else { :blank }
 }
 
 // If the opening mark between two parts of a line stands in a code block, a quote or a trace,
@@ -70,7 +76,9 @@ fn verbatim_size(before: Str, after: Str) -> Size? {
 
   // An error that's only known by how it ends, as "x is not defined" is, may be a hint's example.
   (_, error, rest) = try traces.find_error(line)
-  has_begun = traces.find_error(start) is some((_, begun, _)) and begun.ends_with(opening)
+  has_begun = traces.find_error(start) is some((_, begun, _))
+    and begun.strip_suffix(opening) is some(written)
+    and traces.has_message(written)
   is_past_frame = traces.is_frame(start.trim_suffix(opening).trim())
   is_in_frame = error == line and traces.is_frame(line) and not is_past_frame
   if has_begun or is_in_frame { after.trim_end().size - rest.size } else { none }

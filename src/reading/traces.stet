@@ -3,8 +3,8 @@ import codec
 import sha256
 import ../version { Version }
 
-// These are compared with a line in lower case.
-const error_openings: List<Text> = [
+// These are compared with a line in lower case. A label runs to its colon, and the message follows.
+const label_openings: List<Text> = [
   "uncaught ",
   "unhandled ",
   "error: ",
@@ -17,6 +17,9 @@ const error_openings: List<Text> = [
   "exception in thread",
   "caused by: ",
   "[vue warn]",
+]
+
+const error_openings: List<Text> = label_openings + [
   "segmentation fault",
   "cannot read propert",
   "cannot find module",
@@ -25,6 +28,18 @@ const error_openings: List<Text> = [
 ]
 
 const error_endings: List<Text> = [" is not a function", " is not defined", " is not iterable"]
+
+// These labels need no colon.
+const bare_labels: List<Text> = [
+  "uncaught",
+  "uncaught (in promise)",
+  "unhandled",
+  "unhandled runtime error",
+  "fatal error",
+  "npm err!",
+  "npm error",
+  "[vue warn]",
+]
 
 // Whether a whole line belongs to a trace.
 pub fn is_trace_line(line: Str) -> Bool {
@@ -51,6 +66,18 @@ pub fn cut_error(line: Str) -> (Str, Str, Str)? {
 
   (message, after) = rest.cut('`')
   (before.trim_suffix("`"), message, after else "")
+}
+
+// Whether the start of an error has more than labels, such as "Uncaught TypeError: ".
+pub fn has_message(error: Str) -> Bool {
+  var rest = error
+  while rest.cut(':') is (label, some(after)) and is_label("{label.trim()}: ") { rest = after }
+  not rest.is_blank() and not bare_labels.has(rest.trim().lower_ascii())
+}
+
+fn is_label(text: Str) -> Bool {
+  lower = text.lower_ascii()
+  find_error_class(text) == 0 or label_openings.any(opening => lower.starts_with(opening))
 }
 
 const class_chars = ascii_set_where(c => c.is_letter() or c.is_digit() or c == '.')

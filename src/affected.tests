@@ -158,8 +158,8 @@ test "a hint of several lines only mentions its platforms, and has no trace" wit
   })
 }
 
-test "a hint after an error's label counts nobody, and folds no report" with scenarios {
-  body = "Error: <!-- e.g.\nSame on Chrome\n-->"
+test "a hint after a label, or a box in code, counts nobody and folds no report" with scenarios {
+  body = each("Error: <!-- e.g.\nSame on Chrome\n-->", "```\n[ ] Chrome\n```")
   with_server(() => {
     _ = open_issue(sign_up("ann"), "The menu jumps on 2.0.0 in Safari")
     _ = sign_in_as("olive").put("/issues/1/fix", `{"version":"2.1.0"}`)

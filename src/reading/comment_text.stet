@@ -141,14 +141,16 @@ fn continues_trace(line: Str) -> Bool {
 }
 
 // A code block is one trace if it has an error in it. Otherwise it's prose, unless it only lists
-// versions and platforms. Its unticked items are read apart from the rest.
+// versions and platforms. Its unticked items are read apart from the rest. An unticked box with no
+// list mark is no item, but a block that has one is no plain list either.
 fn Reading.add_code(edit self, block: [Str], library: Str) {
   claim if are_textual(old @facts) { are_textual(@facts) }
 
   lines = block.filter(line => not is_unticked(line, in_code: true))
   if lines.any(line => find_error(line.trim()) is not none) {
     @add_trace(lines.join("\n"))
-  } else if lines.all(line => line.is_blank() or sentences.read(line, library).is_stock) {
+  } else if not lines.any(line => is_unticked(line))
+      and lines.all(line => line.is_blank() or sentences.read(line, library).is_stock) {
     for line in lines { @add_sentences(line, library) }
   } else {
     @parts.prose.push(lines.join("\n"))

@@ -228,6 +228,14 @@ test "in a code block, brackets with no list mark are code, even in a quote" (bu
   expect separate("> ```\n> {line}\n> ```", "").quoted_prose == [line.trim()]
 }
 
+test "a block with an unticked box and no list mark is prose, whatever else it lists" (
+  bullet: Bullet,
+) {
+  line = "{Bullet { ..bullet, marks: [] }.with_box("")} {each("Chrome", "Same on 2.1.0", "")}"
+  code = "{each("", "OS: Linux\n")}{line}{each("", "\nMe too")}"
+  expect separate("```\n{code}\n```", "") == Reading { parts: Parts { prose: [code] } }
+}
+
 test "an unticked error isn't a trace, and nor are its frames" {
   expect separate("- [ ] {crash}", "") == Reading {
     parts: Parts { prose: ["- [ ] TypeError: x is null", "at open (/app/menu.js:10:5)"] },

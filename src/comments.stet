@@ -9,7 +9,7 @@ import ./fact { Fact }
 import ./folding
 import ./paging { Page }
 import ./reading/comment_text { Parts }
-import ./state { Body, Comment, CommentId, database, State }
+import ./state { Body, Comment, CommentId, database, Reading, State }
 import ./threads { Draft }
 
 pub fn add_routes(edit router: http.Router<Text>) {
@@ -26,19 +26,24 @@ pub data Library { name: Text }
 // Call this before a change and not in it, since other writers wait for a change.
 pub fn draft(body: Body) -> Draft { Draft(body, settings.Given<Library>.get().name) }
 
-data CommentView {
+pub data CorrectionView { by: Text, at: Moment, first: Reading }
+
+pub data CommentView {
   number: Int,
   author: Text,
   posted_at: Moment,
   body: Text,
   parts: Parts,
   facts: List<Fact>,
+  agrees: Bool,
+  has_prose: Bool,
+  correction: CorrectionView?,
   new_facts: List<Fact>,
   folded: Bool,
   shown_for: folding.Reason?,
 }
 
-CommentView is Json { writes_null = true }
+pub CommentView is Json { writes_null = true }
 
 fn view(state: State, id: CommentId, comment: Comment) -> CommentView {
   content = state.contents.get(id) else panic("every comment has its text")
@@ -50,13 +55,20 @@ fn view(state: State, id: CommentId, comment: Comment) -> CommentView {
     body: content.body,
     parts: content.parts,
     facts: comment.facts,
+    agrees: comment.agrees,
+    has_prose: comment.has_prose,
+    correction: comment.correction.map(made => CorrectionView {
+      by: made.by.name,
+      at: made.at,
+      first: made.first,
+    }),
     new_facts: folding.new_facts(state.comments, id, comment),
     folded: shown_for is none,
     shown_for,
   }
 }
 
-fn find_view(state: State, id: CommentId) -> CommentView {
+pub fn find_view(state: State, id: CommentId) -> CommentView {
   view(state, id, error.found(state.comments.get(id)))
 }
 

@@ -52,6 +52,13 @@ pub fn new_facts(comments: Comments, id: CommentId, comment: Comment) -> List<Fa
   comment.facts.filter(fact => is_new(comments, id, fact))
 }
 
+// Whether a comment adds something, which is when maintainers hear of it.
+pub fn is_news(comments: Comments, id: CommentId, comment: Comment) -> Bool {
+  comment.origin is :opening
+    or comment.has_prose
+    or comment.facts.any(fact => is_new(comments, id, fact))
+}
+
 // Whether `heir` came after `deleted`, and is the first with a fact that they both had.
 pub spec fn inherits(
   comments: Comments,

@@ -24,14 +24,15 @@ data NotificationView is Json {
   at: Moment,
 }
 
-// Lists the unread notifications, oldest first. Nobody is told of their own comment.
+// Lists the unread notifications, oldest first. Nobody is told of their own comment, or of a
+// correction that they made.
 fn list(caller: Staff<Text>, request: Request, wanted: paging.Wanted) -> Page<NotificationView> {
   database.read(request, state => {
     unread = state.notifications.all().after(state.last_read.get(caller.id) else 0)
     paging.reply(unread.page(wanted.from, wanted.limit, (number, notification) => {
       comment =
         state.comments.get(notification.comment) else panic("a notification goes with its comment")
-      if comment.author.id == caller.id { return none }
+      if comment.author.id == caller.id or notification.corrected_by == caller.id { return none }
 
       NotificationView {
         number,

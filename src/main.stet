@@ -13,6 +13,7 @@ import ./access
 import ./accounts
 import ./affected
 import ./comments
+import ./corrections
 import ./inbox
 import ./issues
 import ./state { database }
@@ -21,6 +22,7 @@ fn add_routes(edit router: http.Router<Text>) {
   accounts.add_routes(edit router)
   issues.add_routes(edit router)
   comments.add_routes(edit router)
+  corrections.add_routes(edit router)
   affected.add_routes(edit router)
   inbox.add_routes(edit router)
   router.health("/healthz", () => true)

@@ -17,7 +17,7 @@ fn set_up_customer(name: Str) -> Customer {
     staff: [olive],
     staff_only: [
       "/maintainers/*", "/notifications/*", "/issues/:issue/fix",
-      "/issues/:issue/comments/:number/unfold",
+      "/issues/:issue/comments/:number/unfold", "/issues/:issue/comments/:number/correction",
     ],
     leavers: [(spare, spare.new_request("POST", "/logout", ""))],
   }

@@ -19,7 +19,9 @@ pub fn is_from_thread(state: State, issue: Int, passages: [Text]) -> Bool {
     invariant is_rest_found(state, issue, passages, missing)
 
     if missing.is_empty() or spent > search_budget { break }
-    if not row.value().has_prose { continue }
+
+    // A correction changes no words, so it mustn't change which quotes are found.
+    if not row.value().first_reading().has_prose { continue }
 
     content = state.contents.get(row.key()) else panic("every comment has its text")
     prove state.contents.row((issue, row.key().1)) == content

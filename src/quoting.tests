@@ -1,5 +1,5 @@
 import ./folding
-import ./samples { open_by, post_by }
+import ./samples { correct_by, open_by, post_by }
 
 fn is_folded_reply(edit state: State, body: Str) -> Bool {
   post_by(edit state, "bo", body)
@@ -43,4 +43,17 @@ test "a quote from beyond the search's budget is shown" {
   for n in 0..1_100 { post_by(edit state, "ann", "Idea {n}") }
   expect is_folded_reply(edit state, "> Idea 900")
     and not is_folded_reply(edit state, "> Idea 1099")
+}
+
+test "corrections neither hide a comment's prose from the search, nor use up its budget" {
+  var state = State {}
+  open_by(edit state, "ann", "The menu jumps.")
+  for number in 2..1_100 {
+    post_by(edit state, "ann", "+1")
+    correct_by(edit state, "olive", (1, number), has_prose: true)
+  }
+
+  post_by(edit state, "ann", "Only when zoomed")
+  correct_by(edit state, "olive", (1, 1_100), has_prose: false)
+  expect is_folded_reply(edit state, "> Only when zoomed")
 }

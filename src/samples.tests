@@ -1,5 +1,5 @@
 // Helpers for the tests that work on a State, with no server.
-import ./state { Origin, Person, State }
+import ./state { CommentId, Origin, Person, Reading, State }
 import ./threads { Draft }
 
 pub fn person(name: Str) -> Person { Person { id: name, name } }
@@ -32,5 +32,13 @@ pub fn post_by(
     Moment.epoch(),
   ) catch e {
     panic("couldn't post: {e}")
+  }
+}
+
+pub fn correct_by(edit state: State, maintainer: Str, id: CommentId, has_prose: Bool) {
+  comment = state.comments.get(id) else panic("it wasn't posted")
+  reading = Reading { ..comment.reading(), has_prose }
+  threads.correct(edit state, id, reading, person(maintainer), Moment.epoch()) catch e {
+    panic("couldn't correct: {e}")
   }
 }

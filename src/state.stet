@@ -1,4 +1,5 @@
 // The stored data, and the rules that every change to it has to follow.
+import json { Json }
 import server/saved_state { Tx }
 import server/store
 import ./access
@@ -34,7 +35,22 @@ pub type CommentId = (Int, Int)
 // Whether a comment is the report that opens its issue, and if not, who wrote it.
 pub type Origin = opening | member | maintainer
 
-// What was found in a comment when it was posted. Its text is in a Content.
+// What a comment is taken to say.
+pub data Reading { facts: List<Fact>, agrees: Bool, has_prose: Bool }
+pub Reading is Json
+
+// The order of the facts doesn't matter.
+pub fn Reading.is_same_as(self, other: Reading) -> Bool {
+  @agrees == other.agrees
+    and @has_prose == other.has_prose
+    and @facts.all(fact => other.facts.has(fact))
+    and other.facts.all(fact => @facts.has(fact))
+}
+
+// `by` and `at` are of the latest correction, and `first` is the reading made at posting.
+pub data Correction { by: Person, at: Moment, first: Reading }
+
+// A comment with its present reading. Its text is in a Content.
 pub data Comment {
   author: Person,
   origin: Origin,
@@ -43,7 +59,14 @@ pub data Comment {
   agrees: Bool,
   has_prose: Bool,
   is_unfolded: Bool = false,
+  correction: Correction? = none,
 }
+
+pub fn Comment.reading(self) -> Reading {
+  Reading { facts: @facts, agrees: @agrees, has_prose: @has_prose }
+}
+
+pub fn Comment.first_reading(self) -> Reading { @correction?.first else @reading() }
 
 pub data CommentIndexes { author: store.Index<Text>, fact: store.Index<FactKey> }
 
@@ -69,10 +92,16 @@ pub type Comments = store.Table<CommentId, Comment, store.InMemory, CommentIndex
 
 pub data Content { body: Body, parts: Parts }
 
-// A comment is `promoted` when a deletion leaves it as the first to contain a fact.
-pub type Cause = posted | promoted
+// A comment is `promoted` when a change to an earlier one leaves it as the first to contain a fact.
+pub type Cause = posted | promoted | corrected
 
-pub data Notification { comment: CommentId, cause: Cause, new_facts: List<Fact>, at: Moment }
+pub data Notification {
+  comment: CommentId,
+  cause: Cause,
+  new_facts: List<Fact>,
+  at: Moment,
+  corrected_by: Text? = none,  // the id of a maintainer, who needn't be told
+}
 
 pub data NotificationIndexes { comment: store.Index<CommentId> }
 
@@ -149,15 +178,26 @@ pub State is saved_state.Stored {
       tx.keeps_rule("a comment keeps its words for as long as it exists", words_stay)
     proved require kept_words_stay
 
-    only_unfolding = comments.all_changes(before.comments, (_, was, now) => {
+    changed_by_right = comments.all_changes(before.comments, (_, was, now) => {
       (some(old_comment), some(comment)) = (was, now) else return true
-      comment == old_comment
-        or (is_maintainer and comment == Comment { ..old_comment, is_unfolded: true })
+      comment == old_comment or (is_maintainer and is_revision(old_comment, comment))
     })
 
-    kept_only_unfolding =
-      tx.keeps_rule("a comment changes only when a maintainer unfolds it", only_unfolding)
-    proved require kept_only_unfolding
+    kept_changed_by_right = tx.keeps_rule(
+      "a comment changes only when a maintainer unfolds or corrects it",
+      changed_by_right,
+    )
+    proved require kept_changed_by_right
+
+    true_corrector = comments.all_changes(before.comments, (_, was, now) => {
+      correction = now?.correction else return true
+      (was?.correction == correction and was?.reading() == now?.reading())
+        or (is_maintainer and correction.by.id == tx.user_id)
+    })
+
+    kept_true_corrector =
+      tx.keeps_rule("a correction names the maintainer who made it", true_corrector)
+    proved require kept_true_corrector
 
     starts_right = comments.all_changes(
       before.comments,
@@ -206,6 +246,19 @@ pub State is saved_state.Stored {
       }
     }
   }
+}
+
+// Whether a comment has at most been unfolded or read anew, and has kept its first reading.
+fn is_revision(was: Comment, now: Comment) -> Bool {
+  now.first_reading() == was.first_reading()
+    and now == Comment {
+      ..was,
+      facts: now.facts,
+      agrees: now.agrees,
+      has_prose: now.has_prose,
+      correction: now.correction,
+      is_unfolded: was.is_unfolded or now.is_unfolded,
+    }
 }
 
 fn last_comment_of(state: State, issue: Int) -> Int { state.issues.get(issue)?.last_comment else 0 }

@@ -1,6 +1,6 @@
 // These tests break each rule in `State.rules` on purpose. The routes never do, so nothing else
 // would notice if a rule were weakened or removed.
-import ./samples { open_by, post_by }
+import ./samples { correct_by, open_by, post_by }
 import ./threads
 
 // Returns whether the rules let `user_id` make this edit, starting from a State in which Ann has
@@ -77,12 +77,48 @@ fn edit_reply(edit state: State, change: fn(edit Comment)) {
   _ = state.comments.update((1, 2), change)
 }
 
-test "a comment changes only when a maintainer unfolds it" {
+test "a comment changes only when a maintainer unfolds or corrects it" {
   name = each("bo", "mia")
   may_unfold =
     is_allowed(name, state => edit_reply(edit state, reply => { reply.is_unfolded = true }))
   expect may_unfold == (name == "mia")
   expect not is_allowed(name, state => edit_reply(edit state, reply => { reply.has_prose = true }))
+  expect not is_allowed(name, state => edit_reply(edit state, reply => { reply.origin = :opening }))
+  expect is_allowed(name, state => correct_by(edit state, name, (1, 2), has_prose: true))
+    == (name == "mia")
+}
+
+test "a correction keeps the first reading" {
+  expect not is_allowed("mia", state => {
+    correct_by(edit state, "mia", (1, 2), has_prose: true)
+    edit_reply(edit state, reply => { reply.correction = none })
+  })
+}
+
+test "a correction names the maintainer who made it" {
+  expect not is_allowed("mia", state => correct_by(edit state, "olive", (1, 2), has_prose: true))
+  expect not is_allowed("bo", state => {
+    post_by(edit state, "bo", "+1")
+    correct_by(edit state, each("bo", "mia"), (1, 3), has_prose: true)
+  })
+}
+
+test "nobody alters a correction and leaves it in another's name, and no member takes it back" {
+  var before = State {}
+  open_by(edit before, "ann", "The menu jumps")
+  post_by(edit before, "bo", "+1")
+  correct_by(edit before, "olive", (1, 2), has_prose: true)
+
+  (name, role) = each(("bo", access.member_role), ("mia", access.maintainer_role))
+  var after = copy before, tx = saved_state.fake_tx(name, Moment.epoch(), role)
+  if name == "mia" {
+    edit_reply(edit after, reply => { reply.agrees = false })
+  } else {
+    correct_by(edit after, name, (1, 2), has_prose: false)
+  }
+
+  saved_state.run_rules(before, after, edit tx)
+  expect tx.broken_rule is not none
 }
 
 test "only a maintainer saves a new comment as unfolded" {

@@ -6,7 +6,8 @@ import ./invariants { adds_something, has_right_news, is_notified, is_numbered }
 import ./quoting
 import ./reading/comment_text { Stock }
 import ./state {
-  Body, Comment, CommentId, Comments, Content, Issue, Notification, Origin, Person, State, Title,
+  Body, Comment, CommentId, Comments, Content, Correction, Issue, Notification, Origin, Person,
+  Reading, State, Title,
 }
 import ./version { Version }
 
@@ -273,6 +274,35 @@ pub fn unfold(edit state: State, id: CommentId) {
   if not state.comments.update(id, comment => { comment.is_unfolded = true }) {
     fail error.not_found()
   }
+}
+
+// Gives a comment another reading. To take a correction back, give it its first.
+pub fn correct(edit state: State, id: CommentId, reading: Reading, by: Person, now: Moment) {
+  was = error.found(state.comments.get(id))
+  if reading.is_same_as(was.reading()) { return }
+
+  comment = read_as(was, reading, by, now)
+  state.comments.put(id, comment)
+
+  withdraw_notifications(edit state, id)
+  if folding.is_news(state.comments, id, comment) {
+    new_facts = folding.new_facts(state.comments, id, comment)
+    notify(edit state, Notification {
+      comment: id,
+      cause: :corrected,
+      new_facts,
+      at: now,
+      corrected_by: by.id,
+    })
+  }
+}
+
+fn read_as(comment: Comment, reading: Reading, by: Person, now: Moment) -> Comment {
+  first = comment.first_reading()
+  is_restored = reading.is_same_as(first)
+  Reading { facts, agrees, has_prose } = if is_restored { first } else { reading }
+  correction = if is_restored { none } else { some(Correction { by, at: now, first }) }
+  Comment { ..comment, facts, agrees, has_prose, correction }
 }
 
 pub fn delete(edit state: State, id: CommentId, now: Moment) {

@@ -1,0 +1,45 @@
+// The routes by which maintainers correct how a comment was read.
+import error
+import json { Json }
+import server/http { Request, Response, Staff }
+import server/verbs { Verbs }
+import ./access
+import ./comments { find_view }
+import ./state { database, Reading }
+import ./threads
+
+pub fn add_routes(edit router: http.Router<Text>) {
+  router.write("POST /issues/:issue/comments/:number/correction", correct)
+  router.write("DELETE /issues/:issue/comments/:number/correction", restore)
+}
+
+// Whatever is left out stays as it is.
+data Changes is Json { agrees: Bool?, has_prose: Bool? }
+
+fn correct(
+  caller: Staff<Text>,
+  request: Request,
+  issue: Int,
+  number: Int,
+  changes: Changes,
+) -> Response {
+  database.write(request, caller, (state, tx) => {
+    comment = error.found(state.comments.get((issue, number)))
+    reading = Reading {
+      facts: comment.facts,
+      agrees: changes.agrees else comment.agrees,
+      has_prose: changes.has_prose else comment.has_prose,
+    }
+
+    threads.correct(edit state, (issue, number), reading, access.caller_of(tx), tx.now)
+    http.json_of(200, find_view(state, (issue, number)))
+  })
+}
+
+fn restore(caller: Staff<Text>, request: Request, issue: Int, number: Int) -> Response {
+  database.write(request, caller, (state, tx) => {
+    first = error.found(state.comments.get((issue, number))).first_reading()
+    threads.correct(edit state, (issue, number), first, access.caller_of(tx), tx.now)
+    http.json_of(200, find_view(state, (issue, number)))
+  })
+}

@@ -55,12 +55,11 @@ pub fn Draft.new(body: Body, library: Str) -> Draft {
 fn Draft.still_broken(self, fixed_in: Version?) -> List<Fact> {
   fix = fixed_in else return []
   @facts.filter_map(fact => {
-    if fact.kind is not :version or fact.stance is not :reported { return none }
-    if not Version.named(fact.name).is_at_least(fix) { return none }
+    if not fact.reports_since(fix) { return none }
 
     // What prose means is a guess, so only stock sentences can use up the first report.
     stance: Stance = if @stock.agrees and @stock.facts.has(fact) { :reported } else { :mentioned }
-    Fact { kind: :still_broken, name: "{fact.name}, though fixed in {fix.name()}", stance }
+    fact.as_still_broken(fix, stance)
   })
 }
 

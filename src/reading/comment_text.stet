@@ -1,6 +1,6 @@
 // Separates a comment into stock agreement, quoted text, facts, error traces and remaining prose.
 import json { Json }
-import ../fact { Fact, are_textual }
+import ../fact { Fact, are_textual, merged }
 import ./checklist { is_unticked, unticked_text, without_tick }
 import ./fences
 import ./hidden_text
@@ -62,8 +62,7 @@ pub fn separate(body: Str, library: Str) -> Reading {
     reading.quoted_prose += quoted.parts.prose
   }
 
-  outranked = Set.of(reading.facts.filter(fact => fact.stance is :reported).map(Fact.as_mention))
-  reading.facts = Set.of(reading.facts).keys().filter(fact => not outranked.has(fact))
+  reading.facts = merged(reading.facts)
   reading
 }
 

@@ -51,6 +51,23 @@ pub fn read(text: Str, library: Str) -> Sentence {
   Sentence { is_stock, agrees: tones.has(:agreeing), facts }
 }
 
+// Reads a text that's just one version, which may follow the library's name.
+pub fn whole_version(text: Str, library: Str) -> Version? {
+  var words = vocabulary.words_of(text)
+  number = try words.pop()
+  if words.is_empty() or words == vocabulary.words_of(library) {
+    Version.parse(number)
+  } else {
+    none
+  }
+}
+
+// Reads a text that's just one platform. The facts are that platform, and then any version of it.
+pub fn whole_platform(text: Str) -> List<Fact>? {
+  [:facts(facts)] = terms_of(vocabulary.fields_of(text), []) else return none
+  if facts.first()?.kind == :platform { facts } else { none }
+}
+
 type Term =
   | agreement
   | courtesy

@@ -1,0 +1,47 @@
+// Turns the facts that a maintainer gives in a correction into those that are saved.
+import error
+import ./fact { Fact, Facts, merged }
+import ./reading/sentences
+import ./version { Version }
+
+// Lists each fact once, under its usual name, and leaves out `still_broken`. This needs nothing
+// that's saved, so call it before a change and not in it.
+pub fn tidy(given: [Fact], library: Str) -> Facts {
+  var facts = List<Fact>()
+  for fact in given {
+    named = stands_for(fact, library) else fail error.bad_request(
+      "one of the facts isn't a version, a known platform or a platform's version",
+      code: "unknown_fact",
+    )
+    facts += named.map(usual => Fact { ..usual, stance: fact.stance })
+  }
+
+  Facts.of(merged(facts))
+    else fail error.bad_request("a comment has at most 64 facts", code: "too_many_facts")
+}
+
+// Returns none if the fact's name isn't one of its kind.
+fn stands_for(fact: Fact, library: Str) -> List<Fact>? {
+  match fact.kind {
+    :version => [Fact { ..fact, name: (try sentences.whole_version(fact.name, library)).name() }]
+    :platform | :platform_version => {
+      facts = try sentences.whole_platform(fact.name)
+      if facts.last()?.kind == fact.kind { facts } else { none }
+    }
+    :trace => [fact]
+    :still_broken => []
+  }
+}
+
+// The facts to save for a comment that was first read as having `first`.
+pub fn complete(facts: [Fact], first: [Fact], fixed_in: Version?) -> List<Fact> {
+  has_own_traces = facts.all(
+    fact => fact.kind is not :trace
+      or first.any(own => own.kind is :trace and own.name == fact.name)
+  )
+  error.check(has_own_traces, "a trace has to be from the first reading", code: "unknown_fact")
+
+  fix = fixed_in else return facts
+  fixed = facts.filter(fact => fact.reports_since(fix))
+  facts + fixed.map(version => version.as_still_broken(fix, :reported))
+}

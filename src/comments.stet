@@ -23,8 +23,10 @@ pub fn add_routes(edit router: http.Router<Text>) {
 // The library that the threads are about. Its name is "" if the operator gave none.
 pub data Library { name: Text }
 
+pub fn library_name() -> Text { settings.Given<Library>.get().name }
+
 // Call this before a change and not in it, since other writers wait for a change.
-pub fn draft(body: Body) -> Draft { Draft(body, settings.Given<Library>.get().name) }
+pub fn draft(body: Body) -> Draft { Draft(body, library_name()) }
 
 pub data CorrectionView { by: Text, at: Moment, first: Reading }
 

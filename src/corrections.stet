@@ -4,7 +4,9 @@ import json { Json }
 import server/http { Request, Response, Staff }
 import server/verbs { Verbs }
 import ./access
-import ./comments { find_view }
+import ./comments { find_view, library_name }
+import ./fact { Fact }
+import ./given_facts
 import ./state { database, Reading }
 import ./threads
 
@@ -14,7 +16,7 @@ pub fn add_routes(edit router: http.Router<Text>) {
 }
 
 // Whatever is left out stays as it is.
-data Changes is Json { agrees: Bool?, has_prose: Bool? }
+data Changes is Json { facts: List<Fact>?, agrees: Bool?, has_prose: Bool? }
 
 fn correct(
   caller: Staff<Text>,
@@ -23,10 +25,15 @@ fn correct(
   number: Int,
   changes: Changes,
 ) -> Response {
+  given = changes.facts.map(facts => given_facts.tidy(facts, library_name()))
   database.write(request, caller, (state, tx) => {
     comment = error.found(state.comments.get((issue, number)))
+    fixed_in = error.found(state.issues.get(issue)).fixed_in
     reading = Reading {
-      facts: comment.facts,
+      facts: match given {
+        some(facts) => given_facts.complete(facts, comment.first_reading().facts, fixed_in)
+        none => comment.facts
+      },
       agrees: changes.agrees else comment.agrees,
       has_prose: changes.has_prose else comment.has_prose,
     }

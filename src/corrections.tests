@@ -1,5 +1,5 @@
-import server/scenarios { Reply, TestClient, anonymous, wait }
-import ./fact { Fact }
+import server/scenarios { Reply, TestClient, anonymous, power_loss, start, wait }
+import ./fact { Kind }
 import ./scenes { open_issue, say, sign_in_as, sign_up, with_server }
 
 // Olive and Max are maintainers.
@@ -105,5 +105,144 @@ test "an opening report and a maintainer's reply can be corrected, and stay show
     expect cast.olive.post(bobs, `{"agrees":false}`).text_at("shown_for") == "maintainer"
     expect cast.olive.post(bobs, `{"has_prose":true}`).text_at("shown_for") == "prose"
     expect people("") == `["ann"]` and inbox(cast.max).is_empty()
+  })
+}
+
+fn reports(kind: Kind, names: [Str]) -> List<Fact> {
+  names.map(name => Fact { kind, name, stance: :reported })
+}
+
+fn with_facts(facts: List<Fact>) -> Text { json.object().put("facts", facts).finish() }
+
+const still_broken = "2.1.0, though fixed in 2.1.0"
+
+test "a correction frees a first report, and taking it back folds that again" with scenarios {
+  with_issue(cast => {
+    posted = say(cast.bob, "+1, any ETA for 2.1.0")
+    for member in [cast.cyd, cast.dee] {
+      expect say(member, "Still broken on 2.1.0").json_at("folded") == "true"
+    }
+
+    corrected =
+      cast.olive.post(bobs, `{"facts":[{"kind":"version","name":"2.1.0","stance":"mentioned"}]}`)
+    expect names_at(corrected, "facts") == ["?2.1.0"]
+    expect corrected.text_at("shown_for") == "new_facts"
+    expect corrected.text_at("correction.by") == "olive"
+    expect names_at(corrected, "correction.first.facts") == ["2.1.0", still_broken]
+    expect comment(3).json_at("folded") == "false" and comment(4).json_at("folded") == "true"
+    expect people("?version=unspecified") == `["bob"]`
+    expect people("?version=2.1.0") == `["cyd","dee"]`
+    promotion = "cyd promoted [2.1.0] [{still_broken}]"
+    expect inbox(cast.max) == ["bob corrected [?2.1.0]", promotion]
+    expect inbox(cast.olive) == [promotion]
+
+    restored = cast.olive.delete(bobs)
+    expect restored.status() == 200 and restored.body == posted.body
+    expect restored.json_at("correction") == "null" and comment(3).json_at("folded") == "true"
+    expect people("?version=2.1.0") == `["bob","cyd","dee"]`
+    expect inbox(cast.max) == ["bob corrected [2.1.0] [{still_broken}]"]
+    expect inbox(cast.olive).is_empty()
+
+    before = cast.max.get("/notifications").body
+    expect cast.olive.delete(bobs).status() == 200
+    expect cast.max.get("/notifications").body == before
+  })
+}
+
+test "a fact that's corrected away is unseen again" with scenarios {
+  with_issue(cast => {
+    _ = say(cast.bob, "Same here\n\nSent from my iPhone")
+    expect cast.olive.post(bobs, `{"has_prose":false}`).text_at("shown_for") == "new_facts"
+    expect cast.olive.post(bobs, `{"facts":[]}`).json_at("folded") == "true"
+    expect say(cast.cyd, "Same on iPhone").text_at("shown_for") == "new_facts"
+    for maintainer in [cast.olive, cast.max] { expect inbox(maintainer) == ["cyd posted [iPhone]"] }
+  })
+}
+
+test "a corrected report folds a later one, until it's deleted" with scenarios {
+  with_issue(cast => {
+    expect names_at(say(cast.bob, "2.1.5 did not fix it"), "facts") == ["?2.1.5"]
+    expect say(cast.cyd, "Still broken on 2.1.5").json_at("folded") == "false"
+
+    corrected = cast.olive.post(bobs, with_facts(reports(:version, ["v2.1.5"])))
+    expect names_at(corrected, "facts") == ["2.1.5", "2.1.5, though fixed in 2.1.0"]
+    both = "[2.1.5] [2.1.5, though fixed in 2.1.0]"
+    expect comment(3).json_at("folded") == "true" and inbox(cast.max) == ["bob corrected {both}"]
+    expect people("?version=2.1.5") == `["bob","cyd"]`
+
+    _ = cast.bob.delete("/issues/1/comments/2")
+    expect comment(3).json_at("folded") == "false"
+    for maintainer in [cast.olive, cast.max] { expect inbox(maintainer) == ["cyd promoted {both}"] }
+  })
+}
+
+test "a later comment that still adds something keeps its notification" with scenarios {
+  with_issue(cast => {
+    posted = say(cast.bob, "Same on iOS 17.1 and 17.2")
+    _ = say(cast.cyd, "Zooming in Chrome triggers it on iOS 17.2")
+    expect say(cast.dee, "Same on Chrome").json_at("folded") == "true"
+    cyds_news = cast.olive.get("/notifications").json_at("items.2")
+
+    facts = reports(:platform_version, ["ios 17.1", "iOS 17.2"])
+    sent_back = json.decode<Fact>(posted.json_at("facts.3"))
+    expect sent_back.kind is :still_broken
+    corrected = cast.olive.post(bobs, with_facts(facts + [sent_back]))
+    expect names_at(corrected, "facts") == ["iOS", "iOS 17.1", "iOS 17.2"]
+    expect cast.max.post(bobs, with_facts(facts.reversed())).body == corrected.body
+
+    for has_restarted in [false, true] {
+      if has_restarted {
+        power_loss()
+        start([])
+      }
+
+      expect comment(2).body == corrected.body and comment(2).text_at("correction.by") == "olive"
+      expect not anonymous().get("/issues/1/tally").contains("17.2.0")
+      expect names_at(comment(3), "new_facts") == ["Chrome"]
+      expect comment(4).json_at("folded") == "true"
+      expect cast.olive.get("/notifications").json_at("items.1") == cyds_news
+      expect inbox(cast.olive).size == 1
+      expect inbox(cast.max)
+        == ["cyd posted [Chrome] [iOS 17.2]", "bob corrected [iOS] [iOS 17.1] [iOS 17.2]"]
+    }
+  })
+}
+
+test "a list with a bad fact, or too many, changes nothing" with scenarios {
+  versions = List.filled_by(65, minor => "1.{minor}.0")
+  with_issue(cast => {
+    posted = say(cast.bob, "+1")
+    others_trace = say(cast.cyd, "TypeError: x is null").text_at("facts.0.name")
+    for facts in [
+      reports(:platform, ["Netscape"]),
+      reports(:version, ["latest"]),
+      reports(:trace, [others_trace]),
+      reports(:version, versions.map(name => name[..])),
+    ] {
+      body = json.object().put("facts", facts).put("has_prose", true).finish()
+      expect cast.olive.post(bobs, body).status() == 400
+    }
+
+    expect comment(2).body == posted.body
+  })
+}
+
+test "a trace that was corrected away can be given again" with scenarios {
+  with_issue(cast => {
+    trace_name = say(cast.bob, "TypeError: x is null").text_at("facts.0.name")
+    _ = cast.olive.post(bobs, `{"facts":[],"agrees":true}`)
+    again = cast.olive.post(bobs, with_facts(reports(:trace, [trace_name])))
+    expect names_at(again, "new_facts") == [trace_name]
+  })
+}
+
+test "only a list of facts goes by the present fix" with scenarios {
+  with_issue(cast => {
+    posted = say(cast.bob, "Still broken on 2.1.0")
+    _ = cast.olive.put("/issues/1/fix", `{"version":"2.0.5"}`)
+    expect cast.olive.post(bobs, `{"has_prose":true}`).json_at("facts") == posted.json_at("facts")
+    expect names_at(cast.olive.post(bobs, "\{\"facts\":{posted.json_at("facts")}}"), "facts")
+      == ["2.1.0", "2.1.0, though fixed in 2.0.5"]
+    expect cast.olive.delete(bobs).body == posted.body
   })
 }

@@ -75,8 +75,8 @@ pub spec fn inherits(
     and is_unseen(comments, heir, fact)
 }
 
-// The comments that have become the first with a fact now that `deleted` is gone from `id`, in the
-// thread's order, each with those facts.
+// The comments that have become the first with a fact now that `deleted` is gone from `id`, or has
+// been corrected, in the thread's order, each with those facts.
 pub fn heirs(comments: Comments, id: CommentId, deleted: Comment) -> List<(CommentId, List<Fact>)> {
   claim every entry in result {
     not entry.1.is_empty() and every fact: Fact {
@@ -119,6 +119,12 @@ pub fn heirs(comments: Comments, id: CommentId, deleted: Comment) -> List<(Comme
   }
 
   gained.map((heir, facts) => (heir, facts)).sorted_by(((heir, _)) => heir)
+}
+
+// The later comments that will stop being the first with a fact once `corrected` is saved at `id`.
+// They're the ones that would inherit a fact if it were there, and were then deleted.
+pub fn overtaken(comments: Comments, id: CommentId, corrected: Comment) -> List<CommentId> {
+  heirs(comments, id, corrected).map(((later, _)) => later)
 }
 
 spec fn is_listed(gained: Map<CommentId, List<Fact>>, heir: CommentId, fact: Fact) -> Bool {

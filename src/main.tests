@@ -1,8 +1,10 @@
 // Tests of the whole server. Each feature's own scenes are beside its routes.
+import json
 import tasks
 import server/access_test { Customer }
 import server/request_search
 import server/scenarios { Reply, TestClient }
+import ./fact { Fact }
 import ./scenes { open_issue, say, sign_in_as, sign_up, with_server }
 
 fn set_up_customer(name: Str) -> Customer {
@@ -11,6 +13,18 @@ fn set_up_customer(name: Str) -> Customer {
   issue = open_issue(member, "The menu jumps on 2.0.0").int_at("number")
   _ = olive.put("/issues/{issue}/fix", `{"version":"2.1.0"}`)
   for _ in 0..2 { _ = say(member, "Same on 2.1.0, iOS") }
+
+  crash = say(member, "TypeError: x is null")
+  _ = olive.post(
+    "/issues/1/comments/{crash.int_at("number")}/correction",
+    json.object()
+      .put("facts", [
+        Fact { kind: :platform, name: "Safari", stance: :mentioned },
+        Fact { kind: :platform_version, name: "iOS 17", stance: :reported },
+        Fact { kind: :trace, name: crash.text_at("facts.0.name"), stance: :reported },
+      ])
+      .finish(),
+  )
 
   Customer {
     people: [member],

@@ -281,8 +281,10 @@ pub fn correct(edit state: State, id: CommentId, reading: Reading, by: Person, n
   if reading.is_same_as(was.reading()) { return }
 
   comment = read_as(was, reading, by, now)
+  overtaken = folding.overtaken(state.comments, id, comment)
   state.comments.put(id, comment)
 
+  withdraw_stale_notifications(edit state, overtaken)
   withdraw_notifications(edit state, id)
   if folding.is_news(state.comments, id, comment) {
     new_facts = folding.new_facts(state.comments, id, comment)
@@ -294,6 +296,8 @@ pub fn correct(edit state: State, id: CommentId, reading: Reading, by: Person, n
       corrected_by: by.id,
     })
   }
+
+  notify_of_heirs(edit state, folding.heirs(state.comments, id, was), now)
 }
 
 fn read_as(comment: Comment, reading: Reading, by: Person, now: Moment) -> Comment {
@@ -395,6 +399,14 @@ fn withdraw_notifications(edit state: State, id: CommentId) {
     }
 
     state.notifications.remove(gone)
+  }
+}
+
+// Withdraws the notifications of those among these comments that no longer add anything.
+fn withdraw_stale_notifications(edit state: State, ids: [CommentId]) {
+  for id in ids {
+    comment = state.comments.get(id) else panic("a correction removes no comment")
+    if not folding.is_news(state.comments, id, comment) { withdraw_notifications(edit state, id) }
   }
 }
 

@@ -2,16 +2,19 @@
 // table. Unlike the code, the model stores which comments are shown, and calls none of it.
 import json { Json }
 import server/scenarios { TestClient, anonymous, kill, start }
-import ./samples { open_by, post_by }
+import ./fact { Kind }
+import ./given_facts
+import ./reading/traces
+import ./samples { open_by, person, post_by }
 import ./scenes { open_issue, sign_in_as, sign_up, with_server }
 import ./tally
 
-table Subject | written: Str {
-  old_version | "1.0.0"
-  new_version | "2.0.0"
-  ios         | "iOS"
-  linux       | "Linux"
-  crash       | "TypeError: x"
+table Subject | written: Str   | kind: Kind {
+  old_version | "1.0.0"        | :version
+  new_version | "2.0.0"        | :version
+  ios         | "iOS"          | :platform
+  linux       | "Linux"        | :platform
+  crash       | "TypeError: x" | :trace
 }
 
 // How a comment begins. Only the first says in the writer's own stock words that they have the bug.
@@ -40,6 +43,16 @@ data Post {
   has_prose: Bool,
 }
 
+// What Olive sends as a correction.
+data Edit { facts: List<(Subject, Stance)>?, agrees: Bool?, has_prose: Bool? }
+
+fn Edit.given_facts(self) -> List<Fact>? {
+  (try @facts).map(((subject, stance)) => {
+    name = if subject is :crash { traces.name(subject.written) } else { copy subject.written }
+    Fact { kind: subject.kind, name, stance }
+  })
+}
+
 type IssueNumber = Int where 1 <= it <= 2
 
 // Few drawn posts have no prose, so `agree` is there to make more that could be folded.
@@ -48,12 +61,20 @@ type Step =
   | agree(Writer, List<Subject>)
   | delete(u8)
   | unfold(u8)
+  | correct(u8, Edit)
+  | take_back(u8)
   | fix_in_old_version
   | fix_in_new_version
   | withdraw_fix
 
 // A step as the code takes it, once the model has picked the comment that it's about.
-type Action = post(Post) | delete(Int) | unfold(Int) | set_fix(Text?)
+type Action =
+  | post(Post)
+  | delete(Int)
+  | unfold(Int)
+  | correct(Int, Edit)
+  | take_back(Int)
+  | set_fix(Text?)
 
 fn Post.plain(writer: Writer, opener: Opener, reports: List<Subject>) -> Post {
   Post {
@@ -90,10 +111,23 @@ fn Post.names(self, subject: Subject) -> Bool {
 const versions: List<Subject> = [:old_version, :new_version]
 const platforms: List<Subject> = [:ios, :linux]
 
+// A fact here is a text, which begins with "?" if it's only mentioned.
+data Sense { facts: Set<Text>, agrees: Bool, has_prose: Bool }
+
+// A pinned entry is shown whatever it adds.
+data Entry { number: Int, post: Post, first: Sense, sense: Sense, is_pinned: Bool, is_shown: Bool }
+
+fn Entry.is_counted(self) -> Bool {
+  reports_something = @sense.facts.any(fact => not fact.starts_with("?"))
+  @number == 1
+    or @sense.agrees
+    or (@post.writer is not :olive and (reports_something or not @sense.has_prose))
+}
+
 // Whether it belongs in a row or a column of the table. None stands for any.
-fn Post.is_under(self, subjects: [Subject], wanted: Text?) -> Bool {
+fn Entry.is_under(self, subjects: [Subject], wanted: Text?) -> Bool {
   name = wanted else return true
-  named = subjects.filter(subject => @names(subject))
+  named = subjects.filter(subject => @sense.facts.has(subject.written))
   if named.is_empty() {
     name == "unspecified"
   } else {
@@ -101,8 +135,6 @@ fn Post.is_under(self, subjects: [Subject], wanted: Text?) -> Bool {
   }
 }
 
-// A fact here is a text, which begins with "?" if it's only mentioned.
-data Entry { number: Int, post: Post, facts: Set<Text>, is_counted: Bool, is_shown: Bool }
 data News { issue: Int, comment: Int, cause: Text, facts: Set<Text> }
 
 data Thread { issue: Int, entries: List<Entry> = [], last: Int = 0, fix: Subject? = none }
@@ -111,11 +143,15 @@ data Thread { issue: Int, entries: List<Entry> = [], last: Int = 0, fix: Subject
 data Model { threads: List<Thread> = [], news: List<News> = [] }
 
 fn Thread.unseen_at(self, at: Int) -> Set<Text> {
-  @entries[at].facts.filter(fact => {
+  @entries[at].sense.facts.filter(fact => {
     not @entries[..at].any(
-      earlier => earlier.facts.has(fact) or earlier.facts.has(fact.trim_prefix("?"))
+      earlier => earlier.sense.facts.has(fact) or earlier.sense.facts.has(fact.trim_prefix("?"))
     )
   })
+}
+
+fn Thread.adds_something(self, at: Int) -> Bool {
+  @entries[at].number == 1 or @entries[at].sense.has_prose or not @unseen_at(at).is_empty()
 }
 
 fn Thread.is_fixed_in(self, version: Subject) -> Bool {
@@ -158,14 +194,62 @@ fn Thread.add(edit self, new: Post, edit news: List<News>) {
   }
 
   @last += 1
-  (is_opening, is_maintainers) = (@last == 1, new.writer is :olive)
-  is_counted = is_opening
-    or new.opener.agrees
-    or (not is_maintainers and (not is_prose or Subject.all.any(subject => new.names(subject))))
-  @entries.push(Entry { number: @last, post: new, facts, is_counted, is_shown: is_maintainers })
-  unseen = @unseen_at(@entries.size - 1)
-  if is_opening or is_prose or not unseen.is_empty() {
-    @announce(@entries.size - 1, "posted", unseen, edit news)
+  sense = Sense { facts, agrees: new.opener.agrees, has_prose: is_prose }
+  is_pinned = new.writer is :olive
+  @entries.push(Entry {
+    number: @last,
+    post: new,
+    first: sense,
+    sense,
+    is_pinned,
+    is_shown: is_pinned,
+  })
+
+  at = @entries.size - 1
+  if @adds_something(at) { @announce(at, "posted", @unseen_at(at), edit news) }
+}
+
+fn Thread.silence(edit self, at: Int, edit news: List<News>) {
+  @entries[at].is_shown = @entries[at].is_pinned
+  news.retain(sent => (sent.issue, sent.comment) != (@issue, @entries[at].number))
+}
+
+fn Thread.edited(self, sense: Sense, changes: Edit) -> Sense {
+  var facts = if changes.facts is none { copy sense.facts } else { Set<Text>() }
+  given = changes.facts else []
+  for (subject, _) in given {
+    if not given.has((subject, :reported)) {
+      facts.add("?{subject.written}")
+      continue
+    }
+
+    facts.add(subject.written)
+    if versions.has(subject) and @is_fixed_in(subject) and @fix is some(fix) {
+      facts.add("{subject.written}, though fixed in {fix.written}")
+    }
+  }
+
+  Sense {
+    facts,
+    agrees: changes.agrees else sense.agrees,
+    has_prose: changes.has_prose else sense.has_prose,
+  }
+}
+
+fn Thread.reread(edit self, changed: Int, sense: Sense, edit news: List<News>) {
+  if sense == @entries[changed].sense { return }
+
+  before = copy self
+  @entries[changed].sense = sense
+  @silence(changed, edit news)
+  if @adds_something(changed) {
+    @announce(changed, "corrected", @unseen_at(changed), edit news)
+  }
+
+  for at in changed + 1..@entries.size {
+    gained = @unseen_at(at).difference(before.unseen_at(at))
+    if not gained.is_empty() { @announce(at, "promoted", gained, edit news) }
+    if not @adds_something(at) { @silence(at, edit news) }
   }
 }
 
@@ -187,7 +271,7 @@ fn Thread.follow(edit self, step: Step, edit news: List<News>) -> Action? {
       :post(new)
     }
     :agree(writer, subjects) => @follow(:post(Post.plain(writer, :me_too, subjects)), edit news)
-    :delete(_) | :unfold(_) if @entries.is_empty() => none
+    :delete(_) | :unfold(_) | :correct(_, _) | :take_back(_) if @entries.is_empty() => none
     :delete(choice) => {
       at = Int(choice) % @entries.size
       number = @entries[at].number
@@ -196,8 +280,28 @@ fn Thread.follow(edit self, step: Step, edit news: List<News>) -> Action? {
     }
     :unfold(choice) => {
       at = Int(choice) % @entries.size
+      @entries[at].is_pinned = true
       @entries[at].is_shown = true
       :unfold(@entries[at].number)
+    }
+    :correct(choice, drawn) => {
+      at = Int(choice) % @entries.size
+      entry = @entries[at]
+
+      // A trace that the comment never had would be refused, which corrections.tests covers.
+      had_crash = entry.first.facts.any(fact => fact.ends_with(Subject.crash.written))
+      facts =
+        drawn.facts.map(all => all.filter(((subject, _)) => had_crash or subject is not :crash))
+      changes = Edit { ..drawn, facts }
+      @reread(at, @edited(entry.sense, changes), edit news)
+      :correct(entry.number, changes)
+    }
+    :take_back(choice) => {
+      // Few comments are corrected, so it goes on to one that is, if there's any.
+      from = Int(choice) % @entries.size
+      at = from + (@entries[from..].find_where(entry => entry.sense != entry.first) else 0)
+      @reread(at, @entries[at].first, edit news)
+      :take_back(@entries[at].number)
     }
     :fix_in_old_version => @set_fix(:old_version)
     :fix_in_new_version => @set_fix(:new_version)
@@ -212,9 +316,9 @@ fn Thread.set_fix(edit self, fix: Subject?) -> Action {
 
 fn Thread.people(self, version: Text?, platform: Text?) -> Set<Text> {
   counted = @entries.filter(
-    entry => entry.is_counted
-      and entry.post.is_under(versions, version)
-      and entry.post.is_under(platforms, platform)
+    entry => entry.is_counted()
+      and entry.is_under(versions, version)
+      and entry.is_under(platforms, platform)
   )
   Set.of(counted.map(entry => copy entry.post.writer.name))
 }
@@ -240,6 +344,19 @@ fn label(fact: Fact) -> Text {
   if fact.stance is :mentioned { "?{name}" } else { name }
 }
 
+fn sense_of(reading: Reading) -> Sense {
+  Sense {
+    facts: Set.of(reading.facts.map(label)),
+    agrees: reading.agrees,
+    has_prose: reading.has_prose,
+  }
+}
+
+// The first reading, if that isn't the present one.
+fn Entry.corrected_from(self) -> Sense? {
+  if @sense == @first { none } else { @first }
+}
+
 // The table's rows and columns, and none for all of them together.
 const rows: List<Text?> = ["1.0.0", "2.0.0", "unspecified", none]
 const columns: List<Text?> = ["iOS", "Linux", "unspecified", none]
@@ -248,8 +365,10 @@ fn expect_same_thread(state: State, thread: Thread) {
   saved = state.comments.all().under(thread.issue).to_list()
   expect saved.map(((id, comment)) => (id.1, not folding.is_folded(state.comments, id, comment)))
     == thread.entries.map(entry => (entry.number, entry.is_shown))
-  expect saved.map(((_, comment)) => Set.of(comment.facts.map(label)))
-    == thread.entries.map(entry => entry.facts)
+  expect saved.map(((_, comment)) => sense_of(comment.reading()))
+    == thread.entries.map(entry => entry.sense)
+  expect saved.map(((_, comment)) => comment.correction.map(made => sense_of(made.first)))
+    == thread.entries.map(Entry.corrected_from)
   for entry in thread.entries {
     expect state.contents.get((thread.issue, entry.number))?.body == entry.post.body()
   }
@@ -275,36 +394,101 @@ fn expect_same(state: State, model: Model) {
   }) == model.news
 }
 
-test "two threads agree with a plain model" (
-  second_opening: Post,
-  steps: List<(IssueNumber, Step)>,
-) {
-  var state = State {}, model = Model(second_opening)
-  for thread in model.threads {
+fn Model.opened(self) -> State {
+  var state = State {}
+  for thread in @threads {
     opening = thread.entries[0].post
     open_by(edit state, opening.writer.name, opening.body())
   }
 
+  state
+}
+
+fn Action.apply(self, edit state: State, issue: Int) {
+  match self {
+    :post(new) => {
+      origin: Origin = if new.writer is :olive { :maintainer } else { :member }
+      post_by(edit state, new.writer.name, new.body(), issue, origin)
+    }
+    :delete(number) => delete(edit state, (issue, number), Moment.epoch())
+    :unfold(number) => unfold(edit state, (issue, number))
+    :correct(number, changes) => {
+      comment = error.found(state.comments.get((issue, number)))
+      facts = changes.given_facts().map(
+        given => given_facts.complete(
+          given_facts.tidy(given, ""),
+          comment.first_reading().facts,
+          state.issues.get(issue)?.fixed_in,
+        )
+      )
+      reading = Reading {
+        facts: facts else comment.facts,
+        agrees: changes.agrees else comment.agrees,
+        has_prose: changes.has_prose else comment.has_prose,
+      }
+
+      correct(edit state, (issue, number), reading, person("olive"), Moment.epoch())
+    }
+    :take_back(number) => {
+      first = error.found(state.comments.get((issue, number))).first_reading()
+      correct(edit state, (issue, number), first, person("olive"), Moment.epoch())
+    }
+    :set_fix(name) => {
+      expect state.issues.update(issue, row => { row.fixed_in = name.map(Version.named) })
+    }
+  }
+}
+
+test "two threads agree with a plain model" (
+  second_opening: Post,
+  steps: List<(IssueNumber, Step)>,
+) {
+  var model = Model(second_opening), state = model.opened()
   expect_same(state, model)
   for (issue, step) in steps {
-    match model.follow(issue, step) else continue {
-      :post(new) => {
-        origin: Origin = if new.writer is :olive { :maintainer } else { :member }
-        post_by(edit state, new.writer.name, new.body(), issue, origin)
-      }
-      :delete(number) => delete(edit state, (issue, number), Moment.epoch())
-      :unfold(number) => unfold(edit state, (issue, number))
-      :set_fix(name) => {
-        expect state.issues.update(issue, row => { row.fixed_in = name.map(Version.named) })
-      }
-    }
-
+    action = model.follow(issue, step) else continue
+    action.apply(edit state, issue)
     expect_same(state, model)
   }
 }
 
+fn notified(state: State) -> Set<CommentId> {
+  Set.of(state.notifications.all().values().map(sent => sent.comment))
+}
+
+// Folding and the table are worked out from the comments alone.
+test "whatever came between, corrections that are taken back leave the comments as they'd have been" (
+  second_opening: Post,
+  steps: List<(IssueNumber, Step)>,
+) {
+  var model = Model(second_opening), state = model.opened(), uncorrected = model.opened()
+  for (issue, step) in steps {
+    action = model.follow(issue, step) else continue
+    action.apply(edit state, issue)
+    if action is not :correct(_, _) | :take_back(_) { action.apply(edit uncorrected, issue) }
+  }
+
+  for (issue, number) in state.comments.all().keys() {
+    Action.take_back(number).apply(edit state, issue)
+  }
+
+  expect state.comments.all().to_list() == uncorrected.comments.all().to_list()
+  expect notified(state) == notified(uncorrected)
+}
+
 // The parts of the replies that the model knows about.
-data Listed is Json { number: Int, body: Text, folded: Bool, new_facts: List<Fact> }
+data Listed is Json {
+  number: Int,
+  body: Text,
+  facts: List<Fact>,
+  agrees: Bool,
+  has_prose: Bool,
+  correction: Corrected?,
+  folded: Bool,
+  new_facts: List<Fact>,
+}
+
+data Corrected { first: Reading }
 data Notified is Json { issue: Int, comment: Int, cause: Text, new_facts: List<Fact> }
 data Counted is Json { platform: Text, people: Int }
 
@@ -325,6 +509,10 @@ fn expect_same_comments(thread: Thread) {
       at = thread.entries.find_where(entry => entry.number == item.number) else panic("it's listed")
       expect item.folded == folded and item.body == thread.entries[at].post.body()
       expect Set.of(item.new_facts.map(label)) == thread.unseen_at(at)
+      expect sense_of(Reading { facts: item.facts, agrees: item.agrees, has_prose: item.has_prose })
+        == thread.entries[at].sense
+      expect item.correction.map(made => sense_of(made.first))
+        == thread.entries[at].corrected_from()
     }
   }
 }
@@ -370,15 +558,22 @@ fn inbox_of(maintainer: TestClient) -> List<News> {
 }
 
 fn Model.is_by_olive(self, news: News) -> Bool {
-  @threads[news.issue - 1].entries.any(
-    entry => entry.number == news.comment and entry.post.writer is :olive
-  )
+  news.cause == "corrected"
+    or @threads[news.issue - 1].entries.any(
+      entry => entry.number == news.comment and entry.post.writer is :olive
+    )
+}
+
+data Sent is Json { facts: List<Fact>?, agrees: Bool?, has_prose: Bool? }
+
+fn Edit.body(self) -> Text {
+  json.encode(Sent { facts: @given_facts(), agrees: @agrees, has_prose: @has_prose })
 }
 
 // A thread this short fits on one page.
 type FewSteps = List<(IssueNumber, Step)> where it.size <= 40
 
-// Mia is a maintainer who never writes, so she hears of everything.
+// Mia is a maintainer who never writes or corrects, so she hears of everything.
 test "the routes agree with the plain model" (second_opening: Post, steps: FewSteps)
     with scenarios {
   with_server(() => {
@@ -405,6 +600,9 @@ test "the routes agree with the plain model" (second_opening: Post, steps: FewSt
         )
         :delete(number) => (mia.delete("{path}/comments/{number}"), 204)
         :unfold(number) => (mia.post("{path}/comments/{number}/unfold", ""), 200)
+        :correct(number, changes) =>
+          (olive.post("{path}/comments/{number}/correction", changes.body()), 200)
+        :take_back(number) => (olive.delete("{path}/comments/{number}/correction"), 200)
         :set_fix(some(name)) =>
           (mia.put("{path}/fix", json.object().put("version", name).finish()), 200)
         :set_fix(none) => (mia.delete("{path}/fix"), 200)

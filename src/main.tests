@@ -5,7 +5,20 @@ import server/access_test { Customer }
 import server/request_search
 import server/scenarios { Reply, TestClient }
 import ./fact { Fact }
-import ./scenes { open_issue, say, sign_in_as, sign_up, with_server }
+import ./scenes { notified_comments, open_issue, say, sign_in_as, sign_up, with_server }
+
+// The generated requests are variations on these.
+fn correct_every_field(maintainer: TestClient, crash: Reply) {
+  facts: List<Fact> = [
+    Fact { kind: :platform, name: "Safari", stance: :mentioned },
+    Fact { kind: :platform_version, name: "iOS 17", stance: :reported },
+    Fact { kind: :trace, name: crash.text_at("facts.0.name"), stance: :reported },
+  ]
+  for flag in [true, false] {
+    body = json.object().put("facts", facts).put("agrees", flag).put("has_prose", flag).finish()
+    _ = maintainer.post("/issues/1/comments/{crash.int_at("number")}/correction", body)
+  }
+}
 
 fn set_up_customer(name: Str) -> Customer {
   (member, spare) = (sign_up(name), sign_in_as(name))
@@ -13,18 +26,7 @@ fn set_up_customer(name: Str) -> Customer {
   issue = open_issue(member, "The menu jumps on 2.0.0").int_at("number")
   _ = olive.put("/issues/{issue}/fix", `{"version":"2.1.0"}`)
   for _ in 0..2 { _ = say(member, "Same on 2.1.0, iOS") }
-
-  crash = say(member, "TypeError: x is null")
-  _ = olive.post(
-    "/issues/1/comments/{crash.int_at("number")}/correction",
-    json.object()
-      .put("facts", [
-        Fact { kind: :platform, name: "Safari", stance: :mentioned },
-        Fact { kind: :platform_version, name: "iOS 17", stance: :reported },
-        Fact { kind: :trace, name: crash.text_at("facts.0.name"), stance: :reported },
-      ])
-      .finish(),
-  )
+  correct_every_field(olive, say(member, "TypeError: x is null"))
 
   Customer {
     people: [member],
@@ -76,6 +78,43 @@ test "a report that races with the deletion of the earlier ones is shown and not
     inbox = sign_in_as("olive").get("/notifications")
     expect inbox.int_at("items.size") == 2 and inbox.text_at("items.1.author") == "bo"
     expect bo.get("/issues/1/comments/4").text_at("shown_for") == "new_facts"
+  })
+}
+
+test "however corrections race with posts, just the first report is shown and notified"
+    with scenarios {
+  with_server(() => {
+    (ann, olive, max) = (sign_up("ann"), sign_in_as("olive"), sign_up("max"))
+    _ = olive.put("/maintainers/max", "")
+    _ = open_issue(ann, "The menu jumps")
+    _ = say(ann, "Same on iOS")
+    path = "/issues/1/comments/2/correction"
+    _ = simulate(only: [], () => tasks.map_index(4, i => match i {
+      0 => olive.post(path, `{"facts":[]}`)
+      1 => max.post(path, `{"agrees":false}`)
+      else => say(ann, "iOS too")
+    }))
+
+    // Neither correction has undone the other.
+    corrected = ann.get("/issues/1/comments/2")
+    expect corrected.json_at("facts") == "[]" and corrected.json_at("agrees") == "false"
+    shown = ann.get("/issues/1/comments")
+    expect shown.int_at("items.size") == 2 and shown.int_at("items.1.number") == 3
+    expect notified_comments() == [1, 3]
+  })
+}
+
+test "whatever fails, a correction is saved with all that follows from it, or not at all"
+    with scenarios {
+  with_server(() => {
+    (ann, olive) = (sign_up("ann"), sign_in_as("olive"))
+    _ = open_issue(ann, "The menu jumps")
+    for _ in 0..2 { _ = say(ann, "Same on iOS") }
+    reply = simulate(() => olive.post("/issues/1/comments/2/correction", `{"facts":[]}`))
+
+    is_saved = ann.get("/issues/1/comments/2").json_at("correction") != "null"
+    expect is_saved or reply.end is not :status(200)
+    expect notified_comments() == [1, if is_saved { 3 } else { 2 }]
   })
 }
 

@@ -11,9 +11,13 @@ data Joined is Json { token: Text }
 data Numbered is Json { number: Int }
 data Listing is Json { items: List<Numbered> }
 data Comment is Json { body: Text }
+data Fact { kind: Text, name: Text, stance: Text }
+data Changes is Json { facts: List<Fact> }
 data Tally is Json { people: Int, folded_comments: Int }
 
 const longest_body = 65_536
+const longest_request = 400_000
+const bytes_per_fact = 54
 const most_facts = 64
 const most_comments = 5_000
 const crowd = 20
@@ -21,16 +25,25 @@ const crowd = 20
 // Starts the server, and waits until it says that it's ready.
 fn start() -> exec.Child {
   program = settings.program("PROGRAM") else panic("PROGRAM isn't set")
-  options = exec.Start { output: :pipe, error: :inherit, overrides: exec.any_environment() }
+  options = exec.Start {
+    output: :pipe,
+    error: :inherit,
+    overrides: exec.any_environment(),
+    settings: [
+      exec.EnvVar { name: "OWNER_NAME", value: "olive" },
+      exec.EnvVar { name: "OWNER_PASSWORD", value: "a long password" },
+    ],
+  }
+
   :started(server) = exec.start(program, options) else panic("the server didn't start")
   if Exec.stream(server, :output)?.next() is none { panic("the server didn't start") }
   server
 }
 
-fn join(url: Url, name: Str) -> web.Client {
+fn join(url: Url, name: Str, path: Url = "/join") -> web.Client {
   var client = web.Client { site: web.site(url) }
   login = Login { name, password: "a long password" }
-  token = client.post_json<Joined>("/join", json.encode(login)).token
+  token = client.post_json<Joined>(path, json.encode(login)).token
   client.auth = web.bearer_from_secret(copy token, url)
   client
 }
@@ -51,6 +64,19 @@ fn fill_thread(url: Url) {
   })
 }
 
+// Gives the first reply other facts, in as long a list as a request can hold. That promotes the
+// next.
+fn correct_first_reply(url: Url) {
+  olive = join(url, "olive", "/login")
+  facts = List.filled_by(longest_request / bytes_per_fact, n => Fact {
+    kind: "version",
+    name: "v2.{n % most_facts}",
+    stance: "reported",
+  })
+
+  _ = olive.post_json<Numbered>("/issues/1/comments/2/correction", json.encode(Changes { facts }))
+}
+
 fn main() {
   url = settings.url("URL") else panic("URL isn't set")
   var server = start()
@@ -69,16 +95,18 @@ fn main() {
 
   post(ann, 2, "at {"node_modules/v1 a/".repeat(longest_body / 19)}index.js:1")
   fill_thread(url)
+  if ann.get_json<Listing>("/issues/1/comments").items.size != 2 { panic("the thread is wrong") }
+  correct_first_reply(url)
 
   // It's all really on the disk.
   _ = exec.stop(server, :kill, 0s)
   server = start()
   tally = ann.get_json<Tally>("/issues/1/tally")
-  if tally != (Tally { people: crowd + 1, folded_comments: most_comments - 2 }) {
+  if tally != (Tally { people: crowd + 1, folded_comments: most_comments - 3 }) {
     panic("the tally is wrong")
   }
 
-  if ann.get_json<Listing>("/issues/1/comments").items.size != 2 { panic("the thread is wrong") }
+  if ann.get_json<Listing>("/issues/1/comments").items.size != 3 { panic("the thread is wrong") }
 
   // On Windows, :term is a kill.
   stopped = exec.stop(server, :term, 10s)

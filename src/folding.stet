@@ -1,6 +1,7 @@
 // Decides which comments are folded. That's never stored. It's worked out from the comments that
 // exist now, so folding can't lose one, and deleting one can't leave another wrongly folded.
 import ./fact { Fact }
+import ./invariants
 import ./state { Comment, CommentId, Comments }
 
 // Whether a comment contains a fact. A report counts as a mention too, but not the other way round.
@@ -54,6 +55,8 @@ pub fn new_facts(comments: Comments, id: CommentId, comment: Comment) -> List<Fa
 
 // Whether a comment adds something, which is when maintainers hear of it.
 pub fn is_news(comments: Comments, id: CommentId, comment: Comment) -> Bool {
+  claim if comments.row(id) == comment { result == invariants.adds_something(comments, id) }
+
   comment.origin is :opening
     or comment.has_prose
     or comment.facts.any(fact => is_new(comments, id, fact))
@@ -124,6 +127,10 @@ pub fn heirs(comments: Comments, id: CommentId, deleted: Comment) -> List<(Comme
 // The later comments that will stop being the first with a fact once `corrected` is saved at `id`.
 // They're the ones that would inherit a fact if it were there, and were then deleted.
 pub fn overtaken(comments: Comments, id: CommentId, corrected: Comment) -> List<CommentId> {
+  claim every later: CommentId {
+    result.has(later) == any fact: Fact { inherits(comments, id, corrected, later, fact) }
+  }
+
   heirs(comments, id, corrected).map(((later, _)) => later)
 }
 

@@ -2,6 +2,7 @@
 import error
 import ./fact { Fact, Facts, merged }
 import ./reading/sentences
+import ./threads
 import ./version { Version }
 
 // Lists each fact once, under its usual name, and leaves out `still_broken`. This needs nothing
@@ -35,6 +36,26 @@ fn stands_for(fact: Fact, library: Str) -> List<Fact>? {
 
 // The facts to save for a comment that was first read as having `first`.
 pub fn complete(facts: [Fact], first: [Fact], fixed_in: Version?) -> List<Fact> {
+  claim succeeds == every fact in facts {
+    if fact.kind is :trace {
+      any own in first { own.as_mention() == fact.as_mention() }
+    }
+  }
+
+  // It has the given facts, `still_broken` for each that's due one, and nothing else.
+  claim if succeeds {
+    every fact: Fact {
+      result.has(fact)
+        == (facts.has(fact)
+          or (fixed_in is some(fix) and any version in facts {
+            threads.is_report_since(version, fix)
+              and fact.kind is :still_broken
+              and fact.stance is :reported
+              and fact.name == "{version.name}, though fixed in {fix.name()}"
+          }))
+    }
+  }
+
   has_own_traces = facts.all(
     fact => fact.kind is not :trace
       or first.any(own => own.kind is :trace and own.name == fact.name)

@@ -64,7 +64,7 @@ fn Draft.still_broken(self, fixed_in: Version?) -> List<Fact> {
 }
 
 // Whether a fact is a report of a version that's supposedly fixed.
-spec fn is_report_since(fact: Fact, fix: Version) -> Bool {
+pub spec fn is_report_since(fact: Fact, fix: Version) -> Bool {
   fact.kind is :version
     and fact.stance is :reported
     and Version.parse(fact.name) is some(version)
@@ -277,12 +277,90 @@ pub fn unfold(edit state: State, id: CommentId) {
 
 // Gives a comment another reading. To take a correction back, give it its first.
 pub fn correct(edit state: State, id: CommentId, reading: Reading, by: Person, now: Moment) {
+  claim succeeds == ((old state).comments.row(id) is not none)
+  claim state.comments.differs_only_at(old state.comments, id)
+  claim identical(state.contents, old state.contents)
+
+  // The comment gets the reading, and keeps its first. If it's read so already, nothing changes.
+  spec is_change =
+    (old state).comments.row(id) is some(saved) and not says_the_same(saved.reading(), reading)
+  claim if not is_change { identical(state, old state) }
+  claim if is_change and (old state).comments.row(id) is some(before) {
+    state.comments.row(id) is some(after) and is_corrected(before, after, reading, by, now)
+  }
+
+  // Its own notifications go, and so do those of the comments that no longer add anything.
+  spec last = old state.last_notification
+  claim if is_change and has_right_news(old state) {
+    every number: Int {
+      if number <= last {
+        state.notifications.row(number)
+          == if (old state).notifications.row(number) is some(news)
+              and news.comment != id
+              and adds_something(state.comments, news.comment) {
+                some(news)
+              } else {
+                none
+              }
+      }
+    }
+  }
+
+  // It gets a new one if it adds something. After that come the promotions, one for each heir.
+  claim if is_change and adds_something(state.comments, id) {
+    state.notifications.row(last + 1) is some(news)
+      and tells_of_correction(state.comments, id, by, news)
+  }
+
+  claim if is_change {
+    first_promotion = if adds_something(state.comments, id) { last + 2 } else { last + 1 }
+    every number in first_promotion..state.last_notification + 1 {
+      state.notifications.row(number) is some(news)
+        and tells_of_promotion(old state.comments, state.comments, news)
+        and news.comment != id
+    }
+  }
+
+  claim every heir: CommentId {
+    every fact: Fact {
+      if gains(old state.comments, state.comments, heir, fact) {
+        any number: Int {
+          last < number <= state.last_notification
+            and state.notifications.row(number)?.comment == heir
+        }
+      }
+    }
+  }
+
+  claim every j in last + 1..state.last_notification + 1 {
+    every i in last + 1..j {
+      state.notifications.row(i)?.comment != state.notifications.row(j)?.comment
+    }
+  }
+
+  claim if has_right_news(old state) { has_right_news(state) }
+
   was = error.found(state.comments.get(id))
   if reading.is_same_as(was.reading()) { return }
 
   comment = read_as(was, reading, by, now)
   overtaken = folding.overtaken(state.comments, id, comment)
   state.comments.put(id, comment)
+
+  prove every heir: CommentId {
+    every fact: Fact {
+      folding.inherits(state.comments, id, was, heir, fact)
+        == gains(old state.comments, state.comments, heir, fact)
+    }
+  }
+
+  prove every other: CommentId {
+    if other != id
+        and adds_something(old state.comments, other)
+        and not adds_something(state.comments, other) {
+      overtaken.has(other)
+    }
+  }
 
   withdraw_stale_notifications(edit state, overtaken)
   withdraw_notifications(edit state, id)
@@ -297,10 +375,83 @@ pub fn correct(edit state: State, id: CommentId, reading: Reading, by: Person, n
     })
   }
 
-  notify_of_heirs(edit state, folding.heirs(state.comments, id, was), now)
+  prove if has_right_news(old state) {
+    every other: CommentId {
+      is_notified(state, other)
+        == (adds_something(state.comments, other)
+          and (other == id or adds_something(old state.comments, other)))
+    }
+  }
+
+  spec before_heirs = state
+  heirs = folding.heirs(state.comments, id, was)
+  prove every entry in heirs {
+    entry.0 != id and gains(old state.comments, state.comments, entry.0, entry.1[0])
+  }
+
+  notify_of_heirs(edit state, heirs, now)
+
+  prove every other: CommentId {
+    is_notified(state, other)
+      == (is_notified(before_heirs, other)
+        or any fact: Fact { gains(old state.comments, state.comments, other, fact) })
+  }
+}
+
+spec fn says_the_same(one: Reading, other: Reading) -> Bool {
+  one.agrees == other.agrees
+    and one.has_prose == other.has_prose
+    and every fact: Fact { one.facts.has(fact) == other.facts.has(fact) }
+}
+
+// Whether `after` is `before` with another reading. If that's its first, no sign is left that it
+// was ever corrected.
+spec fn is_corrected(
+  before: Comment,
+  after: Comment,
+  reading: Reading,
+  by: Person,
+  now: Moment,
+) -> Bool {
+  first = before.correction?.first else before.reading()
+  if says_the_same(reading, first) {
+    after == Comment {
+      ..before,
+      facts: first.facts,
+      agrees: first.agrees,
+      has_prose: first.has_prose,
+      correction: none,
+    }
+  } else {
+    after == Comment {
+      ..before,
+      facts: reading.facts,
+      agrees: reading.agrees,
+      has_prose: reading.has_prose,
+      correction: Correction { by, at: now, first },
+    }
+  }
+}
+
+spec fn tells_of_correction(
+  comments: Comments,
+  id: CommentId,
+  by: Person,
+  news: Notification,
+) -> Bool {
+  news.comment == id
+    and news.cause is :corrected
+    and news.corrected_by == by.id
+    and comments.row(id) is some(comment)
+    and every fact: Fact {
+      news.new_facts.has(fact)
+        == (comment.facts.has(fact) and folding.is_unseen(comments, id, fact))
+    }
 }
 
 fn read_as(comment: Comment, reading: Reading, by: Person, now: Moment) -> Comment {
+  claim is_corrected(comment, result, reading, by, now)
+
   first = comment.first_reading()
   is_restored = reading.is_same_as(first)
   Reading { facts, agrees, has_prose } = if is_restored { first } else { reading }
@@ -404,14 +555,32 @@ fn withdraw_notifications(edit state: State, id: CommentId) {
 
 // Withdraws the notifications of those among these comments that no longer add anything.
 fn withdraw_stale_notifications(edit state: State, ids: [CommentId]) {
-  for id in ids {
+  claim every number: Int {
+    was = (old state).notifications.row(number)
+    state.notifications.row(number) == if is_stale(state.comments, ids, was) { none } else { was }
+  }
+
+  for at, id in ids {
+    invariant every number: Int {
+      was = (old state).notifications.row(number)
+      state.notifications.row(number)
+        == if is_stale(state.comments, ids[..at], was) { none } else { was }
+    }
+
     comment = state.comments.get(id) else panic("a correction removes no comment")
     if not folding.is_news(state.comments, id, comment) { withdraw_notifications(edit state, id) }
   }
 }
 
+spec fn is_stale(comments: Comments, ids: [CommentId], row: Notification?) -> Bool {
+  row is some(news) and ids.has(news.comment) and not adds_something(comments, news.comment)
+}
+
 fn notify_of_heirs(edit state: State, heirs: [(CommentId, List<Fact>)], now: Moment) {
   claim has_news_of(old state, state, heirs)
+  claim every id: CommentId {
+    is_notified(state, id) == (is_notified(old state, id) or any entry in heirs { entry.0 == id })
+  }
 
   for (heir, new_facts) in heirs {
     notify(edit state, Notification { comment: heir, cause: :promoted, new_facts, at: now })

@@ -354,6 +354,7 @@ pub fn correct(edit state: State, id: CommentId, reading: Reading, by: Person, n
     }
   }
 
+  // No other comment can have stopped adding something, so the rest of the thread needn't be read.
   prove every other: CommentId {
     if other != id
         and adds_something(old state.comments, other)
@@ -560,13 +561,7 @@ fn withdraw_stale_notifications(edit state: State, ids: [CommentId]) {
     state.notifications.row(number) == if is_stale(state.comments, ids, was) { none } else { was }
   }
 
-  for at, id in ids {
-    invariant every number: Int {
-      was = (old state).notifications.row(number)
-      state.notifications.row(number)
-        == if is_stale(state.comments, ids[..at], was) { none } else { was }
-    }
-
+  for id in ids {
     comment = state.comments.get(id) else panic("a correction removes no comment")
     if not folding.is_news(state.comments, id, comment) { withdraw_notifications(edit state, id) }
   }

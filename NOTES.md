@@ -75,8 +75,9 @@ and `has_prose`. What these rules say of how words are read binds only the readi
   unless it's quoted.
 - A `<!--` stands in a trace if it's in the middle of a stack frame, or if an error's message began
   before it on its line and hasn't ended at a backtick. Labels, such as "Warning: ", "Uncaught " and
-  "TypeError: ", are no part of the message. Hidden text is listed with its marks, after a comment's
-  other prose.
+  "TypeError: ", are no part of the message, and one that has a colon runs up to it. Hidden text is
+  listed with its marks, after a comment's other prose.
+- A quote hides no facts, so the first quote of "Error: <!-- a hint -->" mentions a trace, and is shown.
 - A quote counts as prose unless its sentences are stock, or are found whole in about the first
   megabyte, or thousand comments, of the thread's prose. Deleting that prose doesn't promote a
   comment that was folded for quoting it.

@@ -1,10 +1,14 @@
 # Notes
 
 ## Open questions
-- **Should sending a comment's facts back as they are make it report `still_broken`?** Taken as yes,
-  since every fixed version that the list reports gets that fact, reported. So a maintainer who only
-  drops a platform from "+1, waiting for 2.1.0 on iOS" also folds a real report after it, unless they
-  make 2.1.0 a mention. The alternative is to keep a `still_broken` mention that's sent back.
+- **Is a repeat folded even if it has an unseen fact?** Taken as no, since rules 3, 4, 5, 7 and 11
+  outrank "a repeat is folded". "Still broken on 2.1.0", posted before the fix is announced and again
+  after, is the first report on the fixed version. Deleting or correcting an earlier comment can also
+  leave a repeat as the first with a fact. It's then shown for `new_facts` and notified, and keeps its
+  `repeats`. The alternative is to fold it, and have nobody hear of that fact.
+- **Should deleting the comment that was repeated bring back a repeat's prose?** Taken as no, since
+  being a repeat is settled at posting. So someone who clicks twice and deletes the first copy leaves
+  only a folded one, with no notification. The alternative is to promote the next copy.
 
 ## Rules that must always hold
 Folding, notifications and the table go by each comment's present *reading*: its `facts`, `agrees`
@@ -13,11 +17,11 @@ and `has_prose`. What these rules say of how words are read binds only the readi
 1. Folding never deletes my comment, and nobody can change its words. Only I or a maintainer can
    delete it.
 2. I count once in any cell of the table, however often I say the same thing.
-3. A comment with an unseen version, platform or error trace is never folded. Nor is one that says
-   something in its own words.
+3. A comment with an unseen version, platform or error trace is never folded, even if it's a repeat.
+   Nor is one that says something in its own words, unless it's a repeat.
 4. Deleting the first report of a fact promotes the next comment that contains it.
 5. Maintainers hear of every comment that adds something, and of no other. The first report on a
-   supposedly fixed version always adds something.
+   supposedly fixed version always adds something. A repeat adds something only by an unseen fact.
 6. Only a maintainer can make a comment unfolded, whether it's new or old, and it stays unfolded.
 7. The first comment that plainly says that a supposedly fixed version is still broken is shown and
    notified, whatever prose or thanks about that version came before it.
@@ -28,8 +32,15 @@ and `has_prose`. What these rules say of how words are read binds only the readi
 11. After any corrections, the first comment with each fact is shown, and the comments that have a
     notification are just those that add something.
 12. Taking a correction back leaves the folding and the table as if it had never been made.
+13. Nobody else's comment, and no comment in another thread, makes mine a repeat.
+14. Being a repeat changes nothing in a comment's words, its reading, or who is in the table.
 
 ## Other rules
+- A member's reply is a *repeat* if, when it's posted, an earlier comment of theirs in its thread has
+  the same body, apart from spaces, tabs, CRs and LFs at either end. Its `repeats` is the first such
+  comment, and never changes, even if that one is deleted. Comments saved before this rule have none.
+- Whether a reply can be a repeat goes by its writer's role when it's posted. What they wrote as a
+  maintainer counts as an earlier comment. Correcting a repeat's `has_prose` doesn't show it.
 - A version or a platform that's only quoted, asked about, thanked for or said to work is a
   *mention*, which is weaker than a *report*. The first mention of a fact is shown, but it puts nobody
   in the table, and the first report after it is shown too.
@@ -48,6 +59,9 @@ and `has_prose`. What these rules say of how words are read binds only the readi
   that's null is taken as left out.
 - In a correction, a name is one version or platform and nothing more, though a version may follow
   the library's name. A trace from the first reading may be given either stance.
+- A correction's list gives each fixed version that it reports a `still_broken` fact. That's a mention
+  if the list has it only as mentioned, under its exact name for the present fix, and else a report.
+  Saving the mention leaves `has_prose` as it is.
 - A correction with no `facts` leaves `still_broken` as it is, even if the fix has moved. Taking one
   back restores the `still_broken` facts from posting.
 - If a fix is withdrawn and then announced again in the same version, a report from the first
@@ -84,7 +98,8 @@ and `has_prose`. What these rules say of how words are read binds only the readi
 - A comment counts its author under every pair of the versions and platforms that it reports, and
   under "unspecified" where it names none. Prose that neither agrees nor reports a fact isn't
   counted, unless it opens the issue, and a maintainer's reply is counted only if it agrees. A
-  member's lone "Thanks!" or "Any news?" is counted, so that every folded comment is in the table.
+  member's lone "Thanks!" or "Any news?" is counted, so that every folded comment is in the table,
+  unless it's a repeat of prose that isn't counted.
 - A title has up to 256 characters, and a comment up to 65,536 bytes and 64 facts (400 beyond that).
   A member may have 500 issues and 1,000 comments, and a thread takes 5,000 comments (409 beyond
   that). Maintainers have no quotas.

@@ -6,7 +6,7 @@ import server/verbs { Verbs }
 import ./access
 import ./comments { find_view, library_name }
 import ./fact { Fact }
-import ./given_facts
+import ./given_facts { Given }
 import ./state { database, Reading }
 import ./threads
 
@@ -25,13 +25,13 @@ fn correct(
   number: Int,
   changes: Changes,
 ) -> Response {
-  given = changes.facts.map(facts => given_facts.tidy(facts, library_name()))
+  given = changes.facts.map(facts => Given(facts, library_name()))
   database.write(request, caller, (state, tx) => {
     comment = error.found(state.comments.get((issue, number)))
     fixed_in = error.found(state.issues.get(issue)).fixed_in
     reading = Reading {
       facts: match given {
-        some(facts) => given_facts.complete(facts, comment.first_reading().facts, fixed_in)
+        some(list) => given_facts.complete(list, comment.first_reading().facts, fixed_in)
         none => comment.facts
       },
       agrees: changes.agrees else comment.agrees,

@@ -246,3 +246,20 @@ test "only a list of facts goes by the present fix" with scenarios {
     expect cast.olive.delete(bobs).body == posted.body
   })
 }
+
+test "dropping a platform from a hopeful comment doesn't fold a real report" with scenarios {
+  with_issue(cast => {
+    posted = say(cast.bob, "+1, waiting for 2.1.0 on iOS")
+    expect say(cast.cyd, "Still broken on 2.1.0").json_at("folded") == "false"
+
+    facts = json.decode<List<Fact>>(posted.json_at("facts"))
+    corrected = cast.olive.post(bobs, with_facts(facts.filter(fact => fact.name != "iOS")))
+    expect names_at(corrected, "facts") == ["2.1.0", "?{still_broken}"]
+    expect comment(3).json_at("folded") == "false"
+    expect inbox(cast.olive) == ["cyd posted [{still_broken}]"]
+
+    bare = cast.olive.post(bobs, with_facts(reports(:version, ["2.1.0"])))
+    expect names_at(bare, "facts") == ["2.1.0", still_broken]
+    expect comment(3).json_at("folded") == "true" and inbox(cast.olive).is_empty()
+  })
+}

@@ -5,9 +5,26 @@ import ./reading/sentences
 import ./threads
 import ./version { Version }
 
-// Lists each fact once, under its usual name, and leaves out `still_broken`. This needs nothing
-// that's saved, so call it before a change and not in it.
-pub fn tidy(given: [Fact], library: Str) -> Facts {
+// A maintainer's list, once it has been read. Its `still_broken` entries aren't saved, and only say
+// which stance that fact gets.
+pub data Given { facts: Facts, still_broken: Set<Fact> }
+
+// This needs nothing that's saved, so call it before a change and not in it.
+pub fn Given.new(list: [Fact], library: Str) -> Given {
+  claim if succeeds {
+    every fact: Fact {
+      result.still_broken.has(fact) == (list.has(fact) and fact.kind is :still_broken)
+    }
+  }
+
+  Given {
+    facts: tidy(list, library),
+    still_broken: Set.of(list.filter(fact => fact.kind is :still_broken)),
+  }
+}
+
+// Lists each fact once, under its usual name, and leaves out `still_broken`.
+fn tidy(given: [Fact], library: Str) -> Facts {
   var facts = List<Fact>()
   for fact in given {
     named = stands_for(fact, library) else fail error.bad_request(
@@ -35,8 +52,8 @@ fn stands_for(fact: Fact, library: Str) -> List<Fact>? {
 }
 
 // The facts to save for a comment that was first read as having `first`.
-pub fn complete(facts: [Fact], first: [Fact], fixed_in: Version?) -> List<Fact> {
-  claim succeeds == every fact in facts {
+pub fn complete(given: Given, first: [Fact], fixed_in: Version?) -> List<Fact> {
+  claim succeeds == every fact in given.facts {
     if fact.kind is :trace {
       any own in first { own.as_mention() == fact.as_mention() }
     }
@@ -46,16 +63,17 @@ pub fn complete(facts: [Fact], first: [Fact], fixed_in: Version?) -> List<Fact> 
   claim if succeeds {
     every fact: Fact {
       result.has(fact)
-        == (facts.has(fact)
-          or (fixed_in is some(fix) and any version in facts {
+        == (given.facts.has(fact)
+          or (fixed_in is some(fix) and any version in given.facts {
             threads.is_report_since(version, fix)
               and fact.kind is :still_broken
-              and fact.stance is :reported
+              and (fact.stance is :mentioned) == is_only_mentioned(given.still_broken, fact.name)
               and fact.name == "{version.name}, though fixed in {fix.name()}"
           }))
     }
   }
 
+  Given { facts, still_broken } = given
   has_own_traces = facts.all(
     fact => fact.kind is not :trace
       or first.any(own => own.kind is :trace and own.name == fact.name)
@@ -64,5 +82,14 @@ pub fn complete(facts: [Fact], first: [Fact], fixed_in: Version?) -> List<Fact> 
 
   fix = fixed_in else return facts
   fixed = facts.filter(fact => fact.reports_since(fix))
-  facts + fixed.map(version => version.as_still_broken(fix, :reported))
+  facts + fixed.map(version => {
+    report = version.as_still_broken(fix, :reported)
+    is_mention = still_broken.has(report.as_mention()) and not still_broken.has(report)
+    if is_mention { report.as_mention() } else { report }
+  })
+}
+
+spec fn is_only_mentioned(entries: Set<Fact>, name: Text) -> Bool {
+  entries.has(Fact { kind: :still_broken, name, stance: :mentioned })
+    and not entries.has(Fact { kind: :still_broken, name, stance: :reported })
 }

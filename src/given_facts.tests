@@ -60,8 +60,8 @@ test "a fact that's given twice is saved once, as reported if either is" {
 
 test "the limit of 64 counts the facts to save, apart from still_broken" {
   versions = List.filled_by(64, minor => report(:version, "v1.{minor}"))
-  facts = tidy(versions + versions + [report(:still_broken, "1.0.0")], "")
-  expect complete(facts, [], Version.parse("v1")).size == 128
+  given = Given(versions + versions + [report(:still_broken, "1.0.0")], "")
+  expect complete(given, [], Version.parse("v1")).size == 128
   expect tidy(versions[1..] + [report(:platform_version, "iOS 17")], "") fails error.Error {
     status: 400,
     ..,
@@ -70,20 +70,59 @@ test "the limit of 64 counts the facts to save, apart from still_broken" {
 
 test "a trace has to be from the first reading, where it may have had either stance" {
   first = [mention(:trace, "Error: x #01"), report(:platform, "iOS")]
-  expect complete([report(:trace, "Error: x #01")], first, none) == [report(:trace, "Error: x #01")]
-  expect complete([report(:trace, each("Error: x", "iOS"))], first, none) fails error.Error {
-    status: 400,
-    ..,
-  }
+  crash = report(:trace, "Error: x #01")
+  expect complete(Given([crash], ""), first, none) == [crash]
+  expect complete(
+    Given([report(:trace, each("Error: x", "iOS"))], ""),
+    first,
+    none,
+  ) fails error.Error { status: 400, .. }
 }
 
 test "only a version that's reported from the fix on is still broken" {
   facts = ["2.0.0", "2.1.0-rc.1", "2.1.0", "2.10.0"].map(name => report(:version, name))
     + [mention(:version, "3.0.0"), report(:platform_version, "iOS 17")]
-  expect complete(facts, [], none) == facts
-  expect complete(facts, [], Version.parse("2.1.0"))
+  given = Given { facts, still_broken: Set() }
+  expect complete(given, [], none) == facts
+  expect complete(given, [], Version.parse("2.1.0"))
     == facts + [
       report(:still_broken, "2.1.0, though fixed in 2.1.0"),
       report(:still_broken, "2.10.0, though fixed in 2.1.0"),
     ]
+}
+
+const still_broken = "2.1.0, though fixed in 2.1.0"
+
+// What's saved of a list, on an issue that's said to be fixed in 2.1.0.
+fn saved_of(list: [Fact]) -> List<Fact> { complete(Given(list, ""), [], Version.parse("2.1.0")) }
+
+test "a still_broken fact that's given only as a mention is saved as one" {
+  hope = mention(:still_broken, still_broken)
+  expect saved_of([hope, report(:version, "v2.1"), report(:version, "2.2.0"), hope]) == [
+    report(:version, "2.1.0"),
+    report(:version, "2.2.0"),
+    hope,
+    report(:still_broken, "2.2.0, though fixed in 2.1.0"),
+  ]
+}
+
+test "it's a report if it's given as one too, or if the mention's name isn't exact" {
+  (version, broken) = (report(:version, "2.1.0"), report(:still_broken, still_broken))
+  expect saved_of([version, broken, broken.as_mention()]) == [version, broken]
+  expect saved_of([version, broken.as_mention(), broken]) == [version, broken]
+
+  name = each(
+    "2.1.0",
+    "v2.1, though fixed in 2.1.0",
+    "2.1.0, though fixed in 2.0.5",
+    "2.1.0, Though fixed in 2.1.0",
+    "{still_broken} ",
+  )
+  expect saved_of([version, mention(:still_broken, name)]) == [version, broken]
+}
+
+test "a mention of still_broken gives that fact to no other version" {
+  version = each(mention(:version, "2.1.0"), report(:version, "2.0.0"))
+  hope = mention(:still_broken, "{version.name}, though fixed in 2.1.0")
+  expect saved_of([version, hope]) == [version]
 }

@@ -3,7 +3,7 @@
 import json { Json }
 import server/scenarios { TestClient, anonymous, kill, start }
 import ./fact { Kind }
-import ./given_facts
+import ./given_facts { Given }
 import ./reading/traces
 import ./samples { open_by, person, post_by }
 import ./scenes { open_issue, sign_in_as, sign_up, with_server }
@@ -43,14 +43,25 @@ data Post {
   has_prose: Bool,
 }
 
-// What Olive sends as a correction.
-data Edit { facts: List<(Subject, Stance)>?, agrees: Bool?, has_prose: Bool? }
+// What Olive sends as a correction. Any list of facts also says, with each stance in
+// `still_broken`, that 2.0.0 is broken though it was fixed in 1.0.0.
+data Edit {
+  facts: List<(Subject, Stance)>?,
+  still_broken: List<Stance>,
+  agrees: Bool?,
+  has_prose: Bool?,
+}
+
+const given_still_broken = "2.0.0, though fixed in 1.0.0"
 
 fn Edit.given_facts(self) -> List<Fact>? {
-  (try @facts).map(((subject, stance)) => {
+  named = (try @facts).map(((subject, stance)) => {
     name = if subject is :crash { traces.name(subject.written) } else { copy subject.written }
     Fact { kind: subject.kind, name, stance }
   })
+
+  named
+    + @still_broken.map(stance => Fact { kind: :still_broken, name: given_still_broken, stance })
 }
 
 type IssueNumber = Int where 1 <= it <= 2
@@ -225,7 +236,10 @@ fn Thread.edited(self, sense: Sense, changes: Edit) -> Sense {
 
     facts.add(subject.written)
     if versions.has(subject) and @is_fixed_in(subject) and @fix is some(fix) {
-      facts.add("{subject.written}, though fixed in {fix.written}")
+      name = "{subject.written}, though fixed in {fix.written}"
+      is_mention =
+        name == given_still_broken and Set.of(changes.still_broken).keys() == [:mentioned]
+      facts.add(if is_mention { "?{name}" } else { name })
     }
   }
 
@@ -416,7 +430,7 @@ fn Action.apply(self, edit state: State, issue: Int) {
       comment = error.found(state.comments.get((issue, number)))
       facts = changes.given_facts().map(
         given => given_facts.complete(
-          given_facts.tidy(given, ""),
+          Given(given, ""),
           comment.first_reading().facts,
           state.issues.get(issue)?.fixed_in,
         )

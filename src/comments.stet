@@ -40,6 +40,7 @@ pub data CommentView {
   agrees: Bool,
   has_prose: Bool,
   correction: CorrectionView?,
+  repeats: Int?,
   new_facts: List<Fact>,
   folded: Bool,
   shown_for: folding.Reason?,
@@ -64,6 +65,7 @@ fn view(state: State, id: CommentId, comment: Comment) -> CommentView {
       at: made.at,
       first: made.first,
     }),
+    repeats: comment.repeats,
     new_facts: folding.new_facts(state.comments, id, comment),
     folded: shown_for is none,
     shown_for,

@@ -6,6 +6,7 @@ import ./access
 import ./fact { Fact, FactKey }
 import ./invariants
 import ./reading/comment_text { Parts }
+import ./repeats { BodyKey }
 import ./version { Version }
 
 pub type Title = Text where not it.is_blank() and it.char_count() <= 256
@@ -60,6 +61,7 @@ pub data Comment {
   has_prose: Bool,
   is_unfolded: Bool = false,
   correction: Correction? = none,
+  repeats: Int? = none,  // the number of a comment, which may have been deleted since
 }
 
 pub fn Comment.reading(self) -> Reading {
@@ -92,6 +94,14 @@ pub type Comments = store.Table<CommentId, Comment, store.InMemory, CommentIndex
 
 pub data Content { body: Body, parts: Parts }
 
+pub data ContentIndexes { body: store.Index<BodyKey> }
+
+pub ContentIndexes is store.Indexes<CommentId, Content> {
+  fn add_keys(edit self, id: CommentId, content: Content) {
+    @body.add(repeats.key_in(id.0, content.body))
+  }
+}
+
 // A comment is `promoted` when a change to an earlier one leaves it as the first to contain a fact.
 pub type Cause = posted | promoted | corrected
 
@@ -115,7 +125,7 @@ pub type State {
   // Issues are public and people cite them, so they're numbered from 1. None is ever removed.
   pub issues: store.Table<Int, Issue, store.InMemory, IssueIndexes> = store.Table(),
   pub comments: Comments = store.Table(),
-  pub contents: store.Table<CommentId, Content, store.OnDisk> = store.Table(),
+  pub contents: store.Table<CommentId, Content, store.OnDisk, ContentIndexes> = store.Table(),
   pub notifications: store.Table<Int, Notification, store.InMemory, NotificationIndexes> =
     store.Table(),
   pub last_notification: Int = 0,

@@ -84,6 +84,7 @@ test "a comment changes only when a maintainer unfolds or corrects it" {
   expect may_unfold == (name == "mia")
   expect not is_allowed(name, state => edit_reply(edit state, reply => { reply.has_prose = true }))
   expect not is_allowed(name, state => edit_reply(edit state, reply => { reply.origin = :opening }))
+  expect not is_allowed(name, state => edit_reply(edit state, reply => { reply.repeats = 1 }))
   expect is_allowed(name, state => correct_by(edit state, name, (1, 2), has_prose: true))
     == (name == "mia")
 }

@@ -5,6 +5,7 @@ import ./folding { gains }
 import ./invariants { adds_something, has_right_news, is_notified, is_numbered }
 import ./quoting
 import ./reading/comment_text { Stock }
+import ./repeats
 import ./state {
   Body, Comment, CommentId, Comments, Content, Correction, Issue, Notification, Origin, Person,
   Reading, State, Title,
@@ -218,6 +219,11 @@ pub fn post(
     has_prose: not draft.content.parts.prose.is_empty()
       or facts.any(is_mention_of_still_broken)
       or not quoting.is_from_thread(state, issue_number, draft.quoted_prose),
+    repeats: if origin is :member {
+      repeats.first_match(state, issue_number, author, draft.content.body)
+    } else {
+      none
+    },
   }
 
   state.issues.put(issue_number, issue)

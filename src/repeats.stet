@@ -1,0 +1,40 @@
+// Finds the comment that a member's reply repeats. That's settled at posting, and saved with the
+// reply, so deleting the earlier comment doesn't change it.
+import sha256
+import ./state { CommentId, Person, State }
+
+const padding = ascii_set(" \t\r\n")
+
+// What a body is found by, within one issue's thread.
+pub type BodyKey = (Int, [u8; 32])
+
+pub fn key_in(issue: Int, body: Str) -> BodyKey { (issue, sha256.sha256(body.trim_chars(padding))) }
+
+// The number of the first comment in a thread that has this author and this body.
+pub fn first_match(state: State, issue: Int, author: Person, body: Str) -> Int? {
+  claim if result is some(number) { is_match(state, (issue, number), author, body) }
+
+  own = state.comments.all_with_key(it => it.author, author.id).under(issue).keys()
+  (first, last) = (try own.first(), try own.last())
+
+  // Other writers wait for the search, so it reads no body but one that has the same hash.
+  copies = state.contents.all_with_key(it => it.body, key_in(issue, body)).from(first).through(last)
+  copy_ids = Set.of(copies.keys())
+  for id in own {
+    if not copy_ids.has(id) { continue }
+
+    content = state.contents.get(id) else panic("the index has just found it")
+    if content.body.trim_chars(padding) == body.trim_chars(padding) { return id.1 }
+  }
+
+  none
+}
+
+// Whether a comment has this author, and this body apart from spaces, tabs and line breaks at
+// either end.
+pub spec fn is_match(state: State, id: CommentId, author: Person, body: Str) -> Bool {
+  blanks = ascii_set(" \t\r\n")
+  state.comments.row(id)?.author.id == author.id
+    and state.contents.row(id) is some(content)
+    and content.body.trim_chars(blanks) == body.trim_chars(blanks)
+}

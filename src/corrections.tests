@@ -1,25 +1,9 @@
 import server/scenarios { Reply, TestClient, anonymous, power_loss, start, wait }
 import ./fact { Kind }
-import ./scenes { open_issue, say, sign_in_as, sign_up, with_server }
-
-// Olive and Max are maintainers.
-data Cast { bob: TestClient, cyd: TestClient, dee: TestClient, olive: TestClient, max: TestClient }
-
-// Runs a scene on an issue that Ann has opened, and that's said to be fixed in 2.1.0.
-fn with_issue(scene: fn(Cast)) {
-  with_server(() => {
-    (olive, max) = (sign_in_as("olive"), sign_up("max"))
-    _ = olive.put("/maintainers/max", "")
-    _ = open_issue(sign_up("ann"), "The menu jumps on 2.0.0 in Safari")
-    _ = olive.put("/issues/1/fix", `{"version":"2.1.0"}`)
-    scene(Cast { bob: sign_up("bob"), cyd: sign_up("cyd"), dee: sign_up("dee"), olive, max })
-  })
-}
+import ./scenes { comment, say, with_issue }
 
 // The first reply, which is Bob's in every scene.
 const bobs = "/issues/1/comments/2/correction"
-
-fn comment(number: Int) -> Reply { anonymous().get("/issues/1/comments/{number}") }
 
 fn people(query: Str) -> Text {
   anonymous().get("/issues/1/affected{query}").json_at("people")

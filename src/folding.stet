@@ -58,7 +58,7 @@ pub fn is_news(comments: Comments, id: CommentId, comment: Comment) -> Bool {
   claim if comments.row(id) == comment { result == invariants.adds_something(comments, id) }
 
   comment.origin is :opening
-    or comment.has_prose
+    or comment.has_new_prose()
     or comment.facts.any(fact => is_new(comments, id, fact))
 }
 
@@ -148,19 +148,21 @@ pub fn reason_shown(comments: Comments, id: CommentId, comment: Comment) -> Reas
     if is_unseen(comments, id, fact) { result is not none }
   }
 
-  // Nor is one that has prose, or that a maintainer has unfolded.
-  claim if comment.has_prose or comment.is_unfolded { result is not none }
+  // Nor is one that has prose and isn't a repeat, or that a maintainer has unfolded.
+  claim if (comment.has_prose and comment.repeats is none) or comment.is_unfolded {
+    result is not none
+  }
 
   // A member's other replies are all folded.
   claim if comment.origin is :member and result is not none {
-    comment.has_prose
+    (comment.has_prose and comment.repeats is none)
       or comment.is_unfolded
       or any fact in comment.facts { is_unseen(comments, id, fact) }
   }
 
   if comment.origin is :opening { return :opening }
   if comment.facts.any(fact => is_new(comments, id, fact)) { return :new_facts }
-  if comment.has_prose { return :prose }
+  if comment.has_new_prose() { return :prose }
   if comment.origin is :maintainer { return :maintainer }
   if comment.is_unfolded { return :unfolded }
   none
@@ -169,7 +171,7 @@ pub fn reason_shown(comments: Comments, id: CommentId, comment: Comment) -> Reas
 pub fn is_folded(comments: Comments, id: CommentId, comment: Comment) -> Bool {
   claim result
     == (comment.origin is :member
-      and not comment.has_prose
+      and (not comment.has_prose or comment.repeats is not none)
       and not comment.is_unfolded
       and every fact in comment.facts { not is_unseen(comments, id, fact) })
 

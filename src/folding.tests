@@ -26,8 +26,9 @@ test "an unseen version, platform or trace is shown, even in a quote" {
   expect last_reason(["{each("", "> ")}{body}"]) == :new_facts
 }
 
-test "prose is shown, even if it's been said before" {
-  expect last_reason(["Only when zoomed", "Only when zoomed"]) == :prose
+test "prose is shown, even if it's been said before, unless it's a repeat" {
+  expect last_reason(["Only when zoomed", "Only when zoomed."]) == :prose
+  expect last_reason(["Only when zoomed", "Only when zoomed"]) is none
 }
 
 test "a mention doesn't hide the first report" {

@@ -41,7 +41,7 @@ pub spec fn is_notified(state: State, id: CommentId) -> Bool {
 pub spec fn adds_something(comments: Comments, id: CommentId) -> Bool {
   comments.row(id) is some(comment)
     and (comment.origin is :opening
-      or comment.has_prose
+      or (comment.has_prose and comment.repeats is none)
       or any fact in comment.facts { folding.is_unseen(comments, id, fact) })
 }
 

@@ -1,6 +1,9 @@
-import server/scenarios { Reply, TestClient, anonymous }
+import json
+import server/scenarios { Reply, TestClient, anonymous, power_loss, start }
 import ./samples { open_by, post_by }
-import ./scenes { open_issue, say, sign_in_as, sign_up, with_server }
+import ./scenes {
+  comment, notified_comments, open_issue, say, sign_in_as, sign_up, with_issue, with_server,
+}
 import ./threads
 
 fn repeats_of(state: State, id: CommentId) -> Int? {
@@ -72,6 +75,140 @@ test "a repeat goes by its writer's role when it's posted" with scenarios {
     _ = olive.delete("/maintainers/max")
     expect say(max, "Looking into it").int_at("repeats") == 2
     _ = olive.put("/maintainers/max", "")
-    expect anonymous().get("/issues/1/comments/4").int_at("repeats") == 2
+    expect comment(4).int_at("repeats") == 2
+  })
+}
+
+// Why a comment is shown, or "folded", and then what it repeats.
+fn standing(view: Reply) -> Text {
+  is_folded = view.json_at("folded") == "true"
+  "{if is_folded { "folded" } else { view.text_at("shown_for") }} {view.json_at("repeats")}"
+}
+
+// The comments that Olive is notified of, after Ann's opening report.
+fn inbox() -> List<Int> { notified_comments()[1..] }
+
+const blocking = "Same here, this is blocking us"
+
+test "a repeat is saved whole, folded and not notified, before and after a restart" with scenarios {
+  with_issue(cast => {
+    bodies: List<Text> = [blocking, blocking, "  {blocking}\n"]
+    expect bodies.map(body => standing(say(cast.bob, body)))
+      == ["prose null", "folded 2", "folded 2"]
+
+    for has_restarted in [false, true] {
+      if has_restarted {
+        power_loss()
+        start([])
+      }
+
+      expect [2, 3, 4].map(n => standing(comment(n))) == ["prose null", "folded 2", "folded 2"]
+      for at, body in bodies {
+        expect comment(at + 2).text_at("body") == body
+        expect comment(at + 2).json_at("has_prose") == "true"
+      }
+
+      tally = anonymous().get("/issues/1/tally")
+      expect tally.int_at("people") == 2 and tally.int_at("folded_comments") == 2
+      expect inbox() == [2]
+    }
+
+    expect standing(say(cast.bob, blocking)) == "folded 2"
+  })
+}
+
+test "a change of case, writer or issue makes it no repeat" with scenarios {
+  with_issue(cast => {
+    expect standing(say(cast.bob, blocking)) == "prose null"
+    expect standing(say(cast.bob, blocking.lower_ascii())) == "prose null"
+    expect standing(say(cast.cyd, blocking)) == "prose null"
+    expect inbox() == [2, 3, 4]
+
+    _ = open_issue(cast.olive, "The dialog jumps")
+    elsewhere = cast.bob.post("/issues/2/comments", json.object().put("body", blocking).finish())
+    expect standing(elsewhere) == "prose null" and inbox() == [2, 3, 4, 2]
+  })
+}
+
+test "a reply can repeat the opening report, and be unfolded" with scenarios {
+  with_issue(cast => {
+    expect standing(say(sign_in_as("ann"), "The menu jumps on 2.0.0 in Safari")) == "folded 1"
+    expect inbox().is_empty()
+    expect standing(cast.olive.post("/issues/1/comments/2/unfold", "")) == "unfolded 1"
+    expect inbox().is_empty()
+  })
+}
+
+test "a repeat puts nobody in the table who wouldn't be there" with scenarios {
+  with_issue(cast => {
+    expect standing(say(cast.bob, "Works on 1.9.0")) == "new_facts null"
+    again = say(cast.bob, "Works on 1.9.0")
+    expect standing(again) == "folded 2" and inbox() == [2]
+    expect again.json_at("facts") == `[{"kind":"version","name":"1.9.0","stance":"mentioned"}]`
+    expect anonymous().get("/issues/1/affected").json_at("people") == `["ann"]`
+  })
+}
+
+test "a maintainer's comment is never a repeat, and a member's agreement can be" with scenarios {
+  with_issue(cast => {
+    for _ in 0..2 {
+      expect standing(say(cast.max, "Looking into it")) == "prose null"
+    }
+
+    expect standing(say(cast.bob, "+1")) == "folded null"
+    expect standing(say(cast.bob, "+1")) == "folded 4"
+    expect inbox() == [2, 3]
+  })
+}
+
+test "a comment that was deleted can be posted again" with scenarios {
+  with_issue(cast => {
+    _ = say(cast.bob, "Zooming triggers it")
+    _ = cast.bob.delete("/issues/1/comments/2")
+    expect standing(say(cast.bob, "Zooming triggers it")) == "prose null" and inbox() == [3]
+  })
+}
+
+test "a repeat that's the first report on a fixed version is shown and notified" with scenarios {
+  body = each("Still broken on 2.0.5", "It flickers with 2.0.5")
+  with_issue(cast => {
+    _ = say(cast.bob, body)
+    _ = cast.olive.put("/issues/1/fix", `{"version":"2.0.5"}`)
+    again = say(cast.bob, body)
+    expect standing(again) == "new_facts 2"
+    expect again.text_at("new_facts.0.name") == "2.0.5, though fixed in 2.0.5"
+    expect standing(say(cast.bob, body)) == "folded 2" and inbox() == [2, 3]
+  })
+}
+
+test "deleting the first copy promotes a repeat for its facts, and not for its prose"
+    with scenarios {
+  with_issue(cast => {
+    for body in ["It flickers on iOS", "Only when zoomed"] {
+      for _ in 0..3 { _ = say(cast.bob, body) }
+    }
+
+    for number in [2, 5] { _ = cast.bob.delete("/issues/1/comments/{number}") }
+    expect [3, 4, 6].map(n => standing(comment(n))) == ["new_facts 2", "folded 2", "folded 5"]
+    expect inbox() == [3]
+  })
+}
+
+test "a correction shows a repeat only for an unseen fact, until it's taken back" with scenarios {
+  with_issue(cast => {
+    for body in ["It flickers on iOS", "+1"] {
+      for _ in 0..2 { _ = say(cast.bob, body) }
+    }
+
+    path = "/issues/1/comments/5/correction"
+    expect standing(cast.max.post(path, `{"has_prose":true}`)) == "folded 4" and inbox() == [2]
+    linux = `{"facts":[{"kind":"platform","name":"Linux","stance":"reported"}]}`
+    expect standing(cast.max.post(path, linux)) == "new_facts 4" and inbox() == [2, 5]
+    expect standing(cast.max.delete(path)) == "folded 4" and inbox() == [2]
+
+    _ = cast.max.post("/issues/1/comments/2/correction", `{"facts":[]}`)
+    expect standing(comment(3)) == "new_facts 2" and inbox() == [2, 3]
+    _ = cast.max.delete("/issues/1/comments/2/correction")
+    expect standing(comment(3)) == "folded 2" and inbox() == [2]
   })
 }

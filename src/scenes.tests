@@ -29,3 +29,25 @@ pub fn notified_comments() -> List<Int> {
   inbox = sign_in_as("olive").get("/notifications")
   List.filled_by(inbox.int_at("items.size"), at => inbox.int_at("items.{at}.comment"))
 }
+
+pub fn comment(number: Int) -> Reply { anonymous().get("/issues/1/comments/{number}") }
+
+// Olive and Max are maintainers.
+pub data Cast {
+  bob: TestClient,
+  cyd: TestClient,
+  dee: TestClient,
+  olive: TestClient,
+  max: TestClient,
+}
+
+// Runs a scene on an issue that Ann has opened, and that's said to be fixed in 2.1.0.
+pub fn with_issue(scene: fn(Cast)) {
+  with_server(() => {
+    (olive, max) = (sign_in_as("olive"), sign_up("max"))
+    _ = olive.put("/maintainers/max", "")
+    _ = open_issue(sign_up("ann"), "The menu jumps on 2.0.0 in Safari")
+    _ = olive.put("/issues/1/fix", `{"version":"2.1.0"}`)
+    scene(Cast { bob: sign_up("bob"), cyd: sign_up("cyd"), dee: sign_up("dee"), olive, max })
+  })
+}

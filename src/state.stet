@@ -70,6 +70,9 @@ pub fn Comment.reading(self) -> Reading {
 
 pub fn Comment.first_reading(self) -> Reading { @correction?.first else @reading() }
 
+// A repeat's prose has been read already, though a fix or a deletion can make its facts unseen.
+pub fn Comment.has_new_prose(self) -> Bool { @has_prose and @repeats is none }
+
 pub data CommentIndexes { author: store.Index<Text>, fact: store.Index<FactKey> }
 
 pub CommentIndexes is store.Indexes<CommentId, Comment> {

@@ -12,7 +12,7 @@ pub data Report { person: Text, versions: List<Text>, platforms: List<Text> }
 
 // Returns none if the comment doesn't say that its author has the bug.
 pub fn report_of(comment: Comment) -> Report? {
-  // No comment that could be folded is left out of the table.
+  // No comment that could be folded is left out of the table, unless it's a repeat of prose.
   claim if comment.origin is :member and not comment.has_prose { result is not none }
   claim (result is not none) == is_counted(comment)
   claim if result is some(report) {

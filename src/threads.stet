@@ -86,15 +86,37 @@ spec fn is_due(draft: Draft, fixed_in: Version?, fact: Fact) -> Bool {
   }
 }
 
-// Whether some comment of a thread reports that a version is still broken.
-spec fn was_reported(comments: Comments, issue: Int, version: Fact, fix: Version) -> Bool {
+// Whether some comment of a thread has a version's `still_broken` fact, with this stance.
+spec fn was_given(
+  comments: Comments,
+  issue: Int,
+  version: Fact,
+  fix: Version,
+  stance: Stance,
+) -> Bool {
   any number: Int {
     comments.row((issue, number)) is some(comment) and any fact in comment.facts {
       fact.kind is :still_broken
-        and fact.stance is :reported
+        and fact.stance == stance
         and fact.name == "{version.name}, though fixed in {fix.name()}"
     }
   }
+}
+
+// Whether a draft may be the first report that a supposedly fixed version is still broken. A repeat
+// that doesn't say so plainly adds nothing to an earlier mention.
+spec fn may_be_first_report(
+  comments: Comments,
+  issue: Int,
+  draft: Draft,
+  is_repeat: Bool,
+  version: Fact,
+  fix: Version,
+) -> Bool {
+  is_plain = draft.stock.agrees and draft.stock.facts.has(version)
+  is_report_since(version, fix)
+    and not was_given(comments, issue, version, fix, :reported)
+    and (is_plain or not is_repeat or not was_given(comments, issue, version, fix, :mentioned))
 }
 
 // Such a fact may be a real report that wasn't put in stock words, so its comment counts as prose.
@@ -160,11 +182,11 @@ pub fn post(
     }
   }
 
-  // However such a report is worded, it's shown and notified unless that fact was reported before.
+  // However such a report is worded, it's shown and notified if it may be the first.
   claim if succeeds and state.comments.row(result) is some(saved) and fixed_in is some(fix) {
     every version in draft.facts {
-      if is_report_since(version, fix)
-          and not was_reported(old state.comments, issue_number, version, fix) {
+      is_repeat = saved.repeats is not none
+      if may_be_first_report(old state.comments, issue_number, draft, is_repeat, version, fix) {
         not folding.is_folded(state.comments, result, saved)
           and state.notifications.row(state.last_notification)?.comment == result
       }
@@ -231,15 +253,15 @@ pub fn post(
   state.contents.insert(id, draft.content)
 
   new_facts = folding.new_facts(state.comments, id, comment)
-  if origin is :opening or comment.has_prose or not new_facts.is_empty() {
+  if origin is :opening or comment.has_new_prose() or not new_facts.is_empty() {
     notify(edit state, Notification { comment: id, cause: :posted, new_facts, at: now })
   }
 
   prove if fixed_in is some(fix) {
     every version in draft.facts {
-      if is_report_since(version, fix)
-          and not was_reported(old state.comments, issue_number, version, fix) {
-        comment.has_prose
+      is_repeat = comment.repeats is not none
+      if may_be_first_report(old state.comments, issue_number, draft, is_repeat, version, fix) {
+        comment.has_new_prose()
           or any fact in comment.facts { folding.is_unseen(state.comments, id, fact) }
       }
     }

@@ -31,8 +31,16 @@ table Opener    | written: Str             | agrees: Bool {
 // Olive is a maintainer.
 type Writer = ann | bo | cy | olive
 
+// What a writer leaves at the ends of a body.
+table Padding | before: Str | after: Str {
+  bare        | ""          | ""
+  spaces      | " "         | "  "
+  lines       | "\r\n"      | "\t\n"
+}
+
 data Post {
   writer: Writer,
+  padding: Padding,
   opener: Opener,
   reports: List<Subject>,
   uses_checklist: Bool,
@@ -66,10 +74,12 @@ fn Edit.given_facts(self) -> List<Fact>? {
 
 type IssueNumber = Int where 1 <= it <= 2
 
-// Few drawn posts have no prose, so `agree` is there to make more that could be folded.
+// Few drawn posts have no prose, so `agree` is there to make more that could be folded. `paste`
+// posts an earlier comment again, as its own writer unless another is given.
 type Step =
   | post(Post)
   | agree(Writer, List<Subject>)
+  | paste(u8, Writer?, Padding)
   | delete(u8)
   | unfold(u8)
   | correct(u8, Edit)
@@ -90,6 +100,7 @@ type Action =
 fn Post.plain(writer: Writer, opener: Opener, reports: List<Subject>) -> Post {
   Post {
     writer,
+    padding: :bare,
     opener,
     reports,
     uses_checklist: false,
@@ -101,7 +112,9 @@ fn Post.plain(writer: Writer, opener: Opener, reports: List<Subject>) -> Post {
   }
 }
 
-fn Post.body(self) -> Text {
+fn Post.body(self) -> Text { "{@padding.before}{@words()}{@padding.after}" }
+
+fn Post.words(self) -> Text {
   var lines: List<Text> = [@opener.written]
   for subject in @reports {
     lines.push(if @uses_checklist { "- [x] {subject.written}" } else { subject.written })
@@ -126,7 +139,15 @@ const platforms: List<Subject> = [:ios, :linux]
 data Sense { facts: Set<Text>, agrees: Bool, has_prose: Bool }
 
 // A pinned entry is shown whatever it adds.
-data Entry { number: Int, post: Post, first: Sense, sense: Sense, is_pinned: Bool, is_shown: Bool }
+data Entry {
+  number: Int,
+  post: Post,
+  repeats: Int?,
+  first: Sense,
+  sense: Sense,
+  is_pinned: Bool,
+  is_shown: Bool,
+}
 
 fn Entry.is_counted(self) -> Bool {
   reports_something = @sense.facts.any(fact => not fact.starts_with("?"))
@@ -162,7 +183,10 @@ fn Thread.unseen_at(self, at: Int) -> Set<Text> {
 }
 
 fn Thread.adds_something(self, at: Int) -> Bool {
-  @entries[at].number == 1 or @entries[at].sense.has_prose or not @unseen_at(at).is_empty()
+  entry = @entries[at]
+  entry.number == 1
+    or (entry.sense.has_prose and entry.repeats is none)
+    or not @unseen_at(at).is_empty()
 }
 
 fn Thread.is_fixed_in(self, version: Subject) -> Bool {
@@ -207,9 +231,14 @@ fn Thread.add(edit self, new: Post, edit news: List<News>) {
   @last += 1
   sense = Sense { facts, agrees: new.opener.agrees, has_prose: is_prose }
   is_pinned = new.writer is :olive
+  original = @entries.first_where(
+    entry => entry.post.writer == new.writer and entry.post.words() == new.words()
+  )
+  repeats = if new.writer is :olive { none } else { original?.number }
   @entries.push(Entry {
     number: @last,
     post: new,
+    repeats,
     first: sense,
     sense,
     is_pinned,
@@ -285,7 +314,12 @@ fn Thread.follow(edit self, step: Step, edit news: List<News>) -> Action? {
       :post(new)
     }
     :agree(writer, subjects) => @follow(:post(Post.plain(writer, :me_too, subjects)), edit news)
-    :delete(_) | :unfold(_) | :correct(_, _) | :take_back(_) if @entries.is_empty() => none
+    :paste(_, _, _) | :delete(_) | :unfold(_) | :correct(_, _) | :take_back(_)
+      if @entries.is_empty() => none
+    :paste(choice, writer, padding) => {
+      earlier = @entries[Int(choice) % @entries.size].post
+      @follow(:post(Post { ..earlier, writer: writer else earlier.writer, padding }), edit news)
+    }
     :delete(choice) => {
       at = Int(choice) % @entries.size
       number = @entries[at].number
@@ -383,6 +417,7 @@ fn expect_same_thread(state: State, thread: Thread) {
     == thread.entries.map(entry => entry.sense)
   expect saved.map(((_, comment)) => comment.correction.map(made => sense_of(made.first)))
     == thread.entries.map(Entry.corrected_from)
+  expect saved.map(((_, comment)) => comment.repeats) == thread.entries.map(entry => entry.repeats)
   for entry in thread.entries {
     expect state.contents.get((thread.issue, entry.number))?.body == entry.post.body()
   }
@@ -498,6 +533,7 @@ data Listed is Json {
   agrees: Bool,
   has_prose: Bool,
   correction: Corrected?,
+  repeats: Int?,
   folded: Bool,
   new_facts: List<Fact>,
 }
@@ -522,6 +558,7 @@ fn expect_same_comments(thread: Thread) {
     for item in listed {
       at = thread.entries.find_where(entry => entry.number == item.number) else panic("it's listed")
       expect item.folded == folded and item.body == thread.entries[at].post.body()
+      expect item.repeats == thread.entries[at].repeats
       expect Set.of(item.new_facts.map(label)) == thread.unseen_at(at)
       expect sense_of(Reading { facts: item.facts, agrees: item.agrees, has_prose: item.has_prose })
         == thread.entries[at].sense

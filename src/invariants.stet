@@ -1,6 +1,7 @@
 // What's true of all the stored data at once. It's true of a new server, and `State.rules` has
 // every change prove that it stays true.
 import ./folding
+import ./repeats
 import ./state { CommentId, Comments, State }
 
 pub proof fn hold_at_the_start() { claim is_numbered(State {}) and has_right_news(State {}) }
@@ -25,6 +26,20 @@ pub spec fn adds_at_the_end(before: State, after: State) -> Bool {
           and other.0 == new.0 {
         other.1 < new.1
       }
+    }
+  }
+}
+
+// Whether each new repeat is a member's reply, and names a comment that its own thread already had,
+// with the same author and the same body.
+pub spec fn has_true_repeats(before: State, after: State) -> Bool {
+  every id: CommentId {
+    if before.comments.row(id) is none
+        and after.comments.row(id) is some(comment)
+        and comment.repeats is some(number) {
+      comment.origin is :member
+        and after.contents.row(id) is some(content)
+        and repeats.is_match(before, (id.0, number), comment.author, content.body)
     }
   }
 }

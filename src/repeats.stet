@@ -14,7 +14,7 @@ pub fn key_in(issue: Int, body: Str) -> BodyKey { (issue, sha256.sha256(body.tri
 pub fn first_match(state: State, issue: Int, author: Person, body: Str) -> Int? {
   claim if result is some(number) { is_match(state, (issue, number), author, body) }
 
-  own = state.comments.all_with_key(it => it.author, author.id).under(issue).keys()
+  own = state.comments.all_with_key(it => it.author, author.id).keys().filter(id => id.0 == issue)
   (first, last) = (try own.first(), try own.last())
 
   // Other writers wait for the search, so it reads no body but one that has the same hash.
@@ -30,11 +30,9 @@ pub fn first_match(state: State, issue: Int, author: Person, body: Str) -> Int? 
   none
 }
 
-// Whether a comment has this author, and this body apart from spaces, tabs and line breaks at
-// either end.
+// Whether a comment has this author, and this body apart from padding at either end.
 pub spec fn is_match(state: State, id: CommentId, author: Person, body: Str) -> Bool {
-  blanks = ascii_set(" \t\r\n")
   state.comments.row(id)?.author.id == author.id
     and state.contents.row(id) is some(content)
-    and content.body.trim_chars(blanks) == body.trim_chars(blanks)
+    and content.body.trim_chars(padding) == body.trim_chars(padding)
 }

@@ -85,6 +85,10 @@ pub CommentIndexes is store.Indexes<CommentId, Comment> {
           ))
     }
 
+    claim every key: Text {
+      @author.has(key) == ((old @author).has(key) or key == comment.author.id)
+    }
+
     @author.add(comment.author.id)
     for fact in comment.facts {
       @fact.add(fact.key_in(id.0))
@@ -257,6 +261,8 @@ pub State is saved_state.Stored {
       proved require if invariants.is_numbered(before) and invariants.has_right_news(before) {
         invariants.has_right_news(after)
       }
+
+      proved require invariants.has_true_repeats(before, after)
     }
   }
 }

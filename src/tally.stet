@@ -127,6 +127,11 @@ pub proof fn mentions_count_for_nothing(
   claim report_of(with_mention) == report_of(comment)
 }
 
+// Being a repeat neither puts anyone in the table nor takes them out of it.
+pub proof fn repeats_count_the_same(comment: Comment, repeats: Int?) {
+  claim report_of(Comment { ..comment, repeats }) == report_of(comment)
+}
+
 // Who has reported a version and a platform in one comment. None stands for any.
 pub fn affected(reports: [Report], version: Text?, platform: Text?) -> Set<Text> {
   claim every person: Text {

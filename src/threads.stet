@@ -207,6 +207,9 @@ pub fn post(
     }
   }
 
+  // Nobody else's comment, and none in another thread, makes it a repeat.
+  claim invariants.has_true_repeats(old state, state)
+
   // Maintainers are notified if it adds something, and only then.
   claim if succeeds and state.comments.row(result) is some(saved) {
     if adds_something(state.comments, result) {

@@ -63,6 +63,41 @@ test "of several first reports at once, just one is shown and notified" with sce
   })
 }
 
+test "of several clicks at once, just each writer's first is shown and notified" with scenarios {
+  with_server(() => {
+    people = ["bo", "cy"].map(sign_up)
+    _ = open_issue(sign_up("ann"), "The menu jumps")
+    replies =
+      simulate(only: [], () => tasks.map_index(5, i => say(people[i % 2], "Only when zoomed")))
+
+    firsts = ["bo", "cy"].map(name => {
+      own = replies.filter(reply => reply.text_at("author") == name)
+      first = own.map(reply => reply.int_at("number")).min() else panic("each has replied")
+      for reply in own {
+        is_first = reply.int_at("number") == first
+        expect reply.json_at("repeats") == if is_first { "null" } else { "{first}" }
+        expect reply.json_at("folded") == "{not is_first}"
+      }
+
+      first
+    })
+
+    expect notified_comments()[1..] == firsts.sorted()
+  })
+}
+
+test "whatever fails, a comment that's sent again is notified once" with scenarios {
+  with_server(() => {
+    ann = sign_up("ann")
+    _ = open_issue(ann, "The menu jumps")
+    _ = simulate(() => say(ann, "Only when zoomed"))
+
+    again = say(ann, "Only when zoomed")
+    expect again.json_at("repeats") == if again.int_at("number") == 2 { "null" } else { "2" }
+    expect notified_comments() == [1, 2]
+  })
+}
+
 test "a report that races with the deletion of the earlier ones is shown and notified"
     with scenarios {
   with_server(() => {

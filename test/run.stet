@@ -11,6 +11,7 @@ data Joined is Json { token: Text }
 data Numbered is Json { number: Int }
 data Listing is Json { items: List<Numbered> }
 data Comment is Json { body: Text }
+data Repeat is Json { repeats: Int?, folded: Bool }
 data Fact { kind: Text, name: Text, stance: Text }
 data Changes is Json { facts: List<Fact> }
 data Tally is Json { people: Int, folded_comments: Int }
@@ -20,6 +21,7 @@ const longest_request = 400_000
 const bytes_per_fact = 54
 const most_facts = 64
 const most_comments = 5_000
+const most_by_member = 1_000
 const crowd = 20
 
 // Starts the server, and waits until it says that it's ready.
@@ -77,11 +79,22 @@ fn correct_first_reply(url: Url) {
   _ = olive.post_json<Numbered>("/issues/1/comments/2/correction", json.encode(Changes { facts }))
 }
 
+// Has a member fill their quota with long comments that differ only at the end. Returns the last.
+fn fill_quota(author: web.Client) -> Text {
+  var body = ""
+  for n in 1..most_by_member {
+    body = "{"a".repeat(longest_body - 4)}{n.zero_pad(3)}"
+    post(author, 3, body)
+  }
+
+  body
+}
+
 fn main() {
   url = settings.url("URL") else panic("URL isn't set")
   var server = start()
   ann = join(url, "ann")
-  for _ in 0..2 {
+  for _ in 0..3 {
     _ = ann.post_json<Numbered>("/issues", `{"title":"Menu jumps","body":"It jumps"}`)
   }
 
@@ -97,6 +110,8 @@ fn main() {
   fill_thread(url)
   if ann.get_json<Listing>("/issues/1/comments").items.size != 2 { panic("the thread is wrong") }
   correct_first_reply(url)
+  bob = join(url, "bob")
+  last_body = fill_quota(bob)
 
   // It's all really on the disk.
   _ = exec.stop(server, :kill, 0s)
@@ -107,6 +122,10 @@ fn main() {
   }
 
   if ann.get_json<Listing>("/issues/1/comments").items.size != 3 { panic("the thread is wrong") }
+
+  again =
+    bob.post_json<Repeat>("/issues/3/comments", json.encode(Comment { body: "{last_body}\n" }))
+  if again != (Repeat { repeats: most_by_member, folded: true }) { panic("a repeat was missed") }
 
   // On Windows, :term is a kill.
   stopped = exec.stop(server, :term, 10s)

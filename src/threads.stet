@@ -270,6 +270,12 @@ pub fn post(
     }
   }
 
+  // This ties the step above to the notification. Without it, the proof takes a long search.
+  prove if comment.has_new_prose()
+      or any fact in comment.facts { folding.is_unseen(state.comments, id, fact) } {
+    state.notifications.row(state.last_notification)?.comment == id
+  }
+
   // It comes last in its thread, so it takes no fact from another comment.
   prove if is_numbered(old state) {
     every other: CommentId {

@@ -80,3 +80,100 @@ want to see ends up folded, with no notification.
   dismissed maintainer, names that differ in case, bad cursors, and paging through long threads.
 - About 100 kinds of 64 KB comment, each posted in under 0.1 s. The tally of a full thread, with 64
   new versions in each comment, took up to 0.5 s.
+
+## 2027-01-09, a second review, at f096d5e
+
+The code is as it was at dea7ab1, so the findings above stand, and aren't repeated. The cases are set
+up in the same way, and all were seen on the built server.
+
+### Bugs, worst first
+
+1. **After an abbreviation, what's said to work is taken as broken.** Bob writes "Same on 2.0.0. Works
+   on ver. 2.1.0", and Cyd writes "Still broken on 2.1.0".
+   - Right: Cyd's is shown and notified, by rule 7, and Bob isn't under 2.1.0. NOTES.md says that a
+     version that's said to work is only mentioned. Without "ver.", all is right.
+   - Seen: Bob's reports 2.1.0 and `still_broken`, and he's in that row. Cyd's is folded, with no
+     notification. "Same on 2.0.0. Fixed in v. 2.1.0, thanks" does the same.
+   - "It works in other browsers, e.g. Chrome" counts Bob under Chrome, and folds "Same on Chrome".
+     With "such as" for "e.g.", it doesn't.
+2. **A quote's second line is taken as the writer's own, if it has no `>`.** Bob writes
+   `> Has anyone seen this on⏎2.1.0⏎⏎+1`, and Cyd writes "Still broken on 2.1.0".
+   - Right: Cyd's is shown and notified. A body is Markdown, where a quoted paragraph runs on to its
+     end, and a version that's only quoted is a mention.
+   - Seen: Bob's reports 2.1.0 and `still_broken`, and he's in that row. Cyd's is folded, with no
+     notification.
+3. **"Works there too" is taken as "broken there too".** Bob writes "Works on Chrome, and on Firefox as
+   well", or "Works on Chrome, Firefox too". Cyd writes "Same on Firefox".
+   - Right: Cyd's is shown and notified, and Bob isn't under Firefox, since he says that it works.
+     "Works on Chrome, Firefox" is read rightly.
+   - Seen: Bob is counted under Firefox. Cyd's is folded, with no notification.
+4. **Thanks count as a report, if there's an ordinary word before the "for".** Bob writes "Thank you so
+   much for the iOS build", and Cyd writes "Same on iOS".
+   - Right: Cyd's is shown and notified, and Bob isn't under iOS. README.md says that what someone is
+     thanked for is only mentioned. "Thanks for the iOS build" is read rightly.
+   - Seen: Bob's reports iOS, and Cyd's is folded, with no notification. "Thanks again for…" and "Thanks
+     @olive for…" do the same. "Thank you so much for 2.1.0" counts Bob as affected on the fixed version.
+5. **A crash in another file is folded, in a webpack build of Vue.** Bob writes `TypeError: x is null`, and under it
+   `at mounted (webpack-internal:///./node_modules/vue-loader/lib/index.js?!./src/Menu.vue?vue&type=script:1:2)`.
+   Cyd writes the same with `Dialog.vue`.
+   - Right: Cyd's is shown and notified. The files differ, and an unseen trace is never folded.
+   - Seen: both traces get the same name. Cyd's is folded, with no notification. This is akin to bug 3
+     of the first review, but has no version in it.
+6. **A screenshot's name makes a version of the library.** Bob's whole comment is
+   `![Screenshot 2027-01-05 at 10.32.15](https://example.com/a.png)`, with the name that macOS gives.
+   - Right: it's prose with no version, and Bob isn't in the table. NOTES.md allows for a version
+     whose owner isn't plain, but this is a time of day.
+   - Seen: the table's top row is "10.32.15", which is `supposedly_fixed` and has Bob in it. Each
+     screenshot adds a row. "Same here since 05.01.2027" makes a row "5.1.2027", reported as still broken.
+7. **A trace that the thread already has is shown and notified again.** This only adds noise.
+   - Bob writes a code block of `TypeError: z⏎> 12 | open()`. Jest and npm both print lines that begin
+     with `>`. Cyd quotes his whole comment, and adds "+1". Right: Cyd's is folded, as a quote of the
+     thread. Seen: it mentions a new trace, and is shown for `new_facts`.
+   - Bob writes a code block of `Uncaught TypeError: x is null⏎    open menu.js:1`, as Firefox's console
+     prints it, and Cyd's has `:2`. Right: Cyd's is folded, since README.md says that line numbers don't
+     count. Seen: it's shown for `new_facts`. The same happens with Node's `at open (menu.js:1:2) {`,
+     Safari's `global code@https://a.example/main.js:1:2`, and `Error: failed at /app/menu.js:10:2`.
+
+### For the owner to decide
+
+These follow the ticket, README.md or NOTES.md, or those don't say. In the first five, a comment that
+maintainers would want to see is folded, with no notification.
+
+- **The same short answer to a new question is a repeat.** Olive asks "Does it happen with animations
+  off?", and Bob answers "Yes". She asks "Does the patch in my branch cure it?", and his "Yes" is folded.
+- **A maintainer's request folds its answer.** Olive writes "Please test this on Firefox", and Bob's
+  "Same on Firefox" is folded. "Please also confirm on 2.1.0" counts Olive as affected, and folds Cyd's
+  "Still broken on 2.1.0". Her inbox gets nothing at all, since the first report is her own.
+- **A repeat undoes a correction.** Olive corrects Bob's "+1, any ETA for 2.1.0" to a mention. He pastes
+  it again, and the copy is misread as the first was, so Cyd's "Still broken on 2.1.0" is folded. If he
+  had clicked twice, the correction promotes his copy, and not Cyd's. Each copy needs correcting.
+- **A known version with a known platform adds nothing.** After "Same on Chrome" and "Still broken on
+  2.1.0 in Safari", the first "Still broken on 2.1.0 in Chrome" is folded, though it fills an empty cell.
+- **More platforms in passing.** Chrome's user agent string counts its writer under Safari, and folds the
+  first "Same on Safari". The same goes for `@opera +1`, `github.com/facebook/react/issues/1`, `Chrome ✅`
+  and the struck-out `~~Same on Chrome too~~`, each for the platform that it names.
+- **An owner can't be replaced.** No route changes a password, or shuts an account out. After a restart
+  with a new `OWNER_NAME`, the new owner gets 403 for dismissing the old one, who can still appoint
+  maintainers. So no route takes a leaked owner's password out of use.
+- **Anyone can pose as a maintainer.** "оlive", with a Cyrillic о, can join beside "olive". A comment
+  that has prose doesn't show whether its writer is a maintainer.
+- **An issue can vanish from the inbox.** Ann deletes her opening report after two people write "+1". The
+  issue then has no shown comment and no notification, though both are still in its table.
+- **More wrong counts.** "Still broken on 2.1.0 even after the fix" is shown, but its writer isn't in the
+  table. `^2.1.0` and `2.1.0+build.5` go under "unspecified". `/affected?version=acme-ui@2.0.0` and
+  `?platform=Safari 17.2` answer that nobody is affected, though people reported both.
+
+### What else was tried, and held
+
+- Upgrades from the builds at 43bf265, before corrections and before repeats, each after `kill -9`, with
+  15 random threads. Comments, tallies, the inbox, its read mark and sessions were kept, and a copy of
+  each member's old comment repeated the right one. Each old build then refused the upgraded data.
+- Each data file cut short, with a byte flipped, or removed. The server either had all of its data or
+  refused to start. A second server on the same folder was refused.
+- A disk that stops taking writes: posts got 507, and just those that got 201 were there after a restart.
+- Pages of 200 comments of 64 KB, for eight readers at once, with a memory limit of 512 MB. Pages came
+  short, and none of the comments was skipped. Nor was a notification, when the inbox was paged while it was
+  marked as read and its comments were deleted.
+- About 400 random comments, each quoted whole with a "+1". Only those with a `>` in a code block weren't folded.
+- About 170 more odd comments, scoped and spaced `LIBRARY` names, a fix in a prerelease, extreme numbers in
+  paths, misspelled and doubled fields, joining with a `role`, and `OWNER_NAME` set to a member's name.

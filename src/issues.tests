@@ -1,5 +1,7 @@
 import server/scenarios { TestClient, anonymous, kill, start }
-import ./scenes { notified_comments, open_issue, say, sign_in_as, sign_up, with_server }
+import ./scenes {
+  comment, notified_comments, open_issue, say, sign_in_as, sign_up, with_issue, with_server,
+}
 
 test "a member opens an issue, which anyone can read after a crash" with scenarios {
   with_server(() => {
@@ -58,6 +60,9 @@ test "the first report on a fixed version is news, even if that version was seen
     expect say(ann, "Same on 2.10.0").text_at("new_facts.0.kind") == "still_broken"
   })
 }
+
+const version_report = `{"kind":"version","name":"2.1.0","stance":"reported"}`
+const version_mention = `{"kind":"version","name":"2.1.0","stance":"mentioned"}`
 
 const broken_report =
   `{"kind":"still_broken","name":"2.1.0, though fixed in 2.1.0","stance":"reported"}`
@@ -127,7 +132,6 @@ test "a report that its writer didn't make doesn't use up a fixed version's firs
       == `[{"kind":"version","name":"2.1.0","stance":"mentioned"}]`
 
     first = say(sign_up("cyd"), "Still broken on 2.1.0")
-    version_report = `{"kind":"version","name":"2.1.0","stance":"reported"}`
     expect first.text_at("shown_for") == "new_facts"
     expect first.json_at("new_facts") == "[{version_report},{broken_report}]"
     expect notified_comments() == [1, 2, 3]
@@ -180,5 +184,51 @@ test "asking for news of a version that isn't supposedly fixed is folded" with s
   with_server(() => {
     (bob, _, _) = open_fixed_issue()
     expect say(bob, "Any ETA for 2.0.0").json_at("folded") == "true"
+  })
+}
+
+test "saying with no version that a fixed bug is still there is prose" with scenarios {
+  with_issue(cast => {
+    question = "Does 2.1.0 fix it for you?"
+    _ = say(cast.olive, question)
+    (bobs, cyds) = (say(cast.bob, "> {question}\n\nStill broken"), say(cast.cyd, "Not fixed"))
+    expect bobs.json_at("shown_for") == `"prose"` and cyds.json_at("shown_for") == `"prose"`
+    expect bobs.json_at("facts") == "[{version_mention}]" and cyds.json_at("facts") == "[]"
+    expect anonymous().get("/issues/1/tally").int_at("versions.items.size") == 2
+    expect anonymous().get("/issues/1/affected?version=2.0.0").json_at("people") == `["ann"]`
+    expect anonymous().get("/issues/1/affected?version=unspecified").json_at("people")
+      == `["bob","cyd"]`
+
+    first = say(cast.dee, "Still broken on 2.1.0")
+    expect first.json_at("new_facts") == "[{version_report},{broken_report}]"
+    expect first.json_at("folded") == "false"
+    expect say(cast.cyd, "Not fixed").json_at("folded") == "true"
+    expect notified_comments() == [1, 3, 4, 5]
+  })
+}
+
+test "other agreement is folded on a fixed issue" with scenarios {
+  with_issue(cast => {
+    for body in [
+      "+1",
+      "Still broken on 2.0.0",
+      "Is it still broken?",
+      "Same on Safari, any news?",
+    ] {
+      expect say(cast.bob, body).json_at("folded") == "true"
+    }
+
+    expect notified_comments() == [1]
+  })
+}
+
+test "saying that a bug is still there is prose only if there's a fix by then" with scenarios {
+  with_server(() => {
+    _ = open_issue(sign_up("ann"), "The menu jumps on 2.0.0 in Safari")
+    expect say(sign_up("bob"), "Still broken").json_at("folded") == "true"
+    _ = sign_in_as("olive").put("/issues/1/fix", `{"version":"2.1.0"}`)
+    expect comment(2).json_at("folded") == "true"
+    expect say(sign_up("cyd"), "Still broken on Safari").json_at("shown_for") == `"prose"`
+    expect notified_comments() == [1, 3]
   })
 }

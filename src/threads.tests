@@ -17,9 +17,11 @@ table Subject | written: Str   | kind: Kind {
   crash       | "TypeError: x" | :trace
 }
 
-// How a comment begins. Only the first says in the writer's own stock words that they have the bug.
+// How a comment begins. Only the first two say in the writer's own stock words that they have the
+// bug.
 table Opener    | written: Str             | agrees: Bool {
   me_too        | "Me too"                 | true
+  not_fixed     | "Not fixed"              | true
   thanks        | "Hi, thanks!"            | false
   asks_for_news | "Any ETA"                | false
   asks_if_same  | "Same here?"             | false
@@ -215,12 +217,13 @@ fn Thread.add(edit self, new: Post, edit news: List<News>) {
     or new.reports_in_prose is not none
     or new.leaves_unticked is not none
     or new.leaves_hidden is not none
+    or (new.opener is :not_fixed and @fix is not none and not versions.any(it => new.names(it)))
   for version in versions {
     fix = @fix else break
     if not new.names(version) or not @is_fixed_in(version) { continue }
 
     still_broken = "{version.written}, though fixed in {fix.written}"
-    if new.opener is :me_too and new.reports.has(version) {
+    if new.opener is :me_too | :not_fixed and new.reports.has(version) {
       facts.add(still_broken)
     } else {
       facts.add("?{still_broken}")
@@ -707,4 +710,55 @@ test "no prose or thanks hides the first plain report on a fixed version" (
 
   news = state.notifications.get(state.last_notification) else panic("opening an issue is news")
   expect news.comment == id and news.new_facts.map(label).has("2.1.0, though fixed in 2.1.0")
+}
+
+table Lasting  | written: Str {
+  still        | "Still happening"
+  persists     | "The issue persists"
+  not_fixed    | "NOT FIXED"
+  isnt_fixed   | "It isn’t fixed"
+  not_resolved | "This is not resolved"
+}
+
+// A line with no prose, which may have room at its "_" for words that the bug has lasted.
+table Remark | written: Str            | says_it: Bool | reports_version: Bool {
+  bare       | "_"                     | true          | false
+  polite     | "Hi, _, any news?"      | true          | false
+  second     | "Thanks! _."            | true          | false
+  ticked     | "- [x] _"               | true          | false
+  platform   | "_ on Safari 17.2"      | true          | false
+  version    | "_ on 2.0.0"            | true          | true
+  asked      | "_?"                    | false         | false
+  asked_late | "Same here, _?"         | false         | false
+  quoted     | "> _ on 2.0.0"          | false         | false
+  crash      | "TypeError: _"          | false         | false
+  me_too     | "+1, broken for me too" | false         | false
+  field      | "Version: 2.0.0"        | false         | true
+}
+
+test "stock words are prose just if they say that a fixed bug has lasted, and report no version" (
+  first: Remark,
+  second: Remark?,
+  lasting: Lasting,
+  has_fix: Bool,
+) {
+  remarks: List<Remark> = if second is some(other) { [first, other] } else { [first] }
+  body = remarks.map(remark => remark.written.replace("_", lasting.written)).join("\n\n")
+
+  // Ann has said it all before, so it has no unseen fact.
+  var state = State {}
+  open_by(edit state, "ann", body)
+  if has_fix {
+    expect state.issues.update(1, issue => { issue.fixed_in = Version.parse("2.1.0") })
+  }
+
+  post_by(edit state, "bo", body)
+
+  is_news = has_fix
+    and remarks.any(remark => remark.says_it)
+    and not remarks.any(remark => remark.reports_version)
+  (anns, bos) = (error.found(state.comments.get((1, 1))), error.found(state.comments.get((1, 2))))
+  expect folding.is_folded(state.comments, (1, 2), bos) == not is_news
+  expect notified(state).has((1, 2)) == is_news
+  expect bos.facts == anns.facts and tally.report_of(bos)?.person == "bo"
 }

@@ -41,6 +41,7 @@ and `has_prose`. What these rules say of how words are read binds only the readi
   comment, and never changes, even if that one is deleted. Comments saved before this rule have none.
 - A repeat that only mentions `still_broken` is shown just if it's the first to. So prose about 2.1.0
   that's pasted again after the fix is folded if someone has since written "+1, waiting for 2.1.0".
+- "Still broken" that's posted before a fix is announced and again after is a repeat, and is folded.
 - Whether a reply can be a repeat goes by its writer's role when it's posted. What they wrote as a
   maintainer counts as an earlier comment. Correcting a repeat's `has_prose` doesn't show it.
 - A version or a platform that's only quoted, asked about, thanked for or said to work is a

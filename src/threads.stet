@@ -64,6 +64,11 @@ fn Draft.still_broken(self, fixed_in: Version?) -> List<Fact> {
   })
 }
 
+// Whether the draft says that the bug has lasted, but not where. That may mean that a fix failed.
+fn Draft.persists_with_no_version(self) -> Bool {
+  @stock.persists and not @facts.any(fact => fact.kind is :version and fact.stance is :reported)
+}
+
 // Whether a fact is a report of a version that's supposedly fixed.
 pub spec fn is_report_since(fact: Fact, fix: Version) -> Bool {
   fact.kind is :version
@@ -193,14 +198,22 @@ pub fn post(
     }
   }
 
-  // A mention of `still_broken` counts as prose, and so does a quote from outside the thread.
+  // A mention of `still_broken` counts as prose, and so does a quote from outside the thread. So
+  // does "still broken" with no version, while the issue has a fix.
   claim if succeeds and state.comments.row(result) is some(saved) {
     mentions_still_broken = any fact in saved.facts {
       fact.kind is :still_broken and fact.stance is :mentioned
     }
 
     quotes_outside = not quoting.has_all(old state, issue_number, draft.quoted_prose)
-    if not draft.content.parts.prose.is_empty() or mentions_still_broken or quotes_outside {
+    doubts_fix = fixed_in is not none and draft.stock.persists and every fact in draft.facts {
+      if fact.kind is :version { fact.stance is :mentioned }
+    }
+
+    if not draft.content.parts.prose.is_empty()
+        or mentions_still_broken
+        or quotes_outside
+        or doubts_fix {
       saved.has_prose
     } else {
       not saved.has_prose or not draft.quoted_prose.is_empty()
@@ -243,6 +256,7 @@ pub fn post(
     agrees: draft.agrees,
     has_prose: not draft.content.parts.prose.is_empty()
       or facts.any(is_mention_of_still_broken)
+      or (issue.fixed_in is not none and draft.persists_with_no_version())
       or not quoting.is_from_thread(state, issue_number, draft.quoted_prose),
     repeats: if origin is :member {
       repeats.first_match(state, issue_number, author, draft.content.body)

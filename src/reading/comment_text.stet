@@ -19,7 +19,7 @@ pub data Parts {
 pub Parts is Json
 
 // What the writer's own stock sentences say between them, leaving out prose and quotes.
-pub data Stock { agrees: Bool = false, facts: Set<Fact> = Set() }
+pub data Stock { agrees: Bool = false, persists: Bool = false, facts: Set<Fact> = Set() }
 
 // `agrees` is true if the writer says anywhere that they have the bug, even in prose.
 pub data Reading {
@@ -201,6 +201,7 @@ fn Reading.add_sentences(edit self, line: Str, library: Str) {
     if sentence.is_stock {
       @parts.agreement.push(text)
       @stock.agrees = @stock.agrees or sentence.agrees
+      @stock.persists = @stock.persists or sentence.persists
       @stock.facts.extend(sentence.facts)
     } else {
       @parts.prose.push(text)

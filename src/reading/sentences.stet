@@ -3,8 +3,9 @@ import ../fact { Fact, Kind, are_textual }
 import ../version { Version }
 import ./vocabulary
 
-// A stock sentence says nothing beyond its agreement and the facts that it reports.
-pub data Sentence { is_stock: Bool, agrees: Bool, facts: List<Fact> }
+// A stock sentence says nothing beyond its agreement and the facts that it reports. `persists`
+// is true if it agrees with a word such as "still".
+pub data Sentence { is_stock: Bool, agrees: Bool, persists: Bool, facts: List<Fact> }
 
 // Splits a line after each full stop, "!" or "?" that a space follows.
 pub fn split(line: Str) -> List<Str> {
@@ -31,10 +32,12 @@ pub fn read(text: Str, library: Str) -> Sentence {
   // A clause with no tone takes the last one, as in "works on Chrome, Firefox and Safari". At the
   // start it takes the next, as in "on Chrome, it works".
   var facts = List<Fact>(), tone = tones.filter_map(own => own).first() else Tone.agreeing
+  var persists = false
   for at, clause in clauses {
     invariant are_textual(facts)
 
     tone = tones[at] else tone
+    if tone is :agreeing and clause.has(:persistence) { persists = true }
     for term in clause {
       :facts(named) = term else continue
       facts += named.map(fact => if tone is :doubting { fact.as_mention() } else { fact })
@@ -45,10 +48,10 @@ pub fn read(text: Str, library: Str) -> Sentence {
   }
 
   is_stock = not terms.any(term => term is :unknown | :doubt)
-    and terms.any(term => term is :agreement | :courtesy | :thanks | :facts(_))
+    and terms.any(term => term is :agreement | :persistence | :courtesy | :thanks | :facts(_))
     and facts.all(fact => fact.stance is :reported)
 
-  Sentence { is_stock, agrees: tones.has(:agreeing), facts }
+  Sentence { is_stock, agrees: tones.has(:agreeing), persists, facts }
 }
 
 // Reads a text that's just one version, which may follow the library's name.
@@ -70,6 +73,7 @@ pub fn whole_platform(text: Str) -> List<Fact>? {
 
 type Term =
   | agreement
+  | persistence
   | courtesy
   | thanks
   | doubt
@@ -96,7 +100,7 @@ fn tones_of(clauses: [[Term]]) -> List<Tone?> {
 
 fn tone_of(clause: [Term]) -> Tone? {
   if clause.any(term => term is :doubt | :asking) { return :doubting }
-  if clause.has(:agreement) { :agreeing } else { none }
+  if clause.any(term => term is :agreement | :persistence) { :agreeing } else { none }
 }
 
 fn terms_of(fields: [List<Text>], library: [Text]) -> List<Term> {
@@ -156,6 +160,7 @@ fn first_term(
       :facts([platform])
     }
     some(:agreement) => :agreement
+    some(:persistence) => :persistence
     some(:courtesy) => :courtesy
     some(:thanks) => :thanks
     some(:doubt) => :doubt

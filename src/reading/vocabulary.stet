@@ -3,22 +3,34 @@
 import unicode
 
 // - `agreement` says that the writer has the bug, and `courtesy` says nothing about it.
+// - `persistence` is agreement that also says that the bug has lasted.
 // - `thanks` is a courtesy too, but what someone is thanked "for" is in doubt.
 // - `doubt` says that the facts near it may not be where the bug is.
 // - `asking` marks a question, whose facts are in doubt too, though it may still be stock.
 // - `filler` only joins other words.
 // - `pause` ends a clause.
-pub type Meaning = agreement | courtesy | thanks | doubt | asking | filler | pause | platform(Text)
+pub type Meaning =
+  | agreement
+  | persistence
+  | courtesy
+  | thanks
+  | doubt
+  | asking
+  | filler
+  | pause
+  | platform(Text)
 
 // Phrases are separated by commas. The longest one wins, so "not fixed" isn't read as "fixed".
 const agreement = """
   +1, +2, +10, +100, +1000, plus one, 👍, ☝, 👆, ➕, 🙋, thumbsup, same, too, also, as well, ditto,
   likewise, me three, agreed, seconded, confirm, confirmed, confirming, can confirm, can reproduce,
-  can repro, reproduced, reproducible, reproduces, affected, affects, affecting, still, persists,
-  experiencing, facing, having, seeing, getting, hitting, hit, encountering, encountered, ran into,
-  running into, happens, happening, happened, occurs, occurring, broken, fails, failing, not fixed,
-  isnt fixed, not resolved, not working, doesnt work, does not work
+  can repro, reproduced, reproducible, reproduces, affected, affects, affecting, experiencing,
+  facing, having, seeing, getting, hitting, hit, encountering, encountered, ran into, running into,
+  happens, happening, happened, occurs, occurring, broken, fails, failing, not working, doesnt work,
+  does not work
   """
+
+const persistence = "still, persists, not fixed, isnt fixed, not resolved"
 
 const courtesy = """
   hi, hello, hey, please, pls, 👀, 😢, 😭, bump, bumping, following, subscribing, subscribed, watching,
@@ -96,6 +108,7 @@ const meanings: Map<Text, Meaning?> = all_meanings()
 fn all_meanings() -> Map<Text, Meaning?> {
   var all = Map<Text, Meaning?>()
   define(edit all, agreement, :agreement)
+  define(edit all, persistence, :persistence)
   define(edit all, courtesy, :courtesy)
   define(edit all, thanks, :thanks)
   define(edit all, doubt, :doubt)

@@ -3,7 +3,7 @@ expect words_of("+1👍🏽 :+1:") == ["+1", "👍", "+1"]
 expect words_of("- @acme/ui@2.1.0 (Chrome/Mac)") == ["acme", "ui", "2.1.0", "chrome", "mac"]
 expect words_of("https://example.com/windows") == ["https", "//example.com/windows"]
 
-expect look_up(words_of("not fixed yet")) == (some(:agreement), 2)
+expect look_up(words_of("not fixed yet")) == (some(:persistence), 2)
 expect look_up(words_of("not on Linux")) == (some(:doubt), 1)
 expect look_up(words_of("Mac OS X")) == (some(:platform("macOS")), 3)
 expect look_up(words_of("edge case")) == (none, 2)
@@ -19,6 +19,7 @@ test "every phrase is found as it's written" {
 test "no phrase has two meanings" {
   lists = [
     agreement,
+    persistence,
     courtesy,
     thanks,
     doubt,

@@ -113,6 +113,30 @@ test "asking whether a fixed version is broken doesn't use up its first report" 
   })
 }
 
+test "a question with a comma doesn't use up a fixed version's first report" with scenarios {
+  question = each(
+    "Is 2.1.0 affected, too?",
+    "Is 2.1.0 still affected, any news?",
+    "Has it been confirmed on 2.1.0, too?",
+  )
+  with_issue(cast => {
+    expect say(cast.bob, question).json_at("facts") == "[{version_mention}]"
+    expect anonymous().get("/issues/1/affected").json_at("people") == `["ann"]`
+
+    first = say(cast.cyd, "Still broken on 2.1.0, any update?")
+    expect first.text_at("shown_for") == "new_facts"
+    expect first.json_at("new_facts") == "[{version_report},{broken_report}]"
+    expect notified_comments() == [1, 2, 3]
+  })
+}
+
+test "a question with a comma folds no platform's first report" with scenarios {
+  with_issue(cast => {
+    _ = say(cast.bob, "Is iOS affected, or just Safari?")
+    expect say(cast.cyd, "Same on iOS").json_at("shown_for") == `"new_facts"`
+  })
+}
+
 test "thanks for a fixed version don't use up its first report" with scenarios {
   with_server(() => {
     (bob, cyd, _) = open_fixed_issue()

@@ -419,6 +419,71 @@ test "however a question is written, it reports nothing, and the report after it
   expect separate("{asked}{between}Same on Safari", "").reports() == facts_of("Safari")
 }
 
+table Verb | written: Str {
+  is_so    | "Is"
+  are      | "are"
+  was      | "WAS"
+  has      | "Has"
+  does     | "Does"
+  did      | "Did"
+}
+
+// What a question may have after its verb.
+table Phrase | written: Str {
+  version    | " 2.1.0"
+  platform   | " iOS 17"
+  either     | " Chrome/Edge"
+  agreement  | " affected"
+  lasting    | " still"
+  courtesy   | " any news"
+  unknown    | " zooming"
+  comma      | ","
+  semicolon  | ";"
+  contrast   | " but"
+  aside      | " (really?)"
+}
+
+fn Verb.followed_by(self, phrases: [Phrase]) -> Text {
+  "{@written}{phrases.map(phrase => phrase.written).join("")}"
+}
+
+test "whatever is between its verb and its mark, a question only mentions what it names" (
+  verb: Verb,
+  phrases: List<Phrase>,
+  mark: Mark,
+  wrapping: Wrapping,
+  gap: Gap,
+) {
+  words = verb.followed_by(phrases)
+  asked = "{wrapping.opening}{words}{mark.written}{wrapping.closing}"
+  alone = separate(asked, "")
+  expect alone.facts == facts_of(words).map(Fact.as_mention)
+  expect not alone.agrees and not alone.stock.persists
+  expect separate("Same on Linux. {asked}{gap.written}Same on Safari", "").reports()
+    == facts_of("Linux, Safari")
+}
+
+test "a question is one even if it has an error in it" (verb: Verb, phrases: List<Phrase>) {
+  error = each("TypeError: x is null", "`TypeError: x is null`, too")
+  asked = separate("{verb.followed_by(phrases)} with {error}?", "")
+  expect asked.reports().map(fact => fact.kind) == [:trace] and not asked.agrees
+}
+
+test "a sentence that lacks the verb or the mark may report" {
+  said = separate(
+    each(
+      "Has been broken on 2.1.0, too.",
+      "Is broken on 2.1.0, see https://a.example/?b",
+      "Has been broken on 2.1.0. TypeError: x?",
+      "Still broken on 2.1.0, is there any news?",
+      "Having it on 2.1.0, any news?",
+      "Is it fixed? Still broken on 2.1.0",
+    ),
+    "",
+  )
+  expect said.reports().has(facts_of("2.1.0")[0]) and said.agrees and not said.parts.prose.has("?")
+}
+
 test "however it's worded, thanks for a version don't report it" {
   thanks = each("Thanks", "Thank you", "Thx", "Cheers", "Thanks in advance", "🙏")
   to = each("", " all", ", team,")

@@ -26,7 +26,8 @@ and `has_prose`. What these rules say of how words are read binds only the readi
 7. The first comment that plainly says that a supposedly fixed version is still broken is shown and
    notified, whatever prose or thanks about that version came before it.
 8. A box that I leave unticked, or a hint that I leave hidden, never puts me in the table, and never
-   folds anyone's report.
+   folds anyone's report. Nor does a question that I ask fold one. README.md has the limits of what's
+   taken as a box or a question.
 9. A thread's comments are numbered in the order they came, and no number is used twice.
 10. Only a maintainer can change how a comment is read, and the first reading is always kept.
 11. After any corrections, the first comment with each fact is shown, and the comments that have a
@@ -47,6 +48,8 @@ and `has_prose`. What these rules say of how words are read binds only the readi
 - A version or a platform that's only quoted, asked about, thanked for or said to work is a
   *mention*, which is weaker than a *report*. The first mention of a fact is shown, but it puts nobody
   in the table, and the first report after it is shown too.
+- A question that begins with a verb such as "is" runs to its sentence's last question mark. Markdown,
+  emoji or an answer may follow, as in "**Is it on iOS, too?** Yes". An error in it is still a trace.
 - A fact is unseen if no earlier comment of its own thread has it.
 - Notifications are an inbox that maintainers read over HTTP. The service sends no mail or webhook.
 - The maintainers are the owner, whose account the operator sets up, and those whom they appoint.

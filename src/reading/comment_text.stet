@@ -117,7 +117,11 @@ fn read_lines(lines: [Str], library: Str) -> Reading {
       rest = rest[frames.size + 1..]
     } else if find_error(line.trim()) is some((before, message, after)) {
       frames = leading(rest[1..], continues_trace)
-      reading.add_sentences("{before}{after.trim()}", library)
+
+      // An error that runs to the line's end may have taken a question's mark with it.
+      is_asked =
+        after.is_empty() and line.trim().ends_with("?") and sentences.ends_in_question("{before}?")
+      reading.add_sentences("{before}{if is_asked { "?" } else { after.trim() }}", library)
       reading.add_trace(([message] + frames).join("\n"))
       rest = rest[frames.size + 1..]
     } else {

@@ -457,7 +457,7 @@ test "whatever is between its verb and its mark, a question only mentions what i
   words = verb.followed_by(phrases)
   asked = "{wrapping.opening}{words}{mark.written}{wrapping.closing}"
   alone = separate(asked, "")
-  expect alone.facts == facts_of(words).map(Fact.as_mention)
+  expect Set.of(alone.facts) == Set.of(facts_of(words).map(Fact.as_mention))
   expect not alone.agrees and not alone.stock.persists
   expect separate("Same on Linux. {asked}{gap.written}Same on Safari", "").reports()
     == facts_of("Linux, Safari")

@@ -54,6 +54,18 @@ pub fn read(text: Str, library: Str) -> Sentence {
   Sentence { is_stock, agrees: tones.has(:agreeing), persists, facts }
 }
 
+// Whether a line's last sentence begins with a verb such as "is", and has a question mark.
+pub fn ends_in_question(line: Str) -> Bool {
+  split(line).last() is some(last) and question_end(vocabulary.words_of(last)) is not none
+}
+
+// Where a sentence's last question mark is, if it begins with a verb such as "is". Words may
+// follow, since `split` doesn't cut "**Is it new?** Yes" in two.
+fn question_end(words: [Text]) -> Size? {
+  if not vocabulary.question_verbs.has(try words.first()) { return none }
+  words.find_last_where(word => word == "?")
+}
+
 // Reads a text that's just one version, which may follow the library's name.
 pub fn whole_version(text: Str, library: Str) -> Version? {
   var words = vocabulary.words_of(text)
@@ -111,12 +123,20 @@ fn terms_of(fields: [List<Text>], library: [Text]) -> List<Term> {
   words = fields.flat_map(field => copy field)
   left_in_field = fields.flat_map(field => List.filled_by(field.size, at => field.size - at))
 
+  // A question is one clause, so its mark puts all of it in doubt.
+  first_pause = question_end(words) else 0
+
   var terms = List<Term>(), at = 0, is_thanking = false
   while at < words.size {
     (term, size) =
       first_term(words[at..], left_in_field[at], library, follows_unknown: terms.last() == :unknown)
-    terms.push(if is_thanking and words[at] == "for" { :doubt } else { term })
-    if words[at] == "?" { terms.push(:pause) }
+    if is_thanking and words[at] == "for" {
+      terms.push(:doubt)
+    } else {
+      terms.push(if term is :pause and at < first_pause { :filler } else { term })
+    }
+
+    if words[at] == "?" and at >= first_pause { terms.push(:pause) }
 
     is_thanking = term is :thanks or (is_thanking and term is :filler | :pause)
     at += size

@@ -50,6 +50,9 @@ const doubt = """
 
 const asking = "?, is it, is this, please confirm, pls confirm"
 
+// A sentence that begins with one of these is a question all the way to its mark.
+pub const question_verbs: List<Text> = ["is", "are", "was", "has", "does", "did"]
+
 const filler = """
   i, im, ive, we, were, weve, me, us, my, our, it, its, this, that, the, a, an, am, is, are, be, been,
   have, has, had, get, got, see, here, there, all, everyone, guys, team, on, in, at, for, with, of, to,

@@ -120,6 +120,15 @@ test "a trace from another release, package or component isn't folded" with scen
     ("https://cdn.example/acme-ui/2.0.0/menu.js", "https://cdn.example/acme-ui/2.1.0/menu.js"),
     ("/app/node_modules/acme-ui/menu.js", "/app/node_modules/popper/menu.js"),
     ("/app/src/Menu/index.js", "/app/src/Dialog/index.js"),
+    ("https://cdn.example/menu.js?v=2.0.0", "https://cdn.example/menu.js?v=2.1.0"),
+    (
+      "https://cdn.example/menu.js?lang=en&ver=2.0.0",
+      "https://cdn.example/menu.js?lang=en&ver=2.1.0",
+    ),
+    (
+      "webpack-internal:///./node_modules/vue-loader/lib/index.js?!./src/Menu.vue?vue&type=script",
+      "webpack-internal:///./node_modules/vue-loader/lib/index.js?!./src/Dialog.vue?vue&type=script",
+    ),
   )
   with_server(() => {
     expect second_crash(bobs, cyds).json_at("shown_for") == `"new_facts"`
@@ -136,6 +145,9 @@ test "the same trace from another machine is folded" with scenarios {
     ),
     ("/bob/app/menu.js", "/cyd/shop/menu.js"),
     ("https://bob.example/index.js", "https://cyd.example/index.js"),
+    ("https://cdn.example/menu.js", "https://cdn.example/menu.js?t=1736400000000"),
+    ("https://cdn.example/menu.js?v=8f3a21bc", "https://cdn.example/menu.js?v=0c77d1e4"),
+    ("https://cdn.example/menu.js?v=2.0.0&t=1", "https://cdn.example/menu.js?v=2.0.0&t=2"),
   )
   with_server(() => {
     expect second_crash(bobs, cyds).json_at("folded") == "true"

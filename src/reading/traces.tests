@@ -174,3 +174,69 @@ expect name("open@https://a.example/index.js:1:2") == name("open@http://localhos
 // webpack names a function by its module's path, which says nothing of the bundle's folders.
 expect name("at ./node_modules/ui/a.js (/bob/main.js:1:2)")
   == name("at ./node_modules/ui/a.js (/cyd/main.js:1:2)")
+
+table Parameter | written: Str              | version: Str {
+  release       | "v=2.0.0"                 | "2.0.0"
+  other_key     | "ver=2.0.0"               | "2.0.0"
+  next_release  | "v=2.1.0"                 | "2.1.0"
+  no_key        | "2.1.0"                   | "2.1.0"
+  prerelease    | "version=v3.0.0-rc.1"     | "v3.0.0-rc.1"
+  anchored      | "v=2.1.0#top"             | "2.1.0"
+  time          | "t=1736400000000"         | ""
+  hash          | "v=8f3a21bc"              | ""
+  flag          | "vue"                     | ""
+  version_key   | "v2=on"                   | ""
+  path          | "from=/app/2.0.0/menu.js" | ""
+}
+
+// What a bundler's loader is given, after a "!".
+table Loaded     | written: Str                   | counted: Str {
+  menu           | "./src/Menu.vue"               | "Menu.vue"
+  menu_elsewhere | "/home/cyd/Menu.vue"           | "Menu.vue"
+  dialog         | "./src/Dialog.vue"             | "Dialog.vue"
+  menu_index     | "./src/Menu/index.vue"         | "Menu/index.vue"
+  dialog_index   | "./src/Dialog/index.vue"       | "Dialog/index.vue"
+  packaged       | "./node_modules/acme/Menu.vue" | "acme/Menu.vue"
+}
+
+data Query { parameters: List<Parameter>, loads: List<(Loaded, Parameter?)> }
+
+fn Query.written(self) -> Text {
+  var text = "?{@parameters.map(parameter => parameter.written).join("&")}"
+  for (file, parameter) in @loads {
+    text.add("!{file.written}")
+    if parameter is some(own) { text.add("?{own.written}") }
+  }
+
+  text
+}
+
+// The owner's rule: the versions, and the file after the last "!".
+fn Query.counted(self) -> (List<Str>, Str?) {
+  all = @parameters + @loads.filter_map(((_, parameter)) => parameter)
+  versions = all.map(parameter => parameter.version).filter(version => not version.is_empty())
+  (versions, @loads.last()?.0.counted)
+}
+
+fn name_at(frame: Str, file: File, query: Str) -> Text {
+  name(frame.replace("PLACE", "https://a.example/{file.written}{query}"))
+}
+
+test "two frames are the same just if their files are, and what counts of their queries is" (
+  mine: Query,
+  other: Query,
+) {
+  file = each(File.menu, File.indexer)
+  frame = each("at open (PLACE:1:2)", "open/<@PLACE:1:2", `File "PLACE", line 1, in open`)
+  theirs = each(
+    other,
+    mine,
+    Query { ..mine, parameters: other.parameters },
+    Query { ..mine, loads: other.loads },
+  )
+  (my_name, their_name) =
+    (name_at(frame, :menu, mine.written()), name_at(frame, file, theirs.written()))
+  expect (my_name == their_name) == (file is :menu and mine.counted() == theirs.counted())
+  expect (my_name == name_at(frame, :menu, ""))
+    == (mine.counted().0.is_empty() and mine.loads.is_empty())
+}

@@ -88,6 +88,9 @@ and `has_prose`. What these rules say of how words are read binds only the readi
 - A frame's folder is a version if a comment could name one so, as with `v2` or `2.1.0-rc.1`, and
   it's compared as it's written. `index-0a1b2c3d.js` is an `index` file, and `index-utils.js` isn't.
   A URL's host that has an @ tells frames apart, since it may name a package.
+- A query's versions are known and compared as a folder's are, in their order and whatever their keys,
+  and `?2.1.0` has one too. The file after the last `!` runs to the next `?`, and its folders and
+  hashes count as any path's do.
 - Code blocks are fenced as in Markdown. Text on the opening fence's line is the block's first line,
   unless it's the name of a known language. Such a block may also end at the end of a line of code.
 - An error in an unticked item is prose and not a trace, and so are the frames right under it,

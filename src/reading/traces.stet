@@ -163,10 +163,29 @@ fn is_address(word: Str) -> Bool {
 
 const separators = ascii_set("/\\")
 
+// Cuts a place down to what tells frames apart. Of its query, that's each value that's a version,
+// and the file that a bundler's loader is given after the last "!".
+fn without_location(word: Str, starts_in_package: Bool) -> Text {
+  (path, rest) = without_position(word).cut('?')
+  var kept = short_path(path, starts_in_package)
+  query = rest else return kept
+
+  for parameter in query.split_in(ascii_set("&?!#")) {
+    value = parameter.cut('=').1 else parameter
+    if Version.parse(value) is not none { kept.add("?{value}") }
+  }
+
+  if query.cut_last('!').1?.cut('?').0 is some(loaded) and not loaded.is_empty() {
+    kept.add("?!{short_path(loaded, starts_in_package: false)}")
+  }
+
+  kept
+}
+
 // Cuts a path down to its file's name, without a bundler's hash, and the folders that tell frames
 // apart. A part with an @ in it is one, since it may name a function, a package or a version.
-fn without_location(word: Str, starts_in_package: Bool) -> Text {
-  path = without_host(without_position(word).cut('?').0.replace("@https:", "@http:"))
+fn short_path(written: Str, starts_in_package: Bool) -> Text {
+  path = without_host(written.replace("@https:", "@http:"))
   var parts = path.split_in(separators).list()
   file = parts.pop() else ""
 

@@ -1,5 +1,5 @@
 import server/scenarios { anonymous }
-import ./scenes { notified_comments, open_issue, say, sign_in_as, sign_up, with_server }
+import ./scenes { notified_comments, open_issue, say, sign_in_as, sign_up, with_issue, with_server }
 
 fn table_at(query: Str) -> TableView {
   json.decode<TableView>(anonymous().get("/issues/1/tally{query}").body)
@@ -110,6 +110,33 @@ test "an unticked box counts nobody, whatever marks come before it" with scenari
     first = say(sign_up("cyd"), "Same on Chrome")
     expect first.text_at("shown_for") == "new_facts" and first.json_at("new_facts") == chrome_report
     expect notified_comments() == [1, 2, 3]
+  })
+}
+
+test "an unticked box counts nobody, wherever it is in its line or its item" with scenarios {
+  body = each(
+    "[x] Safari [ ] Chrome",
+    "Browser: [x] Safari [ ] Chrome",
+    "Chrome [ ]",
+    "| Chrome | [ ] |",
+    "- [ ] I checked that it is\n  broken on Chrome",
+  )
+  with_issue(cast => {
+    item = say(cast.bob, body)
+    expect not item.json_at("facts").contains("reported") and item.json_at("folded") == "false"
+    expect people_at("") == `["ann"]`
+
+    first = say(cast.cyd, "Same on Chrome")
+    expect first.text_at("shown_for") == "new_facts" and first.json_at("new_facts") == chrome_report
+    expect notified_comments() == [1, 2, 3]
+  })
+}
+
+test "empty brackets, or an item above an unindented line, don't undo a report" with scenarios {
+  body = each("Same on Chrome when items is []", "- [ ] Firefox\nSame on Chrome")
+  with_issue(cast => {
+    _ = say(cast.bob, body)
+    expect people_at("?platform=Chrome") == `["bob"]`
   })
 }
 

@@ -208,6 +208,96 @@ test "wherever an unticked item stands, it's prose, and reports nothing" (
   expect facts_of(line) == facts_of("- [ ] {item.written}")
 }
 
+// Each has a box at its "_", and says something at its "%".
+table Layout | written: Str {
+  after_tick | "[x] Safari _ %"
+  field      | "Browser: [x] Safari, [] Edge_%"
+  trailing   | "Same on Firefox. % _"
+  row        | "| % | _ |"
+  nested     | "Firefox [_] %"
+  past_error | "Same `RangeError: y` on _ %"
+}
+
+// An error would run on over a box after it, or make a trace of its whole line.
+type Remark = Line where it is :blank | :agreement | :platform | :version | :sentences | :prose
+type Blanks = Padding where it is not :tight
+
+// Expects lines to be prose, and the rest of the comment to be read as it would be without them.
+fn expect_unsaid(before: [Line], lines: Str, after: Str) {
+  above = if is_in_code(before) { before + [Line.fence] } else { copy before }
+  listed = separate(amid(above, "\n{lines}\n{after}", []), "")
+  left_out = separate(amid(above, "\n\n{after}", []), "")
+  expect listed.reports() == left_out.reports()
+  expect listed.agrees == left_out.agrees and listed.stock == left_out.stock
+  expect Parts { ..listed.parts, prose: [] } == Parts { ..left_out.parts, prose: [] }
+  expect listed.parts.prose.size > left_out.parts.prose.size
+}
+
+test "wherever its box stands, an unticked line is prose, and only mentions what it names" (
+  before: List<Line>,
+  layout: Layout,
+  inside: Blanks,
+  remark: Remark,
+  next: Line,
+) {
+  line = layout.written.replace("_", "[{inside.written}]").replace("%", remark.written)
+  expect_unsaid(before, line, if next is :frame { "" } else { next.written })
+  expect facts_of(remark.written).all(fact => facts_of(line).has(fact.as_mention()))
+}
+
+// An item's further lines. Some only look as if they began with a list mark.
+table Wrapped | written: Str {
+  agreement   | "still broken on Chrome"
+  version     | "2.1.0 too"
+  plus_one    | "+1 on Linux"
+  bold        | "**iOS** as well"
+  quote       | "> Same on Opera"
+  error       | "RangeError: y"
+  frame       | "at close (menu.js:3:4)"
+}
+
+// What ends an item.
+table Stop   | written: Str {
+  unindented | "Same on Firefox"
+  blank      | " \t\n  Same on Firefox"
+  fence      | "  ```\n  TypeError: x is null\n  ```\n  Same on Firefox"
+  listed     | "  - Same on Firefox\n  and on v3"
+  numbered   | "\t2. Same on Firefox"
+  ticked     | "  [x] Same on Firefox"
+  tight      | "  -[x] Same on Firefox"
+}
+
+type Indented = Indent where it is not :flush
+
+test "an unticked item takes in the indented lines under it, and no others" (
+  before: List<Line>,
+  below: List<(Indented, Wrapped)>,
+  stop: Stop,
+) {
+  first = each("- [ ] Edge", "  Edge [ ]", "[] TypeError: z")
+  item = "{first}{below.map(((indent, line)) => "\n{indent.written}{line.written}").join("")}"
+  expect_unsaid(before, item, stop.written)
+  for (_, line) in below {
+    named = facts_of(line.written).filter(fact => fact.kind is not :trace)
+    expect named.all(fact => facts_of(item).has(fact.as_mention()))
+  }
+}
+
+test "a box in a trace, a code block, a quote or hidden text makes no item" {
+  body = each(
+    "Same on iOS, TypeError: expected _ to be full\n  at open (menu.js:1:2)",
+    "Same `TypeError: _ is empty` on iOS",
+    "TypeError: x\nCaused by: _\n  at open (menu.js:1:2)\n  Same on iOS",
+    "```\nTypeError: x\nitems = _\n```\n  Same on iOS",
+    "> Chrome _\n  Same on iOS",
+    "Same on iOS <!-- Chrome _ -->",
+  )
+  (boxed, plain) = (separate(body.replace("_", "[ ]"), ""), separate(body.replace("_", "()"), ""))
+  expect boxed.reports().has(facts_of("iOS")[0])
+  expect boxed.parts.traces == plain.parts.traces.map(text => text.replace("()", "[ ]"))
+  expect boxed.parts.quotes == plain.parts.quotes.map(text => text.replace("()", "[ ]"))
+}
+
 test "wherever a ticked item stands, it's read as its text alone" (
   before: List<Line>,
   bullet: Bullet,
@@ -241,6 +331,8 @@ test "an unticked error isn't a trace, and nor are its frames" {
     parts: Parts { prose: ["- [ ] TypeError: x is null", "at open (/app/menu.js:10:5)"] },
   }
 
+  expect facts_of("{each("Any [ ] ", "- [ ] Any\n  ")}TypeError: y\nat open (menu.js:1:2)")
+    .is_empty()
   expect facts_of("- [ ] RangeError: y\n- [x] {crash}") == facts_of(crash)
 }
 

@@ -96,6 +96,9 @@ and `has_prose`. What these rules say of how words are read binds only the readi
 - An error in an unticked item is prose and not a trace, and so are the frames right under it,
   outside a code block. A ticked item is listed in a comment's `parts` without its marks and box,
   unless it's quoted.
+- A box inside an error's message or a frame makes no item, and one before or after the error does. An
+  indented error or quote under an unticked item is part of it. A list mark ends the item only if a
+  blank or a box follows, so a line that begins with "2.1.0" or "+1" doesn't.
 - A `<!--` stands in a trace if it's in the middle of a stack frame, or if an error's message began
   before it on its line and hasn't ended at a backtick. Labels, such as "Warning: ", "Uncaught " and
   "TypeError: ", are no part of the message, and one that has a colon runs up to it. Hidden text is

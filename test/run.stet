@@ -106,6 +106,12 @@ fn main() {
     post(ann, 2, piece.repeat(longest_body / piece.size))
   }
 
+  for piece in ["[", "a [ ", " a [ ]\n", "Is a, ", "Is a?, "] {
+    post(ann, 2, piece.repeat(longest_body / piece.size))
+  }
+
+  post(ann, 2, "[ ] a{"\n Error: a".repeat(longest_body / 10 - 1)}")
+  post(ann, 2, "at a.js?{"v=1.0&!a?".repeat(longest_body / 9 - 2)}:1")
   post(ann, 2, "at {"node_modules/v1 a/".repeat(longest_body / 19)}index.js:1")
   fill_thread(url)
   if ann.get_json<Listing>("/issues/1/comments").items.size != 2 { panic("the thread is wrong") }

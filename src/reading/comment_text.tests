@@ -208,13 +208,14 @@ test "wherever an unticked item stands, it's prose, and reports nothing" (
   expect facts_of(line) == facts_of("- [ ] {item.written}")
 }
 
-// Each has a box at its "_", and says something at its "%".
+// Each has a box at its "_", and says something at its "%". A number right after a platform would
+// be that platform's version.
 table Layout | written: Str {
-  after_tick | "[x] Safari _ %"
-  field      | "Browser: [x] Safari, [] Edge_%"
+  after_tick | "[x] Safari _ on %"
+  field      | "Browser: [x] Safari, [] Edge_on %"
   trailing   | "Same on Firefox. % _"
   row        | "| % | _ |"
-  nested     | "Firefox [_] %"
+  nested     | "Firefox [_] on %"
   past_error | "Same `RangeError: y` on _ %"
 }
 

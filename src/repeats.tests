@@ -1,5 +1,6 @@
 import json
 import server/scenarios { Reply, TestClient, anonymous, power_loss, start }
+import ./fact { Fact }
 import ./samples { open_by, post_by }
 import ./scenes {
   comment, notified_comments, open_issue, say, sign_in_as, sign_up, with_issue, with_server,
@@ -181,16 +182,87 @@ test "a repeat that's the first report on a fixed version is shown and notified"
   })
 }
 
-test "deleting the first copy promotes a repeat for its facts, and not for its prose"
-    with scenarios {
+test "deleting the first copy promotes a repeat for its facts, or for its prose" with scenarios {
   with_issue(cast => {
     for body in ["It flickers on iOS", "Only when zoomed"] {
       for _ in 0..3 { _ = say(cast.bob, body) }
     }
 
     for number in [2, 5] { _ = cast.bob.delete("/issues/1/comments/{number}") }
-    expect [3, 4, 6].map(n => standing(comment(n))) == ["new_facts 2", "folded 2", "folded 5"]
-    expect inbox() == [3]
+    expect [3, 4, 6].map(n => standing(comment(n))) == ["new_facts 2", "folded 2", "prose 5"]
+    expect inbox() == [3, 6]
+  })
+}
+
+const zooming = "Zooming triggers it"
+
+// Each of Olive's notifications after the first, as its comment, its cause and its facts' names.
+fn news() -> List<Text> {
+  page = sign_in_as("olive").get("/notifications")
+  List.filled_by(page.int_at("items.size") - 1, at => {
+    item = "items.{at + 1}"
+    facts = json.decode<List<Fact>>(page.json_at("{item}.new_facts")) catch e { panic("{e}") }
+    words = ["{page.int_at("{item}.comment")}", page.text_at("{item}.cause")]
+    (words[..] + facts.map(fact => fact.name)).join(" ")
+  })
+}
+
+test "deleting the first copy of prose shows the next, before and after a restart" with scenarios {
+  with_issue(cast => {
+    for _ in 0..3 { _ = say(cast.bob, zooming) }
+    expect cast.bob.delete("/issues/1/comments/2").status() == 204
+    for has_restarted in [false, true] {
+      if has_restarted {
+        power_loss()
+        start([])
+      }
+
+      expect [3, 4].map(n => standing(comment(n))) == ["prose 2", "folded 2"]
+      expect news() == ["3 promoted"]
+    }
+
+    _ = cast.bob.delete("/issues/1/comments/3")
+    expect standing(comment(4)) == "prose 2" and news() == ["4 promoted"]
+  })
+}
+
+test "deleting a later copy shows no other" with scenarios {
+  with_issue(cast => {
+    for _ in 0..3 { _ = say(cast.bob, zooming) }
+    _ = cast.bob.delete("/issues/1/comments/3")
+    expect standing(comment(4)) == "folded 2" and news() == ["2 posted"]
+  })
+}
+
+test "the next copy gets one notification for its prose and facts, or none without" with scenarios {
+  (body, shown, expected) = each(
+    ("Zooming triggers it on Chrome", "new_facts 2", "3 promoted Chrome"),
+    ("+1", "folded 2", ""),
+  )
+  with_issue(cast => {
+    for _ in 0..2 { _ = say(cast.bob, body) }
+    _ = cast.bob.delete("/issues/1/comments/2")
+    expect standing(comment(3)) == shown and news().join(", ") == expected
+  })
+}
+
+test "correcting the first copy's prose away shows no other" with scenarios {
+  with_issue(cast => {
+    for _ in 0..2 { _ = say(cast.bob, zooming) }
+    _ = cast.olive.post("/issues/1/comments/2/correction", `{"has_prose":false}`)
+    expect [2, 3].map(n => standing(comment(n))) == ["folded null", "folded 2"]
+    expect news().is_empty()
+  })
+}
+
+test "a repeat stays folded behind any earlier copy, whichever it names" with scenarios {
+  with_issue(cast => {
+    for _ in 0..3 { _ = say(cast.bob, zooming) }
+    _ = cast.bob.delete("/issues/1/comments/2")
+    _ = say(cast.bob, zooming)
+    _ = cast.max.delete("/issues/1/comments/3")
+    expect [4, 5].map(n => standing(comment(n))) == ["prose 2", "folded 3"]
+    expect news() == ["4 promoted"]
   })
 }
 

@@ -1,6 +1,7 @@
 import json
 import server/scenarios { Reply, TestClient, anonymous, power_loss, start }
 import ./fact { Fact }
+import ./folding
 import ./samples { open_by, post_by }
 import ./scenes {
   comment, notified_comments, open_issue, say, sign_in_as, sign_up, with_issue, with_server,
@@ -283,4 +284,37 @@ test "a correction shows a repeat only for an unseen fact, until it's taken back
     _ = cast.max.delete("/issues/1/comments/2/correction")
     expect standing(comment(3)) == "folded 2" and inbox() == [2]
   })
+}
+
+type Writer = bo | cy
+type Idea = zooming | scrolling
+
+// A writer may be a maintainer for a while, and a deletion picks among the replies that are left.
+type Click = post(Writer, Idea) | post_as_maintainer(Writer, Idea) | delete(u8)
+
+test "whatever is posted and deleted, a member's words are shown and notified in their first copy" (
+  clicks: List<Click>,
+) {
+  var state = State {}
+  open_by(edit state, "ann", "The menu jumps")
+  for click in clicks {
+    replies = state.comments.all().keys()[1..]
+    match click {
+      :post(writer, idea) => post_by(edit state, writer.name, idea.name)
+      :post_as_maintainer(writer, idea) =>
+        post_by(edit state, writer.name, idea.name, origin: :maintainer)
+      :delete(_) if replies.is_empty() => {}
+      :delete(choice) =>
+        threads.delete(edit state, replies[Int(choice) % replies.size], Moment.epoch())
+    }
+
+    var said = Set<(Text, Text)>()
+    for (id, reply) in state.comments.all().to_list() {
+      words = (reply.author.name, (state.contents.get(id) else panic("it was posted")).body)
+      is_heard = not said.has(words) or reply.origin is :maintainer
+      expect folding.is_folded(state.comments, id, reply) == not is_heard
+      expect state.notifications.count_by(it => it.comment, id) == if is_heard { 1 } else { 0 }
+      said.add(words)
+    }
+  }
 }

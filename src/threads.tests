@@ -184,11 +184,19 @@ fn Thread.unseen_at(self, at: Int) -> Set<Text> {
   })
 }
 
-fn Thread.adds_something(self, at: Int) -> Bool {
+fn Post.is_copy_of(self, other: Post) -> Bool {
+  @writer == other.writer and @words() == other.words()
+}
+
+// A repeat's prose counts once no earlier copy of it remains.
+fn Thread.prose_counts(self, at: Int) -> Bool {
   entry = @entries[at]
-  entry.number == 1
-    or (entry.sense.has_prose and entry.repeats is none)
-    or not @unseen_at(at).is_empty()
+  has_earlier_copy = @entries[..at].any(earlier => earlier.post.is_copy_of(entry.post))
+  entry.sense.has_prose and (entry.repeats is none or not has_earlier_copy)
+}
+
+fn Thread.adds_something(self, at: Int) -> Bool {
+  @entries[at].number == 1 or @prose_counts(at) or not @unseen_at(at).is_empty()
 }
 
 fn Thread.is_fixed_in(self, version: Subject) -> Bool {
@@ -234,9 +242,7 @@ fn Thread.add(edit self, new: Post, edit news: List<News>) {
   @last += 1
   sense = Sense { facts, agrees: new.opener.agrees, has_prose: is_prose }
   is_pinned = new.writer is :olive
-  original = @entries.first_where(
-    entry => entry.post.writer == new.writer and entry.post.words() == new.words()
-  )
+  original = @entries.first_where(entry => entry.post.is_copy_of(new))
   repeats = if new.writer is :olive { none } else { original?.number }
   @entries.push(Entry {
     number: @last,
@@ -305,7 +311,8 @@ fn Thread.remove(edit self, gone: Int, edit news: List<News>) {
   news.retain(sent => (sent.issue, sent.comment) != (@issue, entry.number))
   for at in gone..@entries.size {
     gained = @unseen_at(at).difference(before.unseen_at(at + 1))
-    if not gained.is_empty() { @announce(at, "promoted", gained, edit news) }
+    gained_prose = @prose_counts(at) and not before.prose_counts(at + 1)
+    if gained_prose or not gained.is_empty() { @announce(at, "promoted", gained, edit news) }
   }
 }
 

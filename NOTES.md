@@ -1,14 +1,7 @@
 # Notes
 
 ## Open questions
-- **Is a repeat folded even if it has an unseen fact?** Taken as no, since rules 3, 4, 5, 7 and 11
-  outrank "a repeat is folded". "Still broken on 2.1.0", posted before the fix is announced and again
-  after, is the first report on the fixed version. Deleting or correcting an earlier comment can also
-  leave a repeat as the first with a fact. It's then shown for `new_facts` and notified, and keeps its
-  `repeats`. The alternative is to fold it, and have nobody hear of that fact.
-- **Should deleting the comment that was repeated bring back a repeat's prose?** Taken as no, since
-  being a repeat is settled at posting. So someone who clicks twice and deletes the first copy leaves
-  only a folded one, with no notification. The alternative is to promote the next copy.
+None.
 
 ## Rules that must always hold
 Folding, notifications and the table go by each comment's present *reading*: its `facts`, `agrees`
@@ -18,10 +11,12 @@ and `has_prose`. What these rules say of how words are read binds only the readi
    delete it.
 2. I count once in any cell of the table, however often I say the same thing.
 3. A comment with an unseen version, platform or error trace is never folded, even if it's a repeat.
-   Nor is one that says something in its own words, unless it's a repeat.
-4. Deleting the first report of a fact promotes the next comment that contains it.
+   Nor is one that says something in its own words, unless it's a repeat and an earlier copy remains.
+4. Deleting the first report of a fact promotes the next comment that contains it. Deleting the
+   first copy of my prose shows the next copy.
 5. Maintainers hear of every comment that adds something, and of no other. The first report on a
-   supposedly fixed version always adds something. A repeat adds something only by an unseen fact.
+   supposedly fixed version always adds something. A repeat adds something only by an unseen fact,
+   or by its prose once no earlier copy remains.
 6. Only a maintainer can make a comment unfolded, whether it's new or old, and it stays unfolded.
 7. The first comment that plainly says that a supposedly fixed version is still broken is shown and
    notified, whatever prose or thanks about that version came before it.
@@ -44,7 +39,10 @@ and `has_prose`. What these rules say of how words are read binds only the readi
   that's pasted again after the fix is folded if someone has since written "+1, waiting for 2.1.0".
 - "Still broken" that's posted before a fix is announced and again after is a repeat, and is folded.
 - Whether a reply can be a repeat goes by its writer's role when it's posted. What they wrote as a
-  maintainer counts as an earlier comment. Correcting a repeat's `has_prose` doesn't show it.
+  maintainer counts as an earlier comment. Correcting a repeat's `has_prose` shows it only if no
+  earlier copy remains.
+- A repeat with prose is promoted when its last earlier copy is deleted, by whoever deletes it, even
+  if it was shown already. One whose earlier copies were all deleted before this rule stays folded.
 - A version or a platform that's only quoted, asked about, thanked for or said to work is a
   *mention*, which is weaker than a *report*. The first mention of a fact is shown, but it puts nobody
   in the table, and the first report after it is shown too.

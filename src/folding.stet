@@ -1,7 +1,7 @@
 // Decides which comments are folded. That's never stored. It's worked out from the comments that
 // exist now, so folding can't lose one, and deleting one can't leave another wrongly folded.
 import ./fact { Fact }
-import ./invariants
+import ./invariants { prose_counts }
 import ./state { Comment, CommentId, Comments }
 
 // Whether a comment contains a fact. A report counts as a mention too, but not the other way round.
@@ -26,6 +26,14 @@ pub spec fn gains(before: Comments, after: Comments, id: CommentId, fact: Fact) 
     and comment.facts.has(fact)
     and is_unseen(after, id, fact)
     and not is_unseen(before, id, fact)
+}
+
+// Whether a change has made a repeat's prose count. That's a promotion too.
+pub spec fn gains_prose(before: Comments, after: Comments, id: CommentId) -> Bool {
+  before.row(id) is some(was)
+    and after.row(id) is some(now)
+    and not prose_counts(was)
+    and prose_counts(now)
 }
 
 // The first comment of a thread that contains a fact.
@@ -148,14 +156,12 @@ pub fn reason_shown(comments: Comments, id: CommentId, comment: Comment) -> Reas
     if is_unseen(comments, id, fact) { result is not none }
   }
 
-  // Nor is one that has prose and isn't a repeat, or that a maintainer has unfolded.
-  claim if (comment.has_prose and comment.repeats is none) or comment.is_unfolded {
-    result is not none
-  }
+  // Nor is one whose prose counts, or that a maintainer has unfolded.
+  claim if prose_counts(comment) or comment.is_unfolded { result is not none }
 
   // A member's other replies are all folded.
   claim if comment.origin is :member and result is not none {
-    (comment.has_prose and comment.repeats is none)
+    prose_counts(comment)
       or comment.is_unfolded
       or any fact in comment.facts { is_unseen(comments, id, fact) }
   }
@@ -171,7 +177,7 @@ pub fn reason_shown(comments: Comments, id: CommentId, comment: Comment) -> Reas
 pub fn is_folded(comments: Comments, id: CommentId, comment: Comment) -> Bool {
   claim result
     == (comment.origin is :member
-      and (not comment.has_prose or comment.repeats is not none)
+      and not prose_counts(comment)
       and not comment.is_unfolded
       and every fact in comment.facts { not is_unseen(comments, id, fact) })
 

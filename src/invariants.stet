@@ -2,7 +2,7 @@
 // every change prove that it stays true.
 import ./folding
 import ./repeats
-import ./state { CommentId, Comments, State }
+import ./state { Comment, CommentId, Comments, State }
 
 pub proof fn hold_at_the_start() { claim is_numbered(State {}) and has_right_news(State {}) }
 
@@ -44,6 +44,20 @@ pub spec fn has_true_repeats(before: State, after: State) -> Bool {
   }
 }
 
+// Whether each new orphan is a repeat that has just lost an earlier comment of its own thread, with
+// the same author and the same body.
+pub spec fn has_true_orphans(before: State, after: State) -> Bool {
+  every id: CommentId {
+    if after.comments.row(id) is some(comment)
+        and comment.is_orphan
+        and before.comments.row(id)?.is_orphan != true {
+      comment.repeats is not none and any gone: CommentId {
+        after.comments.row(gone) is none and repeats.is_earlier_copy(before, gone, id)
+      }
+    }
+  }
+}
+
 // Whether the comments that have a notification are just those that add something.
 pub spec fn has_right_news(state: State) -> Bool {
   every id: CommentId { is_notified(state, id) == adds_something(state.comments, id) }
@@ -56,8 +70,12 @@ pub spec fn is_notified(state: State, id: CommentId) -> Bool {
 pub spec fn adds_something(comments: Comments, id: CommentId) -> Bool {
   comments.row(id) is some(comment)
     and (comment.origin is :opening
-      or (comment.has_prose and comment.repeats is none)
+      or prose_counts(comment)
       or any fact in comment.facts { folding.is_unseen(comments, id, fact) })
+}
+
+pub spec fn prose_counts(comment: Comment) -> Bool {
+  comment.has_prose and (comment.repeats is none or comment.is_orphan)
 }
 
 // Adding a comment at the end of its thread doesn't change what the others add.

@@ -116,6 +116,24 @@ test "a report that races with the deletion of the earlier ones is shown and not
   })
 }
 
+test "however clicks race with deleting the first copy, just one copy is shown and notified"
+    with scenarios {
+  with_server(() => {
+    (bo, olive) = (sign_up("bo"), sign_in_as("olive"))
+    _ = open_issue(sign_up("ann"), "The menu jumps")
+    for _ in 0..2 { _ = say(bo, "Only when zoomed") }
+    _ = simulate(only: [], () => tasks.map_index(4, i => match i {
+      0 => bo.delete("/issues/1/comments/2")
+      1 => olive.delete("/issues/1/comments/3")
+      else => say(bo, "Only when zoomed")
+    }))
+
+    shown = bo.get("/issues/1/comments")
+    expect shown.int_at("items.size") == 2 and shown.int_at("items.1.number") == 4
+    expect notified_comments() == [1, 4]
+  })
+}
+
 test "however corrections race with posts, just the first report is shown and notified"
     with scenarios {
   with_server(() => {

@@ -1,5 +1,5 @@
-// Finds the comment that a member's reply repeats. That's settled at posting, and saved with the
-// reply, so deleting the earlier comment doesn't change it.
+// Finds the comment that a member's reply repeats, and the repeat that a deletion leaves as the
+// first copy. Both are saved with the reply, so that folding reads no bodies.
 import sha256
 import ./state { CommentId, Person, State }
 
@@ -28,6 +28,15 @@ pub fn first_match(state: State, issue: Int, author: Person, body: Str) -> Int? 
   }
 
   none
+}
+
+// Whether two comments of one thread, in this order, have the same author and the same body.
+pub spec fn is_earlier_copy(state: State, earlier: CommentId, id: CommentId) -> Bool {
+  earlier.0 == id.0
+    and earlier.1 < id.1
+    and state.comments.row(earlier) is some(comment)
+    and state.contents.row(earlier) is some(content)
+    and is_match(state, id, comment.author, content.body)
 }
 
 // Whether a comment has this author, and this body apart from padding at either end.

@@ -61,7 +61,8 @@ pub data Comment {
   has_prose: Bool,
   is_unfolded: Bool = false,
   correction: Correction? = none,
-  repeats: Int? = none,  // the number of a comment, which may have been deleted since
+  repeats: Int? = none,     // the number of a comment, which may have been deleted since
+  is_orphan: Bool = false,  // whether it's a repeat whose earlier copies have all been deleted
 }
 
 pub fn Comment.reading(self) -> Reading {
@@ -70,8 +71,8 @@ pub fn Comment.reading(self) -> Reading {
 
 pub fn Comment.first_reading(self) -> Reading { @correction?.first else @reading() }
 
-// A repeat's prose has been read already, though a fix or a deletion can make its facts unseen.
-pub fn Comment.has_new_prose(self) -> Bool { @has_prose and @repeats is none }
+// While an earlier copy remains, a repeat's prose can be read there.
+pub fn Comment.has_new_prose(self) -> Bool { @has_prose and (@repeats is none or @is_orphan) }
 
 pub data CommentIndexes { author: store.Index<Text>, fact: store.Index<FactKey> }
 
@@ -109,7 +110,8 @@ pub ContentIndexes is store.Indexes<CommentId, Content> {
   }
 }
 
-// A comment is `promoted` when a change to an earlier one leaves it as the first to contain a fact.
+// A comment is `promoted` when a change to an earlier one leaves it as the first to contain a fact,
+// or as the first copy of its prose.
 pub type Cause = posted | promoted | corrected
 
 pub data Notification {
@@ -197,11 +199,15 @@ pub State is saved_state.Stored {
 
     changed_by_right = comments.all_changes(before.comments, (_, was, now) => {
       (some(old_comment), some(comment)) = (was, now) else return true
-      comment == old_comment or (is_maintainer and is_revision(old_comment, comment))
+
+      // Whoever may delete a repeat's earlier copies may leave it an orphan.
+      is_orphaned = comment.is_orphan and (is_maintainer or comment.author.id == tx.user_id)
+      kept = Comment { ..old_comment, is_orphan: old_comment.is_orphan or is_orphaned }
+      comment == kept or (is_maintainer and is_revision(kept, comment))
     })
 
     kept_changed_by_right = tx.keeps_rule(
-      "a comment changes only when a maintainer unfolds or corrects it",
+      "a comment changes only when it's orphaned, or a maintainer unfolds or corrects it",
       changed_by_right,
     )
     proved require kept_changed_by_right
@@ -263,6 +269,7 @@ pub State is saved_state.Stored {
       }
 
       proved require invariants.has_true_repeats(before, after)
+      proved require invariants.has_true_orphans(before, after)
     }
   }
 }

@@ -77,7 +77,13 @@ fn edit_reply(edit state: State, change: fn(edit Comment)) {
   _ = state.comments.update((1, 2), change)
 }
 
-test "a comment changes only when a maintainer unfolds or corrects it" {
+test "only its author or a maintainer leaves a comment an orphan" {
+  name = each("ann", "bo", "mia")
+  allowed = is_allowed(name, state => edit_reply(edit state, reply => { reply.is_orphan = true }))
+  expect allowed == (name != "ann")
+}
+
+test "otherwise, a comment changes only when a maintainer unfolds or corrects it" {
   name = each("bo", "mia")
   may_unfold =
     is_allowed(name, state => edit_reply(edit state, reply => { reply.is_unfolded = true }))

@@ -1,7 +1,7 @@
 // The changes that can be made to a thread.
 import error
 import ./fact { Fact, Facts, Stance }
-import ./folding { gains }
+import ./folding { gains, gains_prose }
 import ./invariants { adds_something, has_right_news, is_notified, is_numbered }
 import ./quoting
 import ./reading/comment_text { Stock }
@@ -175,6 +175,7 @@ pub fn post(
       and saved.origin == origin
       and saved.agrees == draft.agrees
       and not saved.is_unfolded
+      and not saved.is_orphan
       and every fact in saved.facts { draft.facts.has(fact) or is_due(draft, fixed_in, fact) }
   }
 
@@ -514,8 +515,13 @@ fn read_as(comment: Comment, reading: Reading, by: Person, now: Moment) -> Comme
 pub fn delete(edit state: State, id: CommentId, now: Moment) {
   claim succeeds == ((old state).comments.row(id) is not none)
   claim state.comments.row(id) is none
+
+  // Nothing changes in any other comment, except that a later copy of this one may be orphaned.
   claim every other: CommentId {
-    other == id or state.comments.row(other) == (old state).comments.row(other)
+    other == id
+      or state.comments.row(other) == (old state).comments.row(other)
+      or (repeats.is_earlier_copy(old state, id, other)
+        and is_orphaned((old state).comments.row(other), state.comments.row(other)))
   }
 
   // A comment that came second to this one with a fact is now first, and so it's shown.
@@ -530,12 +536,10 @@ pub fn delete(edit state: State, id: CommentId, now: Moment) {
   // Each comment that's promoted gets one new notification, which lists the facts that it gained.
   spec last = old state.last_notification
   claim every heir: CommentId {
-    every fact: Fact {
-      if gains(old state.comments, state.comments, heir, fact) {
-        any number: Int {
-          last < number <= state.last_notification
-            and state.notifications.row(number)?.comment == heir
-        }
+    if is_promoted(old state.comments, state.comments, heir) {
+      any number: Int {
+        last < number <= state.last_notification
+          and state.notifications.row(number)?.comment == heir
       }
     }
   }
@@ -564,9 +568,11 @@ pub fn delete(edit state: State, id: CommentId, now: Moment) {
   claim if has_right_news(old state) { has_right_news(state) }
 
   deleted = error.found(state.comments.get(id))
+  content = state.contents.get(id) else panic("every comment has its text")
   state.comments.remove(id)
   state.contents.remove(id)
   withdraw_notifications(edit state, id)
+  orphan = orphan_next_copy(edit state, id, deleted.author, content.body)
 
   prove every heir: CommentId {
     every fact: Fact {
@@ -575,13 +581,40 @@ pub fn delete(edit state: State, id: CommentId, now: Moment) {
     }
   }
 
-  notify_of_heirs(edit state, folding.heirs(state.comments, id, deleted), now)
+  var heirs = folding.heirs(state.comments, id, deleted)
+  if orphan is some(heir) and not heirs.any(((listed, _)) => listed == heir) {
+    heirs = (heirs + [(heir, [])]).sorted_by(((listed, _)) => listed)
+  }
+
+  notify_of_heirs(edit state, heirs, now)
 
   prove every other: CommentId {
     is_notified(state, other)
       == ((other != id and is_notified(old state, other))
-        or any fact: Fact { gains(old state.comments, state.comments, other, fact) })
+        or is_promoted(old state.comments, state.comments, other))
   }
+}
+
+// If the comment that's gone was the first copy of its words, and the next is a repeat, that
+// becomes an orphan. Returns it if it has prose. One with none is marked too, since a correction
+// may give it some.
+fn orphan_next_copy(edit state: State, gone: CommentId, author: Person, body: Str) -> CommentId? {
+  next = (gone.0, try repeats.first_match(state, gone.0, author, body))
+  comment = state.comments.get(next) else panic("the search has just found it")
+  if next.1 < gone.1 or comment.repeats is none or comment.is_orphan { return none }
+
+  state.comments.put(next, Comment { ..comment, is_orphan: true })
+  if comment.has_prose { next } else { none }
+}
+
+spec fn is_orphaned(before: Comment?, after: Comment?) -> Bool {
+  before is some(repeat)
+    and repeat.repeats is not none
+    and after == Comment { ..repeat, is_orphan: true }
+}
+
+spec fn is_promoted(before: Comments, after: Comments, id: CommentId) -> Bool {
+  gains_prose(before, after, id) or any fact: Fact { gains(before, after, id, fact) }
 }
 
 fn withdraw_notifications(edit state: State, id: CommentId) {
@@ -650,9 +683,11 @@ spec fn has_news_of(before: State, after: State, heirs: [(CommentId, List<Fact>)
 }
 
 spec fn tells_of_promotion(before: Comments, after: Comments, news: Notification) -> Bool {
-  news.cause is :promoted and not news.new_facts.is_empty() and every fact: Fact {
-    news.new_facts.has(fact) == gains(before, after, news.comment, fact)
-  }
+  news.cause is :promoted
+    and (not news.new_facts.is_empty() or gains_prose(before, after, news.comment))
+    and every fact: Fact {
+      news.new_facts.has(fact) == gains(before, after, news.comment, fact)
+    }
 }
 
 // Whether no comment before `next` contains a fact, unless it's `first`.

@@ -133,6 +133,10 @@ fn main() {
     bob.post_json<Repeat>("/issues/3/comments", json.encode(Comment { body: "{last_body}\n" }))
   if again != (Repeat { repeats: most_by_member, folded: true }) { panic("a repeat was missed") }
 
+  _ = bob.request("/issues/3/comments/{most_by_member}", web.Request { method: "DELETE" })
+  promoted = bob.get_json<Repeat>("/issues/3/comments/{most_by_member + 1}")
+  if promoted != (Repeat { ..again, folded: false }) { panic("the next copy wasn't shown") }
+
   // On Windows, :term is a kill.
   stopped = exec.stop(server, :term, 10s)
   if stopped is not :exited(0) and Process.system() is not :windows {

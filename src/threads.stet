@@ -586,6 +586,14 @@ pub fn delete(edit state: State, id: CommentId, now: Moment) {
     heirs = (heirs + [(heir, [])]).sorted_by(((listed, _)) => listed)
   }
 
+  prove every other: CommentId {
+    gains_prose(old state.comments, state.comments, other) == (orphan == other)
+  }
+
+  prove every entry in heirs {
+    orphan == entry.0 or gains(old state.comments, state.comments, entry.0, entry.1[0])
+  }
+
   notify_of_heirs(edit state, heirs, now)
 
   prove every other: CommentId {

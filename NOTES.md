@@ -5,7 +5,8 @@ None.
 
 ## Rules that must always hold
 Folding, notifications and the table go by each comment's present *reading*: its `facts`, `agrees`
-and `has_prose`. What these rules say of how words are read binds only the reading made at posting.
+and `has_prose`. What these rules say of how words are read binds only the reading made at posting,
+and README.md lists the words that are known to be misread.
 
 1. Folding never deletes my comment, and nobody can change its words. Only I or a maintainer can
    delete it.

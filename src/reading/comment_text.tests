@@ -278,9 +278,11 @@ test "an unticked item takes in the indented lines under it, and no others" (
   first = each("- [ ] Edge", "  Edge [ ]", "[] TypeError: z")
   item = "{first}{below.map(((indent, line)) => "\n{indent.written}{line.written}").join("")}"
   expect_unsaid(before, item, stop.written)
+
+  mentions = facts_of(item)
   for (_, line) in below {
     named = facts_of(line.written).filter(fact => fact.kind is not :trace)
-    expect named.all(fact => facts_of(item).has(fact.as_mention()))
+    expect named.all(fact => mentions.has(fact.as_mention()))
   }
 }
 

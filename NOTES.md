@@ -11,26 +11,22 @@ and README.md lists the words that are known to be misread.
 1. Folding never deletes my comment, and nobody can change its words. Only I or a maintainer can
    delete it.
 2. I count once in any cell of the table, however often I say the same thing.
-3. A comment with an unseen version, platform or error trace is never folded, even if it's a repeat.
-   Nor is one that says something in its own words, unless it's a repeat and an earlier copy remains.
+3. A comment that adds something is never folded, and maintainers hear of just those comments, even
+   after corrections. It adds something if it opens an issue, has an unseen version, platform or error
+   trace, is the first report on a supposedly fixed version, or says something in its own words. A
+   repeat's own words count only once no earlier copy remains.
 4. Deleting the first report of a fact promotes the next comment that contains it. Deleting the
    first copy of my prose shows the next copy.
-5. Maintainers hear of every comment that adds something, and of no other. The first report on a
-   supposedly fixed version always adds something. A repeat adds something only by an unseen fact,
-   or by its prose once no earlier copy remains.
-6. Only a maintainer can make a comment unfolded, whether it's new or old, and it stays unfolded.
-7. The first comment that plainly says that a supposedly fixed version is still broken is shown and
+5. The first comment that plainly says that a supposedly fixed version is still broken is shown and
    notified, whatever prose or thanks about that version came before it.
-8. A box that I leave unticked, or a hint that I leave hidden, never puts me in the table, and never
-   folds anyone's report. Nor does a question that I ask fold one. README.md has the limits of what's
-   taken as a box or a question.
+6. A box that I leave unticked, or a hint that I leave hidden, never puts me in the table, and never
+   folds anyone's report. Nor does a question that I ask fold one.
+7. Only a maintainer can make a comment unfolded, whether it's new or old, and it stays unfolded.
+8. Only a maintainer can change how a comment is read. The first reading is always kept, and taking a
+   correction back leaves the folding and the table as if it had never been made.
 9. A thread's comments are numbered in the order they came, and no number is used twice.
-10. Only a maintainer can change how a comment is read, and the first reading is always kept.
-11. After any corrections, the first comment with each fact is shown, and the comments that have a
-    notification are just those that add something.
-12. Taking a correction back leaves the folding and the table as if it had never been made.
-13. Nobody else's comment, and no comment in another thread, makes mine a repeat.
-14. Being a repeat changes nothing in a comment's words, its reading, or who is in the table.
+10. Only an earlier comment of my own, in the same thread, makes mine a repeat. A repeat is saved,
+    read and counted in the table like any other comment.
 
 ## Other rules
 - A member's reply is a *repeat* if, when it's posted, an earlier comment of theirs in its thread has

@@ -1,12 +1,11 @@
 import server/scenarios { anonymous }
-import ./scenes { notified_comments, open_issue, say, sign_in_as, sign_up, with_issue, with_server }
+import ./scenes {
+  facts_at, notified_comments, open_issue, people, say, sign_in_as, sign_up, with_issue,
+  with_server,
+}
 
 fn table_at(query: Str) -> TableView {
   json.decode<TableView>(anonymous().get("/issues/1/tally{query}").body)
-}
-
-fn people_at(query: Str) -> Text {
-  anonymous().get("/issues/1/affected{query}").json_at("people")
 }
 
 fn Row.line(self) -> Text {
@@ -28,8 +27,8 @@ test "each person counts once in a cell, a row, a column and the total" with sce
       == ["2.10.0 1: Edge 1, Safari 1", "2.9.0 2: Safari 2", "unspecified 1: unspecified 1"]
     expect shown.people == 2 and shown.folded_comments == 2
     expect shown.platforms[0] == Cell { platform: "Safari", people: 2 }
-    expect people_at("?version=2.9.0&platform=Safari") == `["ann","bo"]`
-    expect people_at("?platform=Edge") == `["bo"]`
+    expect people("?version=2.9.0&platform=Safari") == `["ann","bo"]`
+    expect people("?platform=Edge") == `["bo"]`
   })
 }
 
@@ -39,9 +38,9 @@ test "a person leaves a cell with their last comment in it" with scenarios {
     bo = sign_up("bo")
     for _ in 0..2 { _ = say(bo, "Same on iOS") }
     _ = bo.delete("/issues/1/comments/2")
-    expect people_at("?platform=iOS") == `["bo"]`
+    expect people("?platform=iOS") == `["bo"]`
     _ = bo.delete("/issues/1/comments/3")
-    expect people_at("?platform=iOS") == "[]"
+    expect people("?platform=iOS") == "[]"
   })
 }
 
@@ -51,7 +50,7 @@ test "quoting, asking and explaining put nobody under a fact" with scenarios {
     _ = say(sign_up("bo"), "> The menu jumps on iOS\n+1")
     _ = say(sign_up("cy"), "It works for me on iOS")
     _ = say(sign_in_as("olive"), "The iOS scroll lock is to blame")
-    expect people_at("?platform=iOS") == `["ann"]` and people_at("") == `["ann","bo"]`
+    expect people("?platform=iOS") == `["ann"]` and people() == `["ann","bo"]`
   })
 }
 
@@ -71,12 +70,11 @@ test "a box that's left unticked counts nobody and folds no report" with scenari
     checklist = "- [x] Safari\n- [ ] Chrome\n- [ ] Firefox"
     _ = open_issue(sign_up("ann"), "The menu jumps on 2.0.0.\n\n{checklist}")
     expect table_at("").versions.items.map(Row.line) == ["2.0.0 1: Safari 1"]
-    expect people_at("?version=2.0.0&platform=Safari") == `["ann"]`
+    expect people("?version=2.0.0&platform=Safari") == `["ann"]`
 
     first = say(sign_up("bob"), "Same on Firefox")
     expect first.text_at("shown_for") == "new_facts"
-    expect first.json_at("new_facts")
-      == `[{"kind":"platform","name":"Firefox","stance":"reported"}]`
+    expect facts_at(first, "new_facts") == ["platform Firefox"]
     expect say(sign_up("cyd"), "Firefox too").json_at("folded") == "true"
     expect notified_comments() == [1, 2]
   })
@@ -86,29 +84,26 @@ test "a ticked item is read without its box, and all of an unticked one is prose
   with_server(() => {
     _ = open_issue(sign_up("ann"), "The menu jumps on 2.0.0 in Safari")
     expect say(sign_up("bob"), "- [x] 2.0.0\n* [X] Safari").json_at("folded") == "true"
-    expect people_at("?version=2.0.0&platform=Safari") == `["ann","bob"]`
+    expect people("?version=2.0.0&platform=Safari") == `["ann","bob"]`
 
     unticked = say(sign_up("cyd"), "- [ ] Same on Linux. Also on 1.9.0")
     expect unticked.json_at("folded") == "false"
-    expect unticked.json_at("facts")
-      == `[{"kind":"platform","name":"Linux","stance":"mentioned"},{"kind":"version","name":"1.9.0","stance":"mentioned"}]`
-    expect people_at("") == `["ann","bob"]`
+    expect facts_at(unticked) == ["?platform Linux", "?version 1.9.0"]
+    expect people() == `["ann","bob"]`
   })
 }
-
-const chrome_mention = `[{"kind":"platform","name":"Chrome","stance":"mentioned"}]`
-const chrome_report = `[{"kind":"platform","name":"Chrome","stance":"reported"}]`
 
 test "an unticked box counts nobody, whatever marks come before it" with scenarios {
   box = each("1. [ ]", "+ [ ]", "12) [ ]", "[ ]", "- []", "-  [  ]", "- - [ ]")
   with_server(() => {
     _ = open_issue(sign_up("ann"), "The menu jumps on 2.0.0 in Safari")
     item = say(sign_up("bob"), "{box} Chrome")
-    expect item.json_at("folded") == "false" and item.json_at("facts") == chrome_mention
-    expect people_at("") == `["ann"]`
+    expect item.json_at("folded") == "false" and facts_at(item) == ["?platform Chrome"]
+    expect people() == `["ann"]`
 
     first = say(sign_up("cyd"), "Same on Chrome")
-    expect first.text_at("shown_for") == "new_facts" and first.json_at("new_facts") == chrome_report
+    expect first.text_at("shown_for") == "new_facts"
+    expect facts_at(first, "new_facts") == ["platform Chrome"]
     expect notified_comments() == [1, 2, 3]
   })
 }
@@ -124,10 +119,11 @@ test "an unticked box counts nobody, wherever it is in its line or its item" wit
   with_issue(cast => {
     item = say(cast.bob, body)
     expect not item.json_at("facts").contains("reported") and item.json_at("folded") == "false"
-    expect people_at("") == `["ann"]`
+    expect people() == `["ann"]`
 
     first = say(cast.cyd, "Same on Chrome")
-    expect first.text_at("shown_for") == "new_facts" and first.json_at("new_facts") == chrome_report
+    expect first.text_at("shown_for") == "new_facts"
+    expect facts_at(first, "new_facts") == ["platform Chrome"]
     expect notified_comments() == [1, 2, 3]
   })
 }
@@ -136,7 +132,7 @@ test "empty brackets, or an item above an unindented line, don't undo a report" 
   body = each("Same on Chrome when items is []", "- [ ] Firefox\nSame on Chrome")
   with_issue(cast => {
     _ = say(cast.bob, body)
-    expect people_at("?platform=Chrome") == `["bob"]`
+    expect people("?platform=Chrome") == `["bob"]`
   })
 }
 
@@ -144,7 +140,7 @@ test "a ticked box counts, whatever marks come before it" with scenarios {
   with_server(() => {
     _ = open_issue(sign_up("ann"), "The menu jumps on 2.0.0 in Safari")
     expect say(sign_up("bob"), "1. [x] 2.0.0\n+ [ X] Safari").json_at("folded") == "true"
-    expect people_at("?version=2.0.0&platform=Safari") == `["ann","bob"]`
+    expect people("?version=2.0.0&platform=Safari") == `["ann","bob"]`
   })
 }
 
@@ -158,10 +154,11 @@ test "a template's hints count nobody, and fold no report" with scenarios {
     _ = open_issue(sign_up("ann"), body)
     expect anonymous().get("/issues/1/comments/1").text_at("body") == body
     expect table_at("").versions.items.map(Row.line) == ["2.0.0 1: Safari 1"]
-    expect people_at("?version=2.0.0&platform=Safari") == `["ann"]`
+    expect people("?version=2.0.0&platform=Safari") == `["ann"]`
 
     first = say(sign_up("bob"), "Same on Chrome")
-    expect first.text_at("shown_for") == "new_facts" and first.json_at("new_facts") == chrome_report
+    expect first.text_at("shown_for") == "new_facts"
+    expect facts_at(first, "new_facts") == ["platform Chrome"]
   })
 }
 
@@ -176,11 +173,10 @@ test "a hint of several lines only mentions its platforms, and has no trace" wit
     _ = open_issue(sign_up("ann"), "The menu jumps on 2.0.0 in Safari")
     hinted = say(sign_up("bob"), body)
     expect hinted.json_at("folded") == "false"
-    expect hinted.json_at("facts")
-      == `[{"kind":"platform","name":"Firefox","stance":"mentioned"},{"kind":"platform","name":"Safari","stance":"reported"}]`
+    expect facts_at(hinted) == ["?platform Firefox", "platform Safari"]
     expect table_at("").versions.items.map(Row.line)
       == ["2.0.0 1: Safari 1", "unspecified 1: Safari 1"]
-    expect people_at("?version=unspecified&platform=Safari") == `["bob"]`
+    expect people("?version=unspecified&platform=Safari") == `["bob"]`
     expect say(sign_up("cyd"), "Firefox too").text_at("shown_for") == "new_facts"
   })
 }
@@ -192,10 +188,11 @@ test "a hint after a label, or a box in code, counts nobody and folds no report"
     _ = sign_in_as("olive").put("/issues/1/fix", `{"version":"2.1.0"}`)
     unsaid = say(sign_up("bob"), body)
     expect unsaid.json_at("folded") == "false" and unsaid.json_at("parts.traces") == "[]"
-    expect not unsaid.json_at("facts").contains("reported") and people_at("") == `["ann"]`
+    expect not unsaid.json_at("facts").contains("reported") and people() == `["ann"]`
 
     first = say(sign_up("cyd"), "Same on Chrome")
-    expect first.text_at("shown_for") == "new_facts" and first.json_at("new_facts") == chrome_report
+    expect first.text_at("shown_for") == "new_facts"
+    expect facts_at(first, "new_facts") == ["platform Chrome"]
   })
 }
 
@@ -214,7 +211,7 @@ test "a platform that's typed on a fence's line isn't lost" with scenarios {
   with_server(() => {
     _ = open_issue(sign_up("ann"), "The menu jumps on 2.0.0")
     expect say(sign_up("bob"), "Same on\n```Firefox\n2.0.0\n```").json_at("folded") == "false"
-    expect people_at("?version=2.0.0&platform=Firefox") == `["bob"]`
+    expect people("?version=2.0.0&platform=Firefox") == `["bob"]`
   })
 }
 
@@ -229,7 +226,7 @@ test "a browser and a system on one line aren't read as one name" with scenarios
 test "a cell is found by the short name of its version" with scenarios {
   with_server(() => {
     _ = open_issue(sign_up("ann"), "The menu jumps on v2")
-    expect people_at("?version=v2") == `["ann"]`
+    expect people("?version=v2") == `["ann"]`
   })
 }
 
@@ -244,9 +241,9 @@ test "whatever words put someone in a cell, the same words find them there" with
     ] {
       _ = say(sign_up("user{at}"), "Same on {version} in {platform}")
       query = "?version={version}&platform={platform.percent_encode()}"
-      expect people_at(query) == "[\"user{at}\"]"
+      expect people(query) == "[\"user{at}\"]"
     }
 
-    expect people_at(each("?version=soon", "?platform=Edge+Legacy")) == "[]"
+    expect people(each("?version=soon", "?platform=Edge+Legacy")) == "[]"
   })
 }

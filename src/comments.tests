@@ -1,5 +1,8 @@
 import server/scenarios { anonymous, power_loss, start }
-import ./scenes { notified_comments, open_issue, say, sign_in_as, sign_up, with_server }
+import ./scenes {
+  comment, facts_at, notified_comments, open_issue, say, sign_in_as, sign_up, with_issue,
+  with_server,
+}
 
 test "a comment is saved as it was written, with its parts" with scenarios {
   with_server(() => {
@@ -13,7 +16,23 @@ test "a comment is saved as it was written, with its parts" with scenarios {
     expect comment.text_at("body") == body and comment.text_at("author") == "bo"
     expect comment.json_at("parts")
       == `{"agreement":["Same on iOS."],"quotes":["The menu jumps"],"traces":[],"prose":["Only when zoomed"]}`
-    expect comment.json_at("facts") == `[{"kind":"platform","name":"iOS","stance":"reported"}]`
+    expect facts_at(comment) == ["platform iOS"]
+  })
+}
+
+// Other tests write facts by their short names.
+test "a fact is sent as its kind, its name and its stance" with scenarios {
+  facts = [
+    `{"kind":"version","name":"2.1.0","stance":"reported"}`,
+    `{"kind":"platform","name":"iOS","stance":"mentioned"}`,
+    `{"kind":"platform_version","name":"iOS 17","stance":"mentioned"}`,
+    `{"kind":"still_broken","name":"2.1.0, though fixed in 2.1.0","stance":"reported"}`,
+  ]
+  sent = "[{facts.join(",")}]"
+  with_issue(cast => {
+    posted = say(cast.bob, "Still broken on 2.1.0. Works on iOS 17")
+    expect posted.json_at("facts") == sent and posted.json_at("new_facts") == sent
+    expect cast.olive.get("/notifications").json_at("items.1.new_facts") == sent
   })
 }
 

@@ -1,25 +1,15 @@
 import server/scenarios { Reply, TestClient, anonymous, power_loss, start, wait }
 import ./fact { Kind }
-import ./scenes { comment, say, with_issue }
+import ./scenes { broken_fix, comment, facts_at, people, say, with_issue }
 
 // The first reply, which is Bob's in every scene.
 const bobs = "/issues/1/comments/2/correction"
-
-fn people(query: Str) -> Text {
-  anonymous().get("/issues/1/affected{query}").json_at("people")
-}
-
-// The names of a list of facts, with a "?" before each that's only mentioned.
-fn names_at(reply: Reply, path: Str) -> List<Text> {
-  facts = json.decode<List<Fact>>(reply.json_at(path)) catch e { panic("they aren't facts: {e}") }
-  facts.map(fact => if fact.stance is :mentioned { "?{fact.name}" } else { fact.name })
-}
 
 // Each notification after Ann's, as its author, its cause and its facts.
 fn inbox(maintainer: TestClient) -> List<Text> {
   page = maintainer.get("/notifications")
   all = List.filled_by(page.int_at("items.size"), at => {
-    facts = names_at(page, "items.{at}.new_facts").map(name => " [{name}]").join("")
+    facts = facts_at(page, "items.{at}.new_facts").map(name => " [{name}]").join("")
     "{page.text_at("items.{at}.author")} {page.text_at("items.{at}.cause")}{facts}"
   })
 
@@ -33,7 +23,7 @@ test "a maintainer folds prose that adds nothing" with scenarios {
     expect folded.status() == 200 and folded.json_at("folded") == "true"
     expect ["body", "parts"].all(path => folded.json_at(path) == posted.json_at(path))
     expect inbox(cast.olive).is_empty() and inbox(cast.max).is_empty()
-    expect people("") == `["ann","bob"]`
+    expect people() == `["ann","bob"]`
     expect say(cast.cyd, "> Same here, this is blocking us\n\n+1").json_at("folded") == "true"
 
     _ = cast.olive.post("/issues/1/comments/2/unfold", "")
@@ -88,7 +78,7 @@ test "an opening report and a maintainer's reply can be corrected, and stay show
     _ = say(cast.max, "Confirmed")
     expect cast.olive.post(bobs, `{"agrees":false}`).text_at("shown_for") == "maintainer"
     expect cast.olive.post(bobs, `{"has_prose":true}`).text_at("shown_for") == "prose"
-    expect people("") == `["ann"]` and inbox(cast.max).is_empty()
+    expect people() == `["ann"]` and inbox(cast.max).is_empty()
   })
 }
 
@@ -97,8 +87,6 @@ fn reports(kind: Kind, names: [Str]) -> List<Fact> {
 }
 
 fn with_facts(facts: List<Fact>) -> Text { json.object().put("facts", facts).finish() }
-
-const still_broken = "2.1.0, though fixed in 2.1.0"
 
 test "a correction frees a first report, and taking it back folds that again" with scenarios {
   with_issue(cast => {
@@ -109,22 +97,22 @@ test "a correction frees a first report, and taking it back folds that again" wi
 
     corrected =
       cast.olive.post(bobs, `{"facts":[{"kind":"version","name":"2.1.0","stance":"mentioned"}]}`)
-    expect names_at(corrected, "facts") == ["?2.1.0"]
+    expect facts_at(corrected) == ["?version 2.1.0"]
     expect corrected.text_at("shown_for") == "new_facts"
     expect corrected.text_at("correction.by") == "olive"
-    expect names_at(corrected, "correction.first.facts") == ["2.1.0", still_broken]
+    expect facts_at(corrected, "correction.first.facts") == ["version 2.1.0", broken_fix]
     expect comment(3).json_at("folded") == "false" and comment(4).json_at("folded") == "true"
     expect people("?version=unspecified") == `["bob"]`
     expect people("?version=2.1.0") == `["cyd","dee"]`
-    promotion = "cyd promoted [2.1.0] [{still_broken}]"
-    expect inbox(cast.max) == ["bob corrected [?2.1.0]", promotion]
+    promotion = "cyd promoted [version 2.1.0] [{broken_fix}]"
+    expect inbox(cast.max) == ["bob corrected [?version 2.1.0]", promotion]
     expect inbox(cast.olive) == [promotion]
 
     restored = cast.olive.delete(bobs)
     expect restored.status() == 200 and restored.body == posted.body
     expect restored.json_at("correction") == "null" and comment(3).json_at("folded") == "true"
     expect people("?version=2.1.0") == `["bob","cyd","dee"]`
-    expect inbox(cast.max) == ["bob corrected [2.1.0] [{still_broken}]"]
+    expect inbox(cast.max) == ["bob corrected [version 2.1.0] [{broken_fix}]"]
     expect inbox(cast.olive).is_empty()
 
     before = cast.max.get("/notifications").body
@@ -139,18 +127,20 @@ test "a fact that's corrected away is unseen again" with scenarios {
     expect cast.olive.post(bobs, `{"has_prose":false}`).text_at("shown_for") == "new_facts"
     expect cast.olive.post(bobs, `{"facts":[]}`).json_at("folded") == "true"
     expect say(cast.cyd, "Same on iPhone").text_at("shown_for") == "new_facts"
-    for maintainer in [cast.olive, cast.max] { expect inbox(maintainer) == ["cyd posted [iPhone]"] }
+    for maintainer in [cast.olive, cast.max] {
+      expect inbox(maintainer) == ["cyd posted [platform iPhone]"]
+    }
   })
 }
 
 test "a corrected report folds a later one, until it's deleted" with scenarios {
   with_issue(cast => {
-    expect names_at(say(cast.bob, "2.1.5 did not fix it"), "facts") == ["?2.1.5"]
+    expect facts_at(say(cast.bob, "2.1.5 did not fix it")) == ["?version 2.1.5"]
     expect say(cast.cyd, "Still broken on 2.1.5").json_at("folded") == "false"
 
     corrected = cast.olive.post(bobs, with_facts(reports(:version, ["v2.1.5"])))
-    expect names_at(corrected, "facts") == ["2.1.5", "2.1.5, though fixed in 2.1.0"]
-    both = "[2.1.5] [2.1.5, though fixed in 2.1.0]"
+    expect facts_at(corrected) == ["version 2.1.5", "still_broken 2.1.5, though fixed in 2.1.0"]
+    both = "[version 2.1.5] [still_broken 2.1.5, though fixed in 2.1.0]"
     expect comment(3).json_at("folded") == "true" and inbox(cast.max) == ["bob corrected {both}"]
     expect people("?version=2.1.5") == `["bob","cyd"]`
 
@@ -171,7 +161,8 @@ test "a later comment that still adds something keeps its notification" with sce
     sent_back = json.decode<Fact>(posted.json_at("facts.3"))
     expect sent_back.kind is :still_broken
     corrected = cast.olive.post(bobs, with_facts(facts + [sent_back]))
-    expect names_at(corrected, "facts") == ["iOS", "iOS 17.1", "iOS 17.2"]
+    expect facts_at(corrected)
+      == ["platform iOS", "platform_version iOS 17.1", "platform_version iOS 17.2"]
     expect cast.max.post(bobs, with_facts(facts.reversed())).body == corrected.body
 
     for has_restarted in [false, true] {
@@ -182,12 +173,14 @@ test "a later comment that still adds something keeps its notification" with sce
 
       expect comment(2).body == corrected.body and comment(2).text_at("correction.by") == "olive"
       expect not anonymous().get("/issues/1/tally").contains("17.2.0")
-      expect names_at(comment(3), "new_facts") == ["Chrome"]
+      expect facts_at(comment(3), "new_facts") == ["platform Chrome"]
       expect comment(4).json_at("folded") == "true"
       expect cast.olive.get("/notifications").json_at("items.1") == cyds_news
       expect inbox(cast.olive).size == 1
-      expect inbox(cast.max)
-        == ["cyd posted [Chrome] [iOS 17.2]", "bob corrected [iOS] [iOS 17.1] [iOS 17.2]"]
+      expect inbox(cast.max) == [
+        "cyd posted [platform Chrome] [platform_version iOS 17.2]",
+        "bob corrected [platform iOS] [platform_version iOS 17.1] [platform_version iOS 17.2]",
+      ]
     }
   })
 }
@@ -216,7 +209,7 @@ test "a trace that was corrected away can be given again" with scenarios {
     trace_name = say(cast.bob, "TypeError: x is null").text_at("facts.0.name")
     _ = cast.olive.post(bobs, `{"facts":[],"agrees":true}`)
     again = cast.olive.post(bobs, with_facts(reports(:trace, [trace_name])))
-    expect names_at(again, "new_facts") == [trace_name]
+    expect facts_at(again, "new_facts") == ["trace {trace_name}"]
   })
 }
 
@@ -225,8 +218,8 @@ test "only a list of facts goes by the present fix" with scenarios {
     posted = say(cast.bob, "Still broken on 2.1.0")
     _ = cast.olive.put("/issues/1/fix", `{"version":"2.0.5"}`)
     expect cast.olive.post(bobs, `{"has_prose":true}`).json_at("facts") == posted.json_at("facts")
-    expect names_at(cast.olive.post(bobs, "\{\"facts\":{posted.json_at("facts")}}"), "facts")
-      == ["2.1.0", "2.1.0, though fixed in 2.0.5"]
+    expect facts_at(cast.olive.post(bobs, "\{\"facts\":{posted.json_at("facts")}}"))
+      == ["version 2.1.0", "still_broken 2.1.0, though fixed in 2.0.5"]
     expect cast.olive.delete(bobs).body == posted.body
   })
 }
@@ -238,12 +231,12 @@ test "dropping a platform from a hopeful comment doesn't fold a real report" wit
 
     facts = json.decode<List<Fact>>(posted.json_at("facts"))
     corrected = cast.olive.post(bobs, with_facts(facts.filter(fact => fact.name != "iOS")))
-    expect names_at(corrected, "facts") == ["2.1.0", "?{still_broken}"]
+    expect facts_at(corrected) == ["version 2.1.0", "?{broken_fix}"]
     expect comment(3).json_at("folded") == "false"
-    expect inbox(cast.olive) == ["cyd posted [{still_broken}]"]
+    expect inbox(cast.olive) == ["cyd posted [{broken_fix}]"]
 
     bare = cast.olive.post(bobs, with_facts(reports(:version, ["2.1.0"])))
-    expect names_at(bare, "facts") == ["2.1.0", still_broken]
+    expect facts_at(bare) == ["version 2.1.0", broken_fix]
     expect comment(3).json_at("folded") == "true" and inbox(cast.olive).is_empty()
   })
 }

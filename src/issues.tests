@@ -1,6 +1,7 @@
 import server/scenarios { TestClient, anonymous, kill, start }
 import ./scenes {
-  comment, notified_comments, open_issue, say, sign_in_as, sign_up, with_issue, with_server,
+  broken_fix, comment, facts_at, notified_comments, open_issue, people, say, sign_in_as, sign_up,
+  with_issue, with_server,
 }
 
 test "a member opens an issue, which anyone can read after a crash" with scenarios {
@@ -49,26 +50,17 @@ test "the first report on a fixed version is news, even if that version was seen
     for body in ["Fixed in 2.10.0", "2.10.0 is out!", "Thanks for 2.10.0"] { _ = say(olive, body) }
     expect not say(ann, "Same on 2.8.0 and 2.9.0-rc.1").contains("still_broken")
 
-    news = `[{"kind":"still_broken","name":"2.10.0, though fixed in 2.9.0","stance":"reported"}]`
-    expect say(ann, "Still broken in 2.10.0").json_at("new_facts") == news
+    news = "still_broken 2.10.0, though fixed in 2.9.0"
+    expect facts_at(say(ann, "Still broken in 2.10.0"), "new_facts") == [news]
     expect say(ann, "Same on 2.10.0").json_at("folded") == "true"
     inbox = olive.get("/notifications")
-    expect inbox.int_at("items.size") == 3 and inbox.json_at("items.2.new_facts") == news
+    expect inbox.int_at("items.size") == 3 and facts_at(inbox, "items.2.new_facts") == [news]
 
     // A second try at the fix can fail too.
     _ = olive.put("/issues/1/fix", `{"version":"2.10.0"}`)
     expect say(ann, "Same on 2.10.0").text_at("new_facts.0.kind") == "still_broken"
   })
 }
-
-const version_report = `{"kind":"version","name":"2.1.0","stance":"reported"}`
-const version_mention = `{"kind":"version","name":"2.1.0","stance":"mentioned"}`
-
-const broken_report =
-  `{"kind":"still_broken","name":"2.1.0, though fixed in 2.1.0","stance":"reported"}`
-
-const broken_mention =
-  `{"kind":"still_broken","name":"2.1.0, though fixed in 2.1.0","stance":"mentioned"}`
 
 // Opens an issue on 2.0.0 that's said to be fixed in 2.1.0, and returns Bob, Cyd and Dee.
 fn open_fixed_issue() -> (TestClient, TestClient, TestClient) {
@@ -89,9 +81,9 @@ test "talk of a fixed version doesn't use up its first report" with scenarios {
     mention = say(bob, talk)
     first = say(cyd, "Still broken on 2.1.0")
     expect first.text_at("shown_for") == "new_facts"
-    expect first.json_at("new_facts") == "[{broken_report}]"
+    expect facts_at(first, "new_facts") == [broken_fix]
     expect mention.json_at("folded") == "false"
-    expect mention.contains(broken_mention) and not mention.contains(broken_report)
+    expect facts_at(mention).has("?{broken_fix}") and not facts_at(mention).has(broken_fix)
     expect say(dee, "Same on 2.1.0").json_at("folded") == "true"
     expect notified_comments() == [1, 2, 3]
   })
@@ -109,7 +101,7 @@ test "asking whether a fixed version is broken doesn't use up its first report" 
     _ = say(bob, question)
     expect say(cyd, "Still broken on 2.1.0").text_at("shown_for") == "new_facts"
     expect notified_comments() == [1, 2, 3]
-    expect cyd.get("/issues/1/affected?version=2.1.0").json_at("people") == `["cyd"]`
+    expect people("?version=2.1.0") == `["cyd"]`
   })
 }
 
@@ -120,12 +112,12 @@ test "a question with a comma doesn't use up a fixed version's first report" wit
     "Has it been confirmed on 2.1.0, too?",
   )
   with_issue(cast => {
-    expect say(cast.bob, question).json_at("facts") == "[{version_mention}]"
-    expect anonymous().get("/issues/1/affected").json_at("people") == `["ann"]`
+    expect facts_at(say(cast.bob, question)) == ["?version 2.1.0"]
+    expect people() == `["ann"]`
 
     first = say(cast.cyd, "Still broken on 2.1.0, any update?")
     expect first.text_at("shown_for") == "new_facts"
-    expect first.json_at("new_facts") == "[{version_report},{broken_report}]"
+    expect facts_at(first, "new_facts") == ["version 2.1.0", broken_fix]
     expect notified_comments() == [1, 2, 3]
   })
 }
@@ -143,7 +135,7 @@ test "thanks for a fixed version don't use up its first report" with scenarios {
     _ = say(bob, "Thank you for 2.1.0 👍")
     expect say(cyd, "Still broken on 2.1.0").text_at("shown_for") == "new_facts"
     expect notified_comments() == [1, 2, 3]
-    expect cyd.get("/issues/1/affected?version=2.1.0").json_at("people") == `["cyd"]`
+    expect people("?version=2.1.0") == `["cyd"]`
   })
 }
 
@@ -152,12 +144,11 @@ test "a report that its writer didn't make doesn't use up a fixed version's firs
   with_server(() => {
     _ = open_issue(sign_up("ann"), "The menu jumps on 2.0.0 in Safari")
     _ = sign_in_as("olive").put("/issues/1/fix", `{"version":"2.1.0"}`)
-    expect say(sign_up("bob"), unsaid).json_at("facts")
-      == `[{"kind":"version","name":"2.1.0","stance":"mentioned"}]`
+    expect facts_at(say(sign_up("bob"), unsaid)) == ["?version 2.1.0"]
 
     first = say(sign_up("cyd"), "Still broken on 2.1.0")
     expect first.text_at("shown_for") == "new_facts"
-    expect first.json_at("new_facts") == "[{version_report},{broken_report}]"
+    expect facts_at(first, "new_facts") == ["version 2.1.0", broken_fix]
     expect notified_comments() == [1, 2, 3]
   })
 }
@@ -168,13 +159,13 @@ test "a fixed version is reported only with agreement, which may be another sent
     (bob, cyd, dee) = open_fixed_issue()
     _ = say(bob, "2.1.0 is out!")
     bare = say(cyd, "Version: 2.1.0")
-    expect bare.contains(broken_mention) and not bare.contains(broken_report)
+    expect facts_at(bare) == ["version 2.1.0", "?{broken_fix}"]
     expect bare.json_at("new_facts") == "[]" and bare.text_at("shown_for") == "prose"
-    expect cyd.get("/issues/1/affected?version=2.1.0").json_at("people") == `["bob","cyd"]`
+    expect people("?version=2.1.0") == `["bob","cyd"]`
 
     first = say(dee, "Same here.\nVersion: 2.1.0")
     expect first.text_at("shown_for") == "new_facts"
-    expect first.json_at("new_facts") == "[{broken_report}]"
+    expect facts_at(first, "new_facts") == [broken_fix]
     expect notified_comments() == [1, 2, 3, 4]
   })
 }
@@ -182,7 +173,7 @@ test "a fixed version is reported only with agreement, which may be another sent
 test "a plain report on a fixed version may have prose beside it" with scenarios {
   with_server(() => {
     (bob, cyd, _) = open_fixed_issue()
-    expect say(bob, "Still broken on 2.1.0. Zooming triggers it.").contains(broken_report)
+    expect facts_at(say(bob, "Still broken on 2.1.0. Zooming triggers it.")).has(broken_fix)
     expect say(cyd, "Same on 2.1.0").json_at("folded") == "true"
   })
 }
@@ -200,7 +191,7 @@ test "deleting the first report on a fixed version promotes a report, and not a 
     expect notified_comments() == [1, 3, 3, 4]
     inbox = sign_in_as("olive").get("/notifications")
     expect inbox.text_at("items.3.cause") == "promoted"
-    expect inbox.json_at("items.3.new_facts") == "[{broken_report}]"
+    expect facts_at(inbox, "items.3.new_facts") == [broken_fix]
   })
 }
 
@@ -217,14 +208,13 @@ test "saying with no version that a fixed bug is still there is prose" with scen
     _ = say(cast.olive, question)
     (bobs, cyds) = (say(cast.bob, "> {question}\n\nStill broken"), say(cast.cyd, "Not fixed"))
     expect bobs.json_at("shown_for") == `"prose"` and cyds.json_at("shown_for") == `"prose"`
-    expect bobs.json_at("facts") == "[{version_mention}]" and cyds.json_at("facts") == "[]"
+    expect facts_at(bobs) == ["?version 2.1.0"] and facts_at(cyds).is_empty()
     expect anonymous().get("/issues/1/tally").int_at("versions.items.size") == 2
-    expect anonymous().get("/issues/1/affected?version=2.0.0").json_at("people") == `["ann"]`
-    expect anonymous().get("/issues/1/affected?version=unspecified").json_at("people")
-      == `["bob","cyd"]`
+    expect people("?version=2.0.0") == `["ann"]`
+    expect people("?version=unspecified") == `["bob","cyd"]`
 
     first = say(cast.dee, "Still broken on 2.1.0")
-    expect first.json_at("new_facts") == "[{version_report},{broken_report}]"
+    expect facts_at(first, "new_facts") == ["version 2.1.0", broken_fix]
     expect first.json_at("folded") == "false"
     expect say(cast.cyd, "Not fixed").json_at("folded") == "true"
     expect notified_comments() == [1, 3, 4, 5]

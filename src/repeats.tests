@@ -4,7 +4,8 @@ import ./fact { Fact }
 import ./folding
 import ./samples { open_by, post_by }
 import ./scenes {
-  comment, notified_comments, open_issue, say, sign_in_as, sign_up, with_issue, with_server,
+  comment, facts_at, notified_comments, open_issue, people, say, sign_in_as, sign_up, with_issue,
+  with_server,
 }
 import ./threads
 
@@ -146,8 +147,8 @@ test "a repeat puts nobody in the table who wouldn't be there" with scenarios {
     expect standing(say(cast.bob, "Works on 1.9.0")) == "new_facts null"
     again = say(cast.bob, "Works on 1.9.0")
     expect standing(again) == "folded 2" and inbox() == [2]
-    expect again.json_at("facts") == `[{"kind":"version","name":"1.9.0","stance":"mentioned"}]`
-    expect anonymous().get("/issues/1/affected").json_at("people") == `["ann"]`
+    expect facts_at(again) == ["?version 1.9.0"]
+    expect people() == `["ann"]`
   })
 }
 

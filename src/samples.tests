@@ -1,6 +1,13 @@
-// Helpers for the tests that work on a State, with no server.
+// Helpers that need no server. Most work on a State.
+import ./fact { Fact }
 import ./state { CommentId, Origin, Person, Reading, State }
 import ./threads { Draft }
+
+// How tests write the facts that they expect. "platform iOS" is a report, and "?platform iOS" is a
+// mention.
+pub fn short_name(fact: Fact) -> Text {
+  "{if fact.stance is :mentioned { "?" } else { "" }}{fact.kind.name} {fact.name}"
+}
 
 pub fn person(name: Str) -> Person { Person { id: name, name } }
 

@@ -1,7 +1,9 @@
 // Helpers for the tests that run the real server on a simulated network, disk and clock.
 import json
 import server/scenarios { Reply, TestClient, anonymous, as_user }
+import ./fact { Fact }
 import ./main
+import ./samples { short_name }
 
 // Olive is the owner.
 pub fn with_server(scene: fn()) {
@@ -31,6 +33,20 @@ pub fn notified_comments() -> List<Int> {
 }
 
 pub fn comment(number: Int) -> Reply { anonymous().get("/issues/1/comments/{number}") }
+
+// The short names of the facts at a path in a reply.
+pub fn facts_at(reply: Reply, path: Str = "facts") -> List<Text> {
+  facts = json.decode<List<Fact>>(reply.json_at(path)) catch e { panic("they aren't facts: {e}") }
+  facts.map(short_name)
+}
+
+// The short name of the fact that reports that a fix in 2.1.0 didn't work.
+pub const broken_fix = "still_broken 2.1.0, though fixed in 2.1.0"
+
+// Who is affected by the first issue, as JSON.
+pub fn people(query: Str = "") -> Text {
+  anonymous().get("/issues/1/affected{query}").json_at("people")
+}
 
 // Olive and Max are maintainers.
 pub data Cast {

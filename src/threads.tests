@@ -6,7 +6,7 @@ import ./fact { Kind }
 import ./given_facts { Given }
 import ./reading/traces
 import ./samples { open_by, person, post_by }
-import ./scenes { open_issue, sign_in_as, sign_up, with_server }
+import ./scenes { open_issue, people, sign_in_as, sign_up, with_server }
 import ./tally
 
 table Subject | written: Str   | kind: Kind {

@@ -1,10 +1,8 @@
+import ../samples { short_name }
+
 fn sentence(text: Str) -> Sentence { read(text, "@acme/ui") }
 
-// The names of a sentence's facts, with each mention in parentheses.
-fn facts_in(text: Str) -> Text {
-  facts = sentence(text).facts
-  facts.map(fact => if fact.stance is :reported { fact.name } else { "({fact.name})" }).join(", ")
-}
+fn facts_in(text: Str) -> List<Text> { sentence(text).facts.map(short_name) }
 
 expect split("Same on 2.1.0. Any news?  Thanks! ") == ["Same on 2.1.0.", "Any news?", "Thanks!"]
 expect split(each("", " ")).is_empty()
@@ -45,36 +43,40 @@ test "anything else is prose" {
 }
 
 test "a number after a platform is that platform's version" {
-  expect facts_in("Same on 2.1, OS X 14.0") == "2.1.0, macOS, macOS 14"
-  expect facts_in("@acme/ui@2.1.0 with react@18.2.0") == "2.1.0, React, React 18.2"
-  expect facts_in("Node version: 20.11.0") == "Node.js, Node.js 20.11"
-  expect facts_in("React 19.0.0-rc.1") == "React, React 19.0.0-rc.1"
-  expect facts_in("Chrome/Firefox +1") == "Chrome, Firefox"
+  expect facts_in("Same on 2.1, OS X 14.0")
+    == ["version 2.1.0", "platform macOS", "platform_version macOS 14"]
+  expect facts_in("@acme/ui@2.1.0 with react@18.2.0")
+    == ["version 2.1.0", "platform React", "platform_version React 18.2"]
+  expect facts_in("Node version: 20.11.0") == ["platform Node.js", "platform_version Node.js 20.11"]
+  expect facts_in("React 19.0.0-rc.1") == ["platform React", "platform_version React 19.0.0-rc.1"]
+  expect facts_in("Chrome/Firefox +1") == ["platform Chrome", "platform Firefox"]
 }
 
 test "prose can report facts" {
-  expect facts_in("On 2.1 the menu jumps in Safari") == "2.1.0, Safari"
-  expect facts_in("An edge case, at https://example.com/windows/2.1.0") == ""
+  expect facts_in("On 2.1 the menu jumps in Safari") == ["version 2.1.0", "platform Safari"]
+  expect facts_in("An edge case, at https://example.com/windows/2.1.0").is_empty()
 }
 
 test "a fact that works, or that's asked about, is only mentioned" {
-  expect facts_in("Fixed in 2.1.0") == "(2.1.0)"
-  expect facts_in("Works on Chrome, Firefox and Edge") == "(Chrome), (Firefox), (Edge)"
-  expect facts_in("On Chrome, I can't reproduce it") == "(Chrome)"
-  expect facts_in("Does it happen on Windows, or Linux?") == "(Windows), (Linux)"
-  expect facts_in("Works on 2.0.0 but broken on 2.1.0") == "(2.0.0), 2.1.0"
-  expect facts_in("Same on 2.1.0, any update?") == "2.1.0"
+  expect facts_in("Fixed in 2.1.0") == ["?version 2.1.0"]
+  expect facts_in("Works on Chrome, Firefox and Edge")
+    == ["?platform Chrome", "?platform Firefox", "?platform Edge"]
+  expect facts_in("On Chrome, I can't reproduce it") == ["?platform Chrome"]
+  expect facts_in("Does it happen on Windows, or Linux?")
+    == ["?platform Windows", "?platform Linux"]
+  expect facts_in("Works on 2.0.0 but broken on 2.1.0") == ["?version 2.0.0", "version 2.1.0"]
+  expect facts_in("Same on 2.1.0, any update?") == ["version 2.1.0"]
 }
 
 test "the answer to a question on its line is a report" {
-  expect facts_in("**Which browser?** Safari") == "Safari"
-  expect facts_in("Version?: 2.1.0") == "2.1.0"
-  expect facts_in("Fixed (right?) in 2.1.0") == "(2.1.0)"
+  expect facts_in("**Which browser?** Safari") == ["platform Safari"]
+  expect facts_in("Version?: 2.1.0") == ["version 2.1.0"]
+  expect facts_in("Fixed (right?) in 2.1.0") == ["?version 2.1.0"]
 }
 
 test "a number that may not be the library's version is only mentioned" {
-  expect facts_in("Same with webpack 5.88.0") == "(5.88.0)"
-  expect facts_in("It hangs for 2.5 seconds") == "(2.5.0)"
+  expect facts_in("Same with webpack 5.88.0") == ["?version 5.88.0"]
+  expect facts_in("It hangs for 2.5 seconds") == ["?version 2.5.0"]
 }
 
 test "what a bar, a slash, a bracket or a dash keeps apart is read apart" {
@@ -90,8 +92,10 @@ test "what a bar, a slash, a bracket or a dash keeps apart is read apart" {
   expect sentence("{left}{between}{right}{after}") == sentence("{left} and {right}")
 }
 
-expect facts_in(each("Safari (17.2)", "Safari/17.2", "| Safari | 17.2 |")) == "Safari, Safari 17.2"
-expect facts_in("Same on Ubuntu 22.04") == "Ubuntu, Ubuntu 22.04"
+expect facts_in(each("Safari (17.2)", "Safari/17.2", "| Safari | 17.2 |"))
+  == ["platform Safari", "platform_version Safari 17.2"]
+
+expect facts_in("Same on Ubuntu 22.04") == ["platform Ubuntu", "platform_version Ubuntu 22.04"]
 
 test "a platform's version is named as it's written, without zeros at its end" (
   major: u8,
@@ -101,5 +105,6 @@ test "a platform's version is named as it's written, without zeros at its end" (
 ) {
   written = "{major}.{Int(minor).zero_pad(if is_padded { 2 } else { 1 })}"
   name = if minor == 0 { "{major}" } else { written }
-  expect facts_in("iOS {written}{if ends_in_zero { ".0" } else { "" }}") == "iOS, iOS {name}"
+  expect facts_in("iOS {written}{if ends_in_zero { ".0" } else { "" }}")
+    == ["platform iOS", "platform_version iOS {name}"]
 }

@@ -1,20 +1,9 @@
-import server/scenarios { Reply, TestClient, anonymous, power_loss, start, wait }
+import server/scenarios { anonymous, power_loss, start, wait }
 import ./fact { Kind }
-import ./scenes { broken_fix, comment, facts_at, people, say, with_issue }
+import ./scenes { broken_fix, comment, facts_at, inbox, people, say, with_issue }
 
 // The first reply, which is Bob's in every scene.
 const bobs = "/issues/1/comments/2/correction"
-
-// Each notification after Ann's, as its author, its cause and its facts.
-fn inbox(maintainer: TestClient) -> List<Text> {
-  page = maintainer.get("/notifications")
-  all = List.filled_by(page.int_at("items.size"), at => {
-    facts = facts_at(page, "items.{at}.new_facts").map(name => " [{name}]").join("")
-    "{page.text_at("items.{at}.author")} {page.text_at("items.{at}.cause")}{facts}"
-  })
-
-  all[1..]
-}
 
 test "a maintainer folds prose that adds nothing" with scenarios {
   with_issue(cast => {
@@ -50,7 +39,7 @@ test "only a maintainer corrects a comment, and the others hear of it" with scen
 
     expect comment(2).json_at("folded") == "true" and comment(2).json_at("correction") == "null"
     expect cast.olive.post(bobs, `{"has_prose":true}`).text_at("shown_for") == "prose"
-    expect inbox(cast.max) == ["bob corrected"] and inbox(cast.olive).is_empty()
+    expect inbox(cast.max) == ["2 bob corrected"] and inbox(cast.olive).is_empty()
   })
 }
 
@@ -64,7 +53,7 @@ test "a correction names its latest maker, until the first reading is back" with
     second = cast.max.post(bobs, `{"agrees":false}`)
     expect second.text_at("correction.by") == "max"
     expect second.text_at("correction.at") > first.text_at("correction.at")
-    expect inbox(cast.olive) == ["bob corrected"] and inbox(cast.max).is_empty()
+    expect inbox(cast.olive) == ["2 bob corrected"] and inbox(cast.max).is_empty()
     expect cast.max.post(bobs, `{"agrees":true,"has_prose":false}`).body == posted.body
   })
 }
@@ -104,15 +93,15 @@ test "a correction frees a first report, and taking it back folds that again" wi
     expect comment(3).json_at("folded") == "false" and comment(4).json_at("folded") == "true"
     expect people("?version=unspecified") == `["bob"]`
     expect people("?version=2.1.0") == `["cyd","dee"]`
-    promotion = "cyd promoted [version 2.1.0] [{broken_fix}]"
-    expect inbox(cast.max) == ["bob corrected [?version 2.1.0]", promotion]
+    promotion = "3 cyd promoted [version 2.1.0] [{broken_fix}]"
+    expect inbox(cast.max) == ["2 bob corrected [?version 2.1.0]", promotion]
     expect inbox(cast.olive) == [promotion]
 
     restored = cast.olive.delete(bobs)
     expect restored.status() == 200 and restored.body == posted.body
     expect restored.json_at("correction") == "null" and comment(3).json_at("folded") == "true"
     expect people("?version=2.1.0") == `["bob","cyd","dee"]`
-    expect inbox(cast.max) == ["bob corrected [version 2.1.0] [{broken_fix}]"]
+    expect inbox(cast.max) == ["2 bob corrected [version 2.1.0] [{broken_fix}]"]
     expect inbox(cast.olive).is_empty()
 
     before = cast.max.get("/notifications").body
@@ -128,7 +117,7 @@ test "a fact that's corrected away is unseen again" with scenarios {
     expect cast.olive.post(bobs, `{"facts":[]}`).json_at("folded") == "true"
     expect say(cast.cyd, "Same on iPhone").text_at("shown_for") == "new_facts"
     for maintainer in [cast.olive, cast.max] {
-      expect inbox(maintainer) == ["cyd posted [platform iPhone]"]
+      expect inbox(maintainer) == ["3 cyd posted [platform iPhone]"]
     }
   })
 }
@@ -141,12 +130,14 @@ test "a corrected report folds a later one, until it's deleted" with scenarios {
     corrected = cast.olive.post(bobs, with_facts(reports(:version, ["v2.1.5"])))
     expect facts_at(corrected) == ["version 2.1.5", "still_broken 2.1.5, though fixed in 2.1.0"]
     both = "[version 2.1.5] [still_broken 2.1.5, though fixed in 2.1.0]"
-    expect comment(3).json_at("folded") == "true" and inbox(cast.max) == ["bob corrected {both}"]
+    expect comment(3).json_at("folded") == "true" and inbox(cast.max) == ["2 bob corrected {both}"]
     expect people("?version=2.1.5") == `["bob","cyd"]`
 
     _ = cast.bob.delete("/issues/1/comments/2")
     expect comment(3).json_at("folded") == "false"
-    for maintainer in [cast.olive, cast.max] { expect inbox(maintainer) == ["cyd promoted {both}"] }
+    for maintainer in [cast.olive, cast.max] {
+      expect inbox(maintainer) == ["3 cyd promoted {both}"]
+    }
   })
 }
 
@@ -178,8 +169,8 @@ test "a later comment that still adds something keeps its notification" with sce
       expect cast.olive.get("/notifications").json_at("items.1") == cyds_news
       expect inbox(cast.olive).size == 1
       expect inbox(cast.max) == [
-        "cyd posted [platform Chrome] [platform_version iOS 17.2]",
-        "bob corrected [platform iOS] [platform_version iOS 17.1] [platform_version iOS 17.2]",
+        "3 cyd posted [platform Chrome] [platform_version iOS 17.2]",
+        "2 bob corrected [platform iOS] [platform_version iOS 17.1] [platform_version iOS 17.2]",
       ]
     }
   })
@@ -233,7 +224,7 @@ test "dropping a platform from a hopeful comment doesn't fold a real report" wit
     corrected = cast.olive.post(bobs, with_facts(facts.filter(fact => fact.name != "iOS")))
     expect facts_at(corrected) == ["version 2.1.0", "?{broken_fix}"]
     expect comment(3).json_at("folded") == "false"
-    expect inbox(cast.olive) == ["cyd posted [{broken_fix}]"]
+    expect inbox(cast.olive) == ["3 cyd posted [{broken_fix}]"]
 
     bare = cast.olive.post(bobs, with_facts(reports(:version, ["2.1.0"])))
     expect facts_at(bare) == ["version 2.1.0", broken_fix]

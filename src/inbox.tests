@@ -1,13 +1,5 @@
-import server/scenarios { TestClient }
-import ./scenes { open_issue, say, sign_in_as, sign_up, with_server }
-
-// Each unread notification, as its comment's number, its cause and the names of its facts.
-fn unread(maintainer: TestClient) -> List<Text> {
-  items = json.decode<List<NotificationView>>(maintainer.get("/notifications").json_at("items"))
-  items.map(
-    item => (["{item.comment} {item.cause.name}"] + item.new_facts.map(fact => fact.name)).join(" ")
-  )
-}
+import server/scenarios
+import ./scenes { open_issue, say, sign_in_as, sign_up, unread, with_server }
 
 test "maintainers hear only of the comments that add something" with scenarios {
   with_server(() => {
@@ -17,7 +9,8 @@ test "maintainers hear only of the comments that add something" with scenarios {
     _ = say(olive, "I'll look into it")
     _ = olive.post("/issues/1/comments/2/unfold", "")
 
-    expect unread(olive) == ["1 posted 2.0.0", "3 posted iOS", "5 posted"]
+    expect unread(olive)
+      == ["1 ann posted [version 2.0.0]", "3 ann posted [platform iOS]", "5 ann posted"]
     expect ann.get("/notifications").status() == 403
   })
 }
@@ -31,7 +24,11 @@ test "a deleted comment's notification gives way to those that it promotes" with
     }
 
     _ = ann.delete("/issues/1/comments/2")
-    expect unread(sign_in_as("olive")) == ["1 posted", "3 promoted iOS Safari", "4 promoted 2.0.0"]
+    expect unread(sign_in_as("olive")) == [
+      "1 ann posted",
+      "3 ann promoted [platform iOS] [platform Safari]",
+      "4 ann promoted [version 2.0.0]",
+    ]
   })
 }
 
@@ -43,7 +40,7 @@ test "each maintainer has their own place, until they're dismissed" with scenari
     expect mia.put("/notifications/read", `{"through":2}`).status() == 400
     expect mia.put("/notifications/read", `{"through":1}`).status() == 204
     _ = say(ann, "Same on iOS")
-    expect unread(mia) == ["2 posted iOS"] and unread(olive).size == 2
+    expect unread(mia) == ["2 ann posted [platform iOS]"] and unread(olive).size == 2
 
     _ = olive.delete("/maintainers/mia")
     expect mia.get("/notifications").status() == 403

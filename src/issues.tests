@@ -1,7 +1,7 @@
 import server/scenarios { TestClient, anonymous, kill, start }
 import ./scenes {
-  broken_fix, comment, facts_at, notified_comments, open_issue, people, say, sign_in_as, sign_up,
-  with_issue, with_server,
+  broken_fix, comment, facts_at, inbox, notified_comments, open_issue, people, say, sign_in_as,
+  sign_up, with_issue, with_server,
 }
 
 test "a member opens an issue, which anyone can read after a crash" with scenarios {
@@ -53,8 +53,7 @@ test "the first report on a fixed version is news, even if that version was seen
     news = "still_broken 2.10.0, though fixed in 2.9.0"
     expect facts_at(say(ann, "Still broken in 2.10.0"), "new_facts") == [news]
     expect say(ann, "Same on 2.10.0").json_at("folded") == "true"
-    inbox = olive.get("/notifications")
-    expect inbox.int_at("items.size") == 3 and facts_at(inbox, "items.2.new_facts") == [news]
+    expect inbox(olive).size == 2 and inbox(olive)[1] == "6 ann posted [{news}]"
 
     // A second try at the fix can fail too.
     _ = olive.put("/issues/1/fix", `{"version":"2.10.0"}`)
@@ -189,9 +188,7 @@ test "deleting the first report on a fixed version promotes a report, and not a 
     _ = bob.delete("/issues/1/comments/2")
     expect dee.get("/issues/1/comments/4").text_at("shown_for") == "new_facts"
     expect notified_comments() == [1, 3, 3, 4]
-    inbox = sign_in_as("olive").get("/notifications")
-    expect inbox.text_at("items.3.cause") == "promoted"
-    expect facts_at(inbox, "items.3.new_facts") == [broken_fix]
+    expect inbox(sign_in_as("olive")).last() == "4 dee promoted [{broken_fix}]"
   })
 }
 

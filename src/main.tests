@@ -5,7 +5,7 @@ import server/access_test { Customer }
 import server/request_search
 import server/scenarios { Reply, TestClient }
 import ./fact { Fact }
-import ./scenes { notified_comments, open_issue, say, sign_in_as, sign_up, with_server }
+import ./scenes { inbox, notified_comments, open_issue, say, sign_in_as, sign_up, with_server }
 
 // The generated requests are variations on these.
 fn correct_every_field(maintainer: TestClient, crash: Reply) {
@@ -58,7 +58,7 @@ test "of several first reports at once, just one is shown and notified" with sce
 
     olive = sign_in_as("olive")
     expect replies.count(reply => reply.json_at("folded") == "false") == 1
-    expect olive.get("/notifications").int_at("items.size") == 2
+    expect inbox(olive).size == 1
     expect olive.get("/issues/1/tally").json_at("platforms.0") == `{"platform":"iOS","people":3}`
   })
 }
@@ -110,8 +110,8 @@ test "a report that races with the deletion of the earlier ones is shown and not
       ann.delete("/issues/1/comments/{i + 1}")
     }))
 
-    inbox = sign_in_as("olive").get("/notifications")
-    expect inbox.int_at("items.size") == 2 and inbox.text_at("items.1.author") == "bo"
+    news = inbox(sign_in_as("olive"))
+    expect news.size == 1 and news[0].starts_with("4 bo ")
     expect bo.get("/issues/1/comments/4").text_at("shown_for") == "new_facts"
   })
 }
@@ -187,7 +187,6 @@ test "whatever fails, an acknowledged comment is kept and a retry repeats nothin
 
     (posted, deleted) = report_and_delete(ann)
     expect posted.int_at("number") == 2 and deleted.status() == 204
-    inbox = sign_in_as("olive").get("/notifications")
-    expect inbox.int_at("items.size") == 1 and inbox.int_at("items.0.comment") == 2
+    expect notified_comments() == [2]
   })
 }

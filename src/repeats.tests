@@ -1,11 +1,10 @@
 import json
-import server/scenarios { Reply, TestClient, anonymous, power_loss, start }
-import ./fact { Fact }
+import server/scenarios { Reply, anonymous, power_loss, start }
 import ./folding
 import ./samples { open_by, post_by }
 import ./scenes {
-  comment, facts_at, notified_comments, open_issue, people, say, sign_in_as, sign_up, with_issue,
-  with_server,
+  comment, facts_at, inbox, notified_comments, open_issue, people, say, sign_in_as, sign_up,
+  with_issue, with_server,
 }
 import ./threads
 
@@ -88,9 +87,6 @@ fn standing(view: Reply) -> Text {
   "{if is_folded { "folded" } else { view.text_at("shown_for") }} {view.json_at("repeats")}"
 }
 
-// The comments that Olive is notified of, after Ann's opening report.
-fn inbox() -> List<Int> { notified_comments()[1..] }
-
 const blocking = "Same here, this is blocking us"
 
 test "a repeat is saved whole, folded and not notified, before and after a restart" with scenarios {
@@ -113,7 +109,7 @@ test "a repeat is saved whole, folded and not notified, before and after a resta
 
       tally = anonymous().get("/issues/1/tally")
       expect tally.int_at("people") == 2 and tally.int_at("folded_comments") == 2
-      expect inbox() == [2]
+      expect notified_comments() == [1, 2]
     }
 
     expect standing(say(cast.bob, blocking)) == "folded 2"
@@ -125,20 +121,20 @@ test "a change of case, writer or issue makes it no repeat" with scenarios {
     expect standing(say(cast.bob, blocking)) == "prose null"
     expect standing(say(cast.bob, blocking.lower_ascii())) == "prose null"
     expect standing(say(cast.cyd, blocking)) == "prose null"
-    expect inbox() == [2, 3, 4]
+    expect notified_comments() == [1, 2, 3, 4]
 
     _ = open_issue(cast.olive, "The dialog jumps")
     elsewhere = cast.bob.post("/issues/2/comments", json.object().put("body", blocking).finish())
-    expect standing(elsewhere) == "prose null" and inbox() == [2, 3, 4, 2]
+    expect standing(elsewhere) == "prose null" and notified_comments() == [1, 2, 3, 4, 2]
   })
 }
 
 test "a reply can repeat the opening report, and be unfolded" with scenarios {
   with_issue(cast => {
     expect standing(say(sign_in_as("ann"), "The menu jumps on 2.0.0 in Safari")) == "folded 1"
-    expect inbox().is_empty()
+    expect notified_comments() == [1]
     expect standing(cast.olive.post("/issues/1/comments/2/unfold", "")) == "unfolded 1"
-    expect inbox().is_empty()
+    expect notified_comments() == [1]
   })
 }
 
@@ -146,7 +142,7 @@ test "a repeat puts nobody in the table who wouldn't be there" with scenarios {
   with_issue(cast => {
     expect standing(say(cast.bob, "Works on 1.9.0")) == "new_facts null"
     again = say(cast.bob, "Works on 1.9.0")
-    expect standing(again) == "folded 2" and inbox() == [2]
+    expect standing(again) == "folded 2" and notified_comments() == [1, 2]
     expect facts_at(again) == ["?version 1.9.0"]
     expect people() == `["ann"]`
   })
@@ -160,7 +156,7 @@ test "a maintainer's comment is never a repeat, and a member's agreement can be"
 
     expect standing(say(cast.bob, "+1")) == "folded null"
     expect standing(say(cast.bob, "+1")) == "folded 4"
-    expect inbox() == [2, 3]
+    expect notified_comments() == [1, 2, 3]
   })
 }
 
@@ -168,7 +164,8 @@ test "a comment that was deleted can be posted again" with scenarios {
   with_issue(cast => {
     _ = say(cast.bob, "Zooming triggers it")
     _ = cast.bob.delete("/issues/1/comments/2")
-    expect standing(say(cast.bob, "Zooming triggers it")) == "prose null" and inbox() == [3]
+    expect standing(say(cast.bob, "Zooming triggers it")) == "prose null"
+      and notified_comments() == [1, 3]
   })
 }
 
@@ -180,7 +177,7 @@ test "a repeat that's the first report on a fixed version is shown and notified"
     again = say(cast.bob, body)
     expect standing(again) == "new_facts 2"
     expect again.text_at("new_facts.0.name") == "2.0.5, though fixed in 2.0.5"
-    expect standing(say(cast.bob, body)) == "folded 2" and inbox() == [2, 3]
+    expect standing(say(cast.bob, body)) == "folded 2" and notified_comments() == [1, 2, 3]
   })
 }
 
@@ -192,22 +189,11 @@ test "deleting the first copy promotes a repeat for its facts, or for its prose"
 
     for number in [2, 5] { _ = cast.bob.delete("/issues/1/comments/{number}") }
     expect [3, 4, 6].map(n => standing(comment(n))) == ["new_facts 2", "folded 2", "prose 5"]
-    expect inbox() == [3, 6]
+    expect notified_comments() == [1, 3, 6]
   })
 }
 
 const zooming = "Zooming triggers it"
-
-// Each of Olive's notifications after the first, as its comment, its cause and its facts' names.
-fn news() -> List<Text> {
-  page = sign_in_as("olive").get("/notifications")
-  List.filled_by(page.int_at("items.size") - 1, at => {
-    item = "items.{at + 1}"
-    facts = json.decode<List<Fact>>(page.json_at("{item}.new_facts")) catch e { panic("{e}") }
-    words = ["{page.int_at("{item}.comment")}", page.text_at("{item}.cause")]
-    (words[..] + facts.map(fact => fact.name)).join(" ")
-  })
-}
 
 test "deleting the first copy of prose shows the next, before and after a restart" with scenarios {
   with_issue(cast => {
@@ -220,11 +206,11 @@ test "deleting the first copy of prose shows the next, before and after a restar
       }
 
       expect [3, 4].map(n => standing(comment(n))) == ["prose 2", "folded 2"]
-      expect news() == ["3 promoted"]
+      expect inbox(cast.olive) == ["3 bob promoted"]
     }
 
     _ = cast.bob.delete("/issues/1/comments/3")
-    expect standing(comment(4)) == "prose 2" and news() == ["4 promoted"]
+    expect standing(comment(4)) == "prose 2" and inbox(cast.olive) == ["4 bob promoted"]
   })
 }
 
@@ -232,19 +218,19 @@ test "deleting a later copy shows no other" with scenarios {
   with_issue(cast => {
     for _ in 0..3 { _ = say(cast.bob, zooming) }
     _ = cast.bob.delete("/issues/1/comments/3")
-    expect standing(comment(4)) == "folded 2" and news() == ["2 posted"]
+    expect standing(comment(4)) == "folded 2" and inbox(cast.olive) == ["2 bob posted"]
   })
 }
 
 test "the next copy gets one notification for its prose and facts, or none without" with scenarios {
   (body, shown, expected) = each(
-    ("Zooming triggers it on Chrome", "new_facts 2", "3 promoted Chrome"),
+    ("Zooming triggers it on Chrome", "new_facts 2", "3 bob promoted [platform Chrome]"),
     ("+1", "folded 2", ""),
   )
   with_issue(cast => {
     for _ in 0..2 { _ = say(cast.bob, body) }
     _ = cast.bob.delete("/issues/1/comments/2")
-    expect standing(comment(3)) == shown and news().join(", ") == expected
+    expect standing(comment(3)) == shown and inbox(cast.olive).join(", ") == expected
   })
 }
 
@@ -253,7 +239,7 @@ test "correcting the first copy's prose away shows no other" with scenarios {
     for _ in 0..2 { _ = say(cast.bob, zooming) }
     _ = cast.olive.post("/issues/1/comments/2/correction", `{"has_prose":false}`)
     expect [2, 3].map(n => standing(comment(n))) == ["folded null", "folded 2"]
-    expect news().is_empty()
+    expect inbox(cast.olive).is_empty()
   })
 }
 
@@ -264,7 +250,7 @@ test "a repeat stays folded behind any earlier copy, whichever it names" with sc
     _ = say(cast.bob, zooming)
     _ = cast.max.delete("/issues/1/comments/3")
     expect [4, 5].map(n => standing(comment(n))) == ["prose 2", "folded 3"]
-    expect news() == ["4 promoted"]
+    expect inbox(cast.olive) == ["4 bob promoted"]
   })
 }
 
@@ -275,15 +261,17 @@ test "a correction shows a repeat only for an unseen fact, until it's taken back
     }
 
     path = "/issues/1/comments/5/correction"
-    expect standing(cast.max.post(path, `{"has_prose":true}`)) == "folded 4" and inbox() == [2]
+    expect standing(cast.max.post(path, `{"has_prose":true}`)) == "folded 4"
+      and notified_comments() == [1, 2]
     linux = `{"facts":[{"kind":"platform","name":"Linux","stance":"reported"}]}`
-    expect standing(cast.max.post(path, linux)) == "new_facts 4" and inbox() == [2, 5]
-    expect standing(cast.max.delete(path)) == "folded 4" and inbox() == [2]
+    expect standing(cast.max.post(path, linux)) == "new_facts 4"
+      and notified_comments() == [1, 2, 5]
+    expect standing(cast.max.delete(path)) == "folded 4" and notified_comments() == [1, 2]
 
     _ = cast.max.post("/issues/1/comments/2/correction", `{"facts":[]}`)
-    expect standing(comment(3)) == "new_facts 2" and inbox() == [2, 3]
+    expect standing(comment(3)) == "new_facts 2" and notified_comments() == [1, 2, 3]
     _ = cast.max.delete("/issues/1/comments/2/correction")
-    expect standing(comment(3)) == "folded 2" and inbox() == [2]
+    expect standing(comment(3)) == "folded 2" and notified_comments() == [1, 2]
   })
 }
 

@@ -26,12 +26,6 @@ pub fn say(author: TestClient, body: Str) -> Reply {
   author.post("/issues/1/comments", json.object().put("body", body).finish())
 }
 
-// The number of the comment that each of Olive's notifications is about.
-pub fn notified_comments() -> List<Int> {
-  inbox = sign_in_as("olive").get("/notifications")
-  List.filled_by(inbox.int_at("items.size"), at => inbox.int_at("items.{at}.comment"))
-}
-
 pub fn comment(number: Int) -> Reply { anonymous().get("/issues/1/comments/{number}") }
 
 // The short names of the facts at a path in a reply.
@@ -42,6 +36,27 @@ pub fn facts_at(reply: Reply, path: Str = "facts") -> List<Text> {
 
 // The short name of the fact that reports that a fix in 2.1.0 didn't work.
 pub const broken_fix = "still_broken 2.1.0, though fixed in 2.1.0"
+
+// A maintainer's unread notifications, each as in "3 cyd promoted [platform iOS] [version 2.0.0]".
+// That's its comment's number and author, its cause and its new facts.
+pub fn unread(maintainer: TestClient) -> List<Text> {
+  page = maintainer.get("/notifications")
+  List.filled_by(page.int_at("items.size"), at => {
+    item = "items.{at}"
+    (author, cause) = (page.text_at("{item}.author"), page.text_at("{item}.cause"))
+    facts = facts_at(page, "{item}.new_facts").map(name => " [{name}]").join("")
+    "{page.int_at("{item}.comment")} {author} {cause}{facts}"
+  })
+}
+
+// Those after the first, which is for the opening report.
+pub fn inbox(maintainer: TestClient) -> List<Text> { unread(maintainer)[1..] }
+
+// The number of the comment that each of Olive's notifications is about.
+pub fn notified_comments() -> List<Int> {
+  page = sign_in_as("olive").get("/notifications")
+  List.filled_by(page.int_at("items.size"), at => page.int_at("items.{at}.comment"))
+}
 
 // Who is affected by the first issue, as JSON.
 pub fn people(query: Str = "") -> Text {

@@ -1,7 +1,7 @@
 import server/scenarios { anonymous }
 import ./scenes {
   facts_at, notified_comments, open_issue, people, say, sign_in_as, sign_up, with_issue,
-  with_server,
+  with_server, with_unfixed_issue,
 }
 
 fn table_at(query: Str) -> TableView {
@@ -81,12 +81,11 @@ test "a box that's left unticked counts nobody and folds no report" with scenari
 }
 
 test "a ticked item is read without its box, and all of an unticked one is prose" with scenarios {
-  with_server(() => {
-    _ = open_issue(sign_up("ann"), "The menu jumps on 2.0.0 in Safari")
-    expect say(sign_up("bob"), "- [x] 2.0.0\n* [X] Safari").json_at("folded") == "true"
+  with_unfixed_issue(cast => {
+    expect say(cast.bob, "- [x] 2.0.0\n* [X] Safari").json_at("folded") == "true"
     expect people("?version=2.0.0&platform=Safari") == `["ann","bob"]`
 
-    unticked = say(sign_up("cyd"), "- [ ] Same on Linux. Also on 1.9.0")
+    unticked = say(cast.cyd, "- [ ] Same on Linux. Also on 1.9.0")
     expect unticked.json_at("folded") == "false"
     expect facts_at(unticked) == ["?platform Linux", "?version 1.9.0"]
     expect people() == `["ann","bob"]`
@@ -95,13 +94,12 @@ test "a ticked item is read without its box, and all of an unticked one is prose
 
 test "an unticked box counts nobody, whatever marks come before it" with scenarios {
   box = each("1. [ ]", "+ [ ]", "12) [ ]", "[ ]", "- []", "-  [  ]", "- - [ ]")
-  with_server(() => {
-    _ = open_issue(sign_up("ann"), "The menu jumps on 2.0.0 in Safari")
-    item = say(sign_up("bob"), "{box} Chrome")
+  with_unfixed_issue(cast => {
+    item = say(cast.bob, "{box} Chrome")
     expect item.json_at("folded") == "false" and facts_at(item) == ["?platform Chrome"]
     expect people() == `["ann"]`
 
-    first = say(sign_up("cyd"), "Same on Chrome")
+    first = say(cast.cyd, "Same on Chrome")
     expect first.text_at("shown_for") == "new_facts"
     expect facts_at(first, "new_facts") == ["platform Chrome"]
     expect notified_comments() == [1, 2, 3]
@@ -137,9 +135,8 @@ test "empty brackets, or an item above an unindented line, don't undo a report" 
 }
 
 test "a ticked box counts, whatever marks come before it" with scenarios {
-  with_server(() => {
-    _ = open_issue(sign_up("ann"), "The menu jumps on 2.0.0 in Safari")
-    expect say(sign_up("bob"), "1. [x] 2.0.0\n+ [ X] Safari").json_at("folded") == "true"
+  with_unfixed_issue(cast => {
+    expect say(cast.bob, "1. [x] 2.0.0\n+ [ X] Safari").json_at("folded") == "true"
     expect people("?version=2.0.0&platform=Safari") == `["ann","bob"]`
   })
 }
@@ -169,28 +166,25 @@ test "a hint of several lines only mentions its platforms, and has no trace" wit
     TypeError: x is null -->
     Same on Safari
     """
-  with_server(() => {
-    _ = open_issue(sign_up("ann"), "The menu jumps on 2.0.0 in Safari")
-    hinted = say(sign_up("bob"), body)
+  with_unfixed_issue(cast => {
+    hinted = say(cast.bob, body)
     expect hinted.json_at("folded") == "false"
     expect facts_at(hinted) == ["?platform Firefox", "platform Safari"]
     expect table_at("").versions.items.map(Row.line)
       == ["2.0.0 1: Safari 1", "unspecified 1: Safari 1"]
     expect people("?version=unspecified&platform=Safari") == `["bob"]`
-    expect say(sign_up("cyd"), "Firefox too").text_at("shown_for") == "new_facts"
+    expect say(cast.cyd, "Firefox too").text_at("shown_for") == "new_facts"
   })
 }
 
 test "a hint after a label, or a box in code, counts nobody and folds no report" with scenarios {
   body = each("Error: <!-- e.g.\nSame on Chrome\n-->", "```\n[ ] Chrome\n```")
-  with_server(() => {
-    _ = open_issue(sign_up("ann"), "The menu jumps on 2.0.0 in Safari")
-    _ = sign_in_as("olive").put("/issues/1/fix", `{"version":"2.1.0"}`)
-    unsaid = say(sign_up("bob"), body)
+  with_issue(cast => {
+    unsaid = say(cast.bob, body)
     expect unsaid.json_at("folded") == "false" and unsaid.json_at("parts.traces") == "[]"
     expect not unsaid.json_at("facts").contains("reported") and people() == `["ann"]`
 
-    first = say(sign_up("cyd"), "Same on Chrome")
+    first = say(cast.cyd, "Same on Chrome")
     expect first.text_at("shown_for") == "new_facts"
     expect facts_at(first, "new_facts") == ["platform Chrome"]
   })

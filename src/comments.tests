@@ -1,7 +1,7 @@
 import server/scenarios { anonymous, power_loss, start }
 import ./scenes {
-  comment, facts_at, notified_comments, open_issue, say, sign_in_as, sign_up, with_issue,
-  with_server,
+  Cast, comment, facts_at, notified_comments, open_issue, say, sign_in_as, sign_up, with_issue,
+  with_server, with_unfixed_issue,
 }
 
 test "a comment is saved as it was written, with its parts" with scenarios {
@@ -128,10 +128,9 @@ test "a Firefox trace from another function isn't folded" with scenarios {
 }
 
 // Has Bob and then Cyd report the same crash, each in their own place, and returns Cyd's comment.
-fn second_crash(bobs_place: Str, cyds_place: Str) -> scenarios.Reply {
-  _ = open_issue(sign_up("ann"), "The menu jumps on 2.0.0 in Safari")
-  _ = say(sign_up("bob"), "TypeError: x is null\nat open ({bobs_place}:1:2)")
-  say(sign_up("cyd"), "TypeError: x is null\nat open ({cyds_place}:1:2)")
+fn second_crash(cast: Cast, bobs_place: Str, cyds_place: Str) -> scenarios.Reply {
+  _ = say(cast.bob, "TypeError: x is null\nat open ({bobs_place}:1:2)")
+  say(cast.cyd, "TypeError: x is null\nat open ({cyds_place}:1:2)")
 }
 
 test "a trace from another release, package or component isn't folded" with scenarios {
@@ -149,8 +148,8 @@ test "a trace from another release, package or component isn't folded" with scen
       "webpack-internal:///./node_modules/vue-loader/lib/index.js?!./src/Dialog.vue?vue&type=script",
     ),
   )
-  with_server(() => {
-    expect second_crash(bobs, cyds).json_at("shown_for") == `"new_facts"`
+  with_unfixed_issue(cast => {
+    expect second_crash(cast, bobs, cyds).json_at("shown_for") == `"new_facts"`
     expect notified_comments() == [1, 2, 3]
     expect not anonymous().get("/issues/1/tally").contains("2.1.0")
   })
@@ -168,8 +167,8 @@ test "the same trace from another machine is folded" with scenarios {
     ("https://cdn.example/menu.js?v=8f3a21bc", "https://cdn.example/menu.js?v=0c77d1e4"),
     ("https://cdn.example/menu.js?v=2.0.0&t=1", "https://cdn.example/menu.js?v=2.0.0&t=2"),
   )
-  with_server(() => {
-    expect second_crash(bobs, cyds).json_at("folded") == "true"
+  with_unfixed_issue(cast => {
+    expect second_crash(cast, bobs, cyds).json_at("folded") == "true"
     expect notified_comments() == [1, 2]
   })
 }

@@ -1,7 +1,7 @@
-import server/scenarios { TestClient, anonymous, kill, start }
+import server/scenarios { anonymous, kill, start }
 import ./scenes {
   broken_fix, comment, facts_at, inbox, notified_comments, open_issue, people, say, sign_in_as,
-  sign_up, with_issue, with_server,
+  sign_up, with_issue, with_server, with_unfixed_issue,
 }
 
 test "a member opens an issue, which anyone can read after a crash" with scenarios {
@@ -61,13 +61,6 @@ test "the first report on a fixed version is news, even if that version was seen
   })
 }
 
-// Opens an issue on 2.0.0 that's said to be fixed in 2.1.0, and returns Bob, Cyd and Dee.
-fn open_fixed_issue() -> (TestClient, TestClient, TestClient) {
-  _ = open_issue(sign_up("ann"), "The menu jumps on 2.0.0")
-  _ = sign_in_as("olive").put("/issues/1/fix", `{"version":"2.1.0"}`)
-  (sign_up("bob"), sign_up("cyd"), sign_up("dee"))
-}
-
 test "talk of a fixed version doesn't use up its first report" with scenarios {
   talk = each(
     "Same here on 2.0.0. Looking forward to 2.1.0!",
@@ -75,15 +68,14 @@ test "talk of a fixed version doesn't use up its first report" with scenarios {
     "Any ETA for 2.1.0",
     "I had the same problem. After updating to 2.1.0 the menu stays put.",
   )
-  with_server(() => {
-    (bob, cyd, dee) = open_fixed_issue()
-    mention = say(bob, talk)
-    first = say(cyd, "Still broken on 2.1.0")
+  with_issue(cast => {
+    mention = say(cast.bob, talk)
+    first = say(cast.cyd, "Still broken on 2.1.0")
     expect first.text_at("shown_for") == "new_facts"
     expect facts_at(first, "new_facts") == [broken_fix]
     expect mention.json_at("folded") == "false"
     expect facts_at(mention).has("?{broken_fix}") and not facts_at(mention).has(broken_fix)
-    expect say(dee, "Same on 2.1.0").json_at("folded") == "true"
+    expect say(cast.dee, "Same on 2.1.0").json_at("folded") == "true"
     expect notified_comments() == [1, 2, 3]
   })
 }
@@ -95,10 +87,9 @@ test "asking whether a fixed version is broken doesn't use up its first report" 
     "Is this still broken on 2.1.0",
     "Please confirm on 2.1.0",
   )
-  with_server(() => {
-    (bob, cyd, _) = open_fixed_issue()
-    _ = say(bob, question)
-    expect say(cyd, "Still broken on 2.1.0").text_at("shown_for") == "new_facts"
+  with_issue(cast => {
+    _ = say(cast.bob, question)
+    expect say(cast.cyd, "Still broken on 2.1.0").text_at("shown_for") == "new_facts"
     expect notified_comments() == [1, 2, 3]
     expect people("?version=2.1.0") == `["cyd"]`
   })
@@ -129,10 +120,9 @@ test "a question with a comma folds no platform's first report" with scenarios {
 }
 
 test "thanks for a fixed version don't use up its first report" with scenarios {
-  with_server(() => {
-    (bob, cyd, _) = open_fixed_issue()
-    _ = say(bob, "Thank you for 2.1.0 👍")
-    expect say(cyd, "Still broken on 2.1.0").text_at("shown_for") == "new_facts"
+  with_issue(cast => {
+    _ = say(cast.bob, "Thank you for 2.1.0 👍")
+    expect say(cast.cyd, "Still broken on 2.1.0").text_at("shown_for") == "new_facts"
     expect notified_comments() == [1, 2, 3]
     expect people("?version=2.1.0") == `["cyd"]`
   })
@@ -140,12 +130,10 @@ test "thanks for a fixed version don't use up its first report" with scenarios {
 
 test "a report that its writer didn't make doesn't use up a fixed version's first" with scenarios {
   unsaid = each("[ ] Still broken on 2.1.0", "<!-- Still broken on 2.1.0 -->")
-  with_server(() => {
-    _ = open_issue(sign_up("ann"), "The menu jumps on 2.0.0 in Safari")
-    _ = sign_in_as("olive").put("/issues/1/fix", `{"version":"2.1.0"}`)
-    expect facts_at(say(sign_up("bob"), unsaid)) == ["?version 2.1.0"]
+  with_issue(cast => {
+    expect facts_at(say(cast.bob, unsaid)) == ["?version 2.1.0"]
 
-    first = say(sign_up("cyd"), "Still broken on 2.1.0")
+    first = say(cast.cyd, "Still broken on 2.1.0")
     expect first.text_at("shown_for") == "new_facts"
     expect facts_at(first, "new_facts") == ["version 2.1.0", broken_fix]
     expect notified_comments() == [1, 2, 3]
@@ -154,15 +142,14 @@ test "a report that its writer didn't make doesn't use up a fixed version's firs
 
 test "a fixed version is reported only with agreement, which may be another sentence"
     with scenarios {
-  with_server(() => {
-    (bob, cyd, dee) = open_fixed_issue()
-    _ = say(bob, "2.1.0 is out!")
-    bare = say(cyd, "Version: 2.1.0")
+  with_issue(cast => {
+    _ = say(cast.bob, "2.1.0 is out!")
+    bare = say(cast.cyd, "Version: 2.1.0")
     expect facts_at(bare) == ["version 2.1.0", "?{broken_fix}"]
     expect bare.json_at("new_facts") == "[]" and bare.text_at("shown_for") == "prose"
     expect people("?version=2.1.0") == `["bob","cyd"]`
 
-    first = say(dee, "Same here.\nVersion: 2.1.0")
+    first = say(cast.dee, "Same here.\nVersion: 2.1.0")
     expect first.text_at("shown_for") == "new_facts"
     expect facts_at(first, "new_facts") == [broken_fix]
     expect notified_comments() == [1, 2, 3, 4]
@@ -170,32 +157,29 @@ test "a fixed version is reported only with agreement, which may be another sent
 }
 
 test "a plain report on a fixed version may have prose beside it" with scenarios {
-  with_server(() => {
-    (bob, cyd, _) = open_fixed_issue()
-    expect facts_at(say(bob, "Still broken on 2.1.0. Zooming triggers it.")).has(broken_fix)
-    expect say(cyd, "Same on 2.1.0").json_at("folded") == "true"
+  with_issue(cast => {
+    expect facts_at(say(cast.bob, "Still broken on 2.1.0. Zooming triggers it.")).has(broken_fix)
+    expect say(cast.cyd, "Same on 2.1.0").json_at("folded") == "true"
   })
 }
 
 test "deleting the first report on a fixed version promotes a report, and not a mention"
     with scenarios {
-  with_server(() => {
-    (bob, cyd, dee) = open_fixed_issue()
-    _ = say(bob, "Still broken on 2.1.0")
-    _ = say(cyd, "+1, waiting for 2.1.0")
-    expect say(dee, "Same on 2.1.0").json_at("folded") == "true"
+  with_issue(cast => {
+    _ = say(cast.bob, "Still broken on 2.1.0")
+    _ = say(cast.cyd, "+1, waiting for 2.1.0")
+    expect say(cast.dee, "Same on 2.1.0").json_at("folded") == "true"
 
-    _ = bob.delete("/issues/1/comments/2")
-    expect dee.get("/issues/1/comments/4").text_at("shown_for") == "new_facts"
+    _ = cast.bob.delete("/issues/1/comments/2")
+    expect cast.dee.get("/issues/1/comments/4").text_at("shown_for") == "new_facts"
     expect notified_comments() == [1, 3, 3, 4]
-    expect inbox(sign_in_as("olive")).last() == "4 dee promoted [{broken_fix}]"
+    expect inbox(cast.olive).last() == "4 dee promoted [{broken_fix}]"
   })
 }
 
 test "asking for news of a version that isn't supposedly fixed is folded" with scenarios {
-  with_server(() => {
-    (bob, _, _) = open_fixed_issue()
-    expect say(bob, "Any ETA for 2.0.0").json_at("folded") == "true"
+  with_issue(cast => {
+    expect say(cast.bob, "Any ETA for 2.0.0").json_at("folded") == "true"
   })
 }
 
@@ -234,12 +218,11 @@ test "other agreement is folded on a fixed issue" with scenarios {
 }
 
 test "saying that a bug is still there is prose only if there's a fix by then" with scenarios {
-  with_server(() => {
-    _ = open_issue(sign_up("ann"), "The menu jumps on 2.0.0 in Safari")
-    expect say(sign_up("bob"), "Still broken").json_at("folded") == "true"
-    _ = sign_in_as("olive").put("/issues/1/fix", `{"version":"2.1.0"}`)
+  with_unfixed_issue(cast => {
+    expect say(cast.bob, "Still broken").json_at("folded") == "true"
+    _ = cast.olive.put("/issues/1/fix", `{"version":"2.1.0"}`)
     expect comment(2).json_at("folded") == "true"
-    expect say(sign_up("cyd"), "Still broken on Safari").json_at("shown_for") == `"prose"`
+    expect say(cast.cyd, "Still broken on Safari").json_at("shown_for") == `"prose"`
     expect notified_comments() == [1, 3]
   })
 }

@@ -72,13 +72,20 @@ pub data Cast {
   max: TestClient,
 }
 
-// Runs a scene on an issue that Ann has opened, and that's said to be fixed in 2.1.0.
-pub fn with_issue(scene: fn(Cast)) {
+// Runs a scene on an issue that Ann has opened, and that has no fix.
+pub fn with_unfixed_issue(scene: fn(Cast)) {
   with_server(() => {
     (olive, max) = (sign_in_as("olive"), sign_up("max"))
     _ = olive.put("/maintainers/max", "")
     _ = open_issue(sign_up("ann"), "The menu jumps on 2.0.0 in Safari")
-    _ = olive.put("/issues/1/fix", `{"version":"2.1.0"}`)
     scene(Cast { bob: sign_up("bob"), cyd: sign_up("cyd"), dee: sign_up("dee"), olive, max })
+  })
+}
+
+// The same, once the issue is said to be fixed in 2.1.0.
+pub fn with_issue(scene: fn(Cast)) {
+  with_unfixed_issue(cast => {
+    _ = cast.olive.put("/issues/1/fix", `{"version":"2.1.0"}`)
+    scene(cast)
   })
 }

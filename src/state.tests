@@ -3,13 +3,20 @@
 import ./samples { correct_by, open_by, post_by }
 import ./threads
 
-// Returns whether the rules let `user_id` make this edit, starting from a State in which Ann has
-// opened an issue and Bo has agreed. Mia is a maintainer.
-fn is_allowed(user_id: Str, make_edit: fn(edit State)) -> Bool {
-  var before = State {}
-  open_by(edit before, "ann", "The menu jumps")
-  post_by(edit before, "bo", "+1")
+// Ann has opened an issue, and Bo has agreed.
+fn short_thread() -> State {
+  var state = State {}
+  open_by(edit state, "ann", "The menu jumps")
+  post_by(edit state, "bo", "+1")
+  state
+}
 
+fn is_allowed(user_id: Str, make_edit: fn(edit State)) -> Bool {
+  is_allowed_on(short_thread(), user_id, make_edit)
+}
+
+// Returns whether the rules let `user_id` make this edit. Mia is a maintainer.
+fn is_allowed_on(before: State, user_id: Str, make_edit: fn(edit State)) -> Bool {
   role = if user_id == "mia" { access.maintainer_role } else { access.member_role }
   var after = copy before, tx = saved_state.fake_tx(user_id, Moment.epoch(), role)
   make_edit(edit after)
@@ -111,21 +118,15 @@ test "a correction names the maintainer who made it" {
 }
 
 test "nobody alters a correction and leaves it in another's name, and no member takes it back" {
-  var before = State {}
-  open_by(edit before, "ann", "The menu jumps")
-  post_by(edit before, "bo", "+1")
+  var before = short_thread()
   correct_by(edit before, "olive", (1, 2), has_prose: true)
+  expect not is_allowed_on(before, "mia", state => {
+    edit_reply(edit state, reply => { reply.agrees = false })
+  })
 
-  (name, role) = each(("bo", access.member_role), ("mia", access.maintainer_role))
-  var after = copy before, tx = saved_state.fake_tx(name, Moment.epoch(), role)
-  if name == "mia" {
-    edit_reply(edit after, reply => { reply.agrees = false })
-  } else {
-    correct_by(edit after, name, (1, 2), has_prose: false)
-  }
-
-  saved_state.run_rules(before, after, edit tx)
-  expect tx.broken_rule is not none
+  expect not is_allowed_on(before, "bo", state => {
+    correct_by(edit state, "bo", (1, 2), has_prose: false)
+  })
 }
 
 test "only a maintainer saves a new comment as unfolded" {
@@ -169,15 +170,11 @@ test "whatever a change does, only a maintainer's may leave a comment unfolded" 
 }
 
 test "not even a maintainer folds a comment again" {
-  var before = State {}
-  open_by(edit before, "ann", "The menu jumps")
-  post_by(edit before, "bo", "+1")
+  var before = short_thread()
   edit_reply(edit before, reply => { reply.is_unfolded = true })
-
-  var after = copy before, tx = saved_state.fake_tx("mia", Moment.epoch(), access.maintainer_role)
-  edit_reply(edit after, reply => { reply.is_unfolded = false })
-  saved_state.run_rules(before, after, edit tx)
-  expect tx.broken_rule is not none
+  expect not is_allowed_on(before, "mia", state => {
+    edit_reply(edit state, reply => { reply.is_unfolded = false })
+  })
 }
 
 test "a notification goes with its comment" {
@@ -227,15 +224,8 @@ test "only maintainers add to a thread of 5,000 comments" {
   open_by(edit before, "ann", "The menu jumps")
   for _ in 2..5_000 { post_by(edit before, "ann", "+1") }
 
-  for (name, role, is_refused) in [
-    ("bo", access.member_role, false),
-    ("cy", access.member_role, true),
-    ("mia", access.maintainer_role, false),
-  ] {
-    var after = copy before, tx = saved_state.fake_tx(name, Moment.epoch(), role)
-    post_by(edit after, name, "+1")
-    saved_state.run_rules(before, after, edit tx)
-    expect (tx.broken_rule is not none) == is_refused
-    before = after
+  for (name, has_room) in [("bo", true), ("cy", false), ("mia", true)] {
+    expect is_allowed_on(before, name, state => post_by(edit state, name, "+1")) == has_room
+    post_by(edit before, name, "+1")
   }
 }

@@ -1,5 +1,5 @@
-import server/scenarios
-import ./scenes { sign_in_as, sign_up, with_server }
+import server/scenarios { power_loss, start }
+import ./scenes { say, sign_in_as, sign_up, with_issue, with_server }
 
 fn role_of(name: Str) -> Int {
   scenarios.anonymous().post("/login", "name={name}&password={name}+password", :form).int_at("role")
@@ -17,5 +17,15 @@ test "only the owner appoints and dismisses maintainers" with scenarios {
     expect olive.delete("/maintainers/olive").status() == 403
     expect olive.delete("/maintainers/ann").status() == 204
     expect role_of("ann") == access.member_role
+  })
+}
+
+test "logging out ends just that session, even after a restart" with scenarios {
+  with_issue(cast => {
+    second_session = sign_in_as("bob")
+    expect cast.bob.post("/logout", "").status() == 204
+    power_loss()
+    start([])
+    expect say(cast.bob, "+1").status() == 401 and say(second_session, "+1").status() == 201
   })
 }

@@ -1,4 +1,5 @@
 import server/scenarios { anonymous, kill, start }
+import ./reading/traces
 import ./scenes {
   broken_fix, comment, facts_at, inbox, notified_comments, open_issue, people, say, sign_in_as,
   sign_up, with_issue, with_server, with_unfixed_issue,
@@ -19,6 +20,18 @@ test "an issue needs a member and a title" with scenarios {
   with_server(() => {
     expect open_issue(anonymous(), "It jumps").status() == 401
     expect sign_up("ann").post("/issues", `{"title":" ","body":"It jumps"}`).status() == 400
+  })
+}
+
+test "a title has up to 256 characters, however many bytes they take" with scenarios {
+  with_server(() => {
+    ann = sign_up("ann")
+    title = "é".repeat(256)
+    opened = ann.post("/issues", json.object().put("title", title).put("body", "Help").finish())
+    expect opened.status() == 201 and opened.text_at("title") == title
+
+    too_long = json.object().put("title", "{title}é").put("body", "Help").finish()
+    expect ann.post("/issues", too_long).status() == 400
   })
 }
 
@@ -224,5 +237,43 @@ test "saying that a bug is still there is prose only if there's a fix by then" w
     expect comment(2).json_at("folded") == "true"
     expect say(cast.cyd, "Still broken on Safari").json_at("shown_for") == `"prose"`
     expect notified_comments() == [1, 3]
+  })
+}
+
+test "a version may follow the library's name, in a comment and in a correction" with scenarios {
+  with_issue(cast => {
+    start(["LIBRARY=acme-ui"])
+    posted = say(cast.bob, "Still on acme-ui@2.1.0")
+    expect facts_at(posted) == ["version 2.1.0", broken_fix]
+    expect posted.json_at("has_prose") == "false" and people("?version=2.1.0") == `["bob"]`
+
+    older = `{"facts":[{"kind":"version","name":"acme-ui@2.0.0","stance":"reported"}]}`
+    corrected = cast.olive.post("/issues/1/comments/2/correction", older)
+    expect facts_at(corrected) == ["version 2.0.0"] and corrected.json_at("folded") == "true"
+  })
+}
+
+test "if the library's name isn't known, a version after it is only mentioned" with scenarios {
+  with_issue(cast => {
+    posted = say(cast.bob, "Still on acme-ui@2.1.0")
+    expect facts_at(posted) == ["?version 2.1.0"] and posted.json_at("has_prose") == "true"
+    expect people("?version=unspecified") == `["bob"]`
+  })
+}
+
+test "a question about an error reports the error, and nothing else" with scenarios {
+  with_issue(cast => {
+    asked = say(cast.bob, "Does Chrome throw TypeError: x is null?")
+    expect facts_at(asked) == ["?platform Chrome", "trace {traces.name("TypeError: x is null?")}"]
+    expect asked.json_at("parts.traces") == `["TypeError: x is null?"]`
+    expect asked.json_at("agrees") == "false" and people("?platform=Chrome") == "[]"
+  })
+}
+
+test "what someone is thanked for is only mentioned, and a report may follow" with scenarios {
+  with_issue(cast => {
+    thanks = say(cast.cyd, "Thanks for the iOS build, same on Firefox")
+    expect facts_at(thanks) == ["?platform iOS", "platform Firefox"]
+    expect people("?platform=iOS") == "[]" and people("?platform=Firefox") == `["cyd"]`
   })
 }

@@ -214,6 +214,55 @@ test "deleting the first copy of prose shows the next, before and after a restar
   })
 }
 
+test "a deletion's promotions come in the thread's order, if the one for a fact is first"
+    with scenarios {
+  with_issue(cast => {
+    _ = say(cast.bob, "{zooming} on Chrome")
+    _ = say(cast.cyd, "Same on Chrome")
+    _ = say(cast.bob, "{zooming} on Chrome")
+    expect [3, 4].map(n => standing(comment(n))) == ["folded null", "folded 2"]
+
+    _ = cast.bob.delete("/issues/1/comments/2")
+    expect [3, 4].map(n => standing(comment(n))) == ["new_facts null", "prose 2"]
+    expect inbox(cast.olive) == ["3 cyd promoted [platform Chrome]", "4 bob promoted"]
+  })
+}
+
+test "a deletion's promotions come in the thread's order, if the one for prose is first"
+    with scenarios {
+  with_issue(cast => {
+    for _ in 0..2 { _ = say(cast.bob, "{zooming} on Chrome") }
+    _ = say(cast.cyd, "Same on Chrome")
+    _ = cast.olive.post("/issues/1/comments/3/correction", `{"facts":[]}`)
+    _ = cast.bob.delete("/issues/1/comments/2")
+    expect inbox(cast.olive) == ["3 bob promoted", "4 cyd promoted [platform Chrome]"]
+  })
+}
+
+test "an orphan with no prose is shown if a correction gives it some" with scenarios {
+  with_issue(cast => {
+    for _ in 0..2 { _ = say(cast.bob, "+1") }
+    _ = cast.bob.delete("/issues/1/comments/2")
+    expect standing(comment(3)) == "folded 2"
+    power_loss()
+    start([])
+
+    path = "/issues/1/comments/3/correction"
+    expect standing(cast.max.post(path, `{"has_prose":true}`)) == "prose 2"
+    expect inbox(cast.olive) == ["3 bob corrected"]
+    expect standing(cast.max.delete(path)) == "folded 2" and inbox(cast.olive).is_empty()
+  })
+}
+
+test "the next copy is promoted even if it was unfolded" with scenarios {
+  with_issue(cast => {
+    for _ in 0..2 { _ = say(cast.bob, zooming) }
+    expect standing(cast.olive.post("/issues/1/comments/3/unfold", "")) == "unfolded 2"
+    _ = cast.olive.delete("/issues/1/comments/2")
+    expect standing(comment(3)) == "prose 2" and inbox(cast.olive) == ["3 bob promoted"]
+  })
+}
+
 test "deleting a later copy shows no other" with scenarios {
   with_issue(cast => {
     for _ in 0..3 { _ = say(cast.bob, zooming) }

@@ -5,12 +5,13 @@ import settings
 import server/http { Anyone, Created, Reply, Request, Response, SignedIn, Staff }
 import server/verbs { Verbs }
 import ./access
+import ./drafts { Draft }
 import ./fact { Fact }
 import ./folding
 import ./paging { Page }
 import ./reading/comment_text { Parts }
 import ./state { Body, Comment, CommentId, database, Reading, State }
-import ./threads { Draft }
+import ./threads
 
 pub fn add_routes(edit router: http.Router<Text>) {
   router.write("POST /issues/:issue/comments", post)

@@ -16,8 +16,10 @@ pub type Stance = reported | mentioned
 pub data Fact { kind: Kind, name: Text, stance: Stance }
 pub Fact is Json
 
-// One comment's facts.
-pub type Facts = List<Fact> where it.size <= 64
+// The most that one comment may have, besides `still_broken`.
+pub const most_facts = 64
+
+pub type Facts = List<Fact> where it.size <= most_facts
 
 // Whether these could all come from a comment's text. `still_broken` depends on its issue too.
 pub spec fn are_textual(facts: [Fact]) -> Bool {

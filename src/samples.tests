@@ -1,7 +1,8 @@
 // Helpers that need no server. Most work on a State.
+import ./drafts { Draft }
 import ./fact { Fact }
 import ./state { CommentId, Origin, Person, Reading, State }
-import ./threads { Draft }
+import ./threads
 
 // How tests write the facts that they expect. "platform iOS" is a report, and "?platform iOS" is a
 // mention.

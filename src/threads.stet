@@ -1,72 +1,40 @@
 // The changes that can be made to a thread.
 import error
-import ./fact { Fact, Facts, Stance }
+import ./drafts { Draft }
+import ./fact { Fact, Stance }
 import ./folding { gains, gains_prose }
 import ./invariants { adds_something, has_right_news, is_notified, is_numbered }
 import ./quoting
-import ./reading/comment_text { Stock }
+import ./reading/comment_text { Findings }
 import ./repeats
 import ./state {
-  Body, Comment, CommentId, Comments, Content, Correction, Issue, Notification, Origin, Person,
-  Reading, State, Title,
+  Comment, CommentId, Comments, Content, Correction, Issue, Notification, Origin, Person, Reading,
+  State, Title,
 }
 import ./version { Version }
 
-// A comment that has been read, but not yet posted.
-pub data Draft {
-  content: Content,
-  facts: Facts,
-  agrees: Bool,
-  stock: Stock,
-  quoted_prose: List<Text>,
-}
-
-pub fn Draft.new(body: Body, library: Str) -> Draft {
-  // A draft has the writer's words, and just what the reader found in them.
-  claim if comment_text.separate(body, library) returns reading {
-    if reading.facts.size > 64 {
-      fails
-    } else {
-      succeeds
-        and result.content == Content { body, parts: reading.parts }
-        and result.facts == reading.facts
-        and result.agrees == reading.agrees
-        and result.stock == reading.stock
-        and result.quoted_prose == reading.quoted_prose
-    }
-  }
-
-  reading = comment_text.separate(body, library)
-  facts = Facts.of(reading.facts) else fail error.bad_request(
-    "it names too many versions, platforms and traces, so put long listings in a code block",
-    code: "too_many_facts",
-  )
-
-  Draft {
-    content: Content { body, parts: reading.parts },
-    facts,
-    agrees: reading.agrees,
-    stock: reading.stock,
-    quoted_prose: reading.quoted_prose,
-  }
-}
-
 // A fact for each version that the draft reports at or after the fix. These are facts of their own,
 // so the first is new even if its version was seen before the fix was announced.
-fn Draft.still_broken(self, fixed_in: Version?) -> List<Fact> {
+fn still_broken(found: Findings, fixed_in: Version?) -> List<Fact> {
   fix = fixed_in else return []
-  @facts.filter_map(fact => {
+  found.facts.filter_map(fact => {
     if not fact.reports_since(fix) { return none }
 
     // What prose means is a guess, so only stock sentences can use up the first report.
-    stance: Stance = if @stock.agrees and @stock.facts.has(fact) { :reported } else { :mentioned }
+    stance: Stance = if found.stock.agrees and found.stock.facts.has(fact) {
+      :reported
+    } else {
+      :mentioned
+    }
+
     fact.as_still_broken(fix, stance)
   })
 }
 
 // Whether the draft says that the bug has lasted, but not where. That may mean that a fix failed.
-fn Draft.persists_with_no_version(self) -> Bool {
-  @stock.persists and not @facts.any(fact => fact.kind is :version and fact.stance is :reported)
+fn persists_with_no_version(found: Findings) -> Bool {
+  found.stock.persists
+    and not found.facts.any(fact => fact.kind is :version and fact.stance is :reported)
 }
 
 // Whether a fact is a report of a version that's supposedly fixed.
@@ -82,11 +50,12 @@ pub spec fn is_report_since(fact: Fact, fix: Version) -> Bool {
 spec fn is_still_broken_for(draft: Draft, fix: Version, version: Fact, fact: Fact) -> Bool {
   fact.kind is :still_broken
     and fact.name == "{version.name}, though fixed in {fix.name()}"
-    and (fact.stance is :reported) == (draft.stock.agrees and draft.stock.facts.has(version))
+    and (fact.stance is :reported)
+      == (draft.found.stock.agrees and draft.found.stock.facts.has(version))
 }
 
 spec fn is_due(draft: Draft, fixed_in: Version?, fact: Fact) -> Bool {
-  fixed_in is some(fix) and any version in draft.facts {
+  fixed_in is some(fix) and any version in draft.found.facts {
     is_report_since(version, fix) and is_still_broken_for(draft, fix, version, fact)
   }
 }
@@ -118,7 +87,7 @@ spec fn may_be_first_report(
   version: Fact,
   fix: Version,
 ) -> Bool {
-  is_plain = draft.stock.agrees and draft.stock.facts.has(version)
+  is_plain = draft.found.stock.agrees and draft.found.stock.facts.has(version)
   is_report_since(version, fix)
     and not was_given(comments, issue, version, fix, :reported)
     and (is_plain or not is_repeat or not was_given(comments, issue, version, fix, :mentioned))
@@ -138,8 +107,8 @@ pub fn open(edit state: State, title: Title, draft: Draft, author: Person, now: 
     and state.comments.row((result, 1)) is some(saved)
     and saved.origin is :opening
     and saved.author == author
-    and saved.facts == draft.facts
-    and state.contents.row((result, 1)) == draft.content
+    and saved.facts == draft.found.facts
+    and state.contents.row((result, 1)) == Content { body: draft.body, parts: draft.found.parts }
 
   number = state.issues.size() + 1
   state.issues.insert(number, Issue { title, author, opened_at: now })
@@ -163,8 +132,8 @@ pub fn post(
       and (old state).comments.row(result) is none
       and state.comments.differs_only_at(old state.comments, result)
       and state.comments.row(result) is some(saved)
-      and draft.facts.all(fact => saved.facts.has(fact))
-      and state.contents.row(result) == draft.content
+      and draft.found.facts.all(fact => saved.facts.has(fact))
+      and state.contents.row(result) == Content { body: draft.body, parts: draft.found.parts }
   }
 
   // Nothing is made up. A stray fact would fold its real first report, and the wrong writer or
@@ -173,15 +142,15 @@ pub fn post(
   claim if succeeds and state.comments.row(result) is some(saved) {
     saved.author == author
       and saved.origin == origin
-      and saved.agrees == draft.agrees
+      and saved.agrees == draft.found.agrees
       and not saved.is_unfolded
       and not saved.is_orphan
-      and every fact in saved.facts { draft.facts.has(fact) or is_due(draft, fixed_in, fact) }
+      and every fact in saved.facts { draft.found.facts.has(fact) or is_due(draft, fixed_in, fact) }
   }
 
   // Each supposedly fixed version that it reports gets its `still_broken` fact.
   claim if succeeds and state.comments.row(result) is some(saved) and fixed_in is some(fix) {
-    every version in draft.facts {
+    every version in draft.found.facts {
       if is_report_since(version, fix) {
         any fact in saved.facts { is_still_broken_for(draft, fix, version, fact) }
       }
@@ -190,7 +159,7 @@ pub fn post(
 
   // However such a report is worded, it's shown and notified if it may be the first.
   claim if succeeds and state.comments.row(result) is some(saved) and fixed_in is some(fix) {
-    every version in draft.facts {
+    every version in draft.found.facts {
       is_repeat = saved.repeats is not none
       if may_be_first_report(old state.comments, issue_number, draft, is_repeat, version, fix) {
         not folding.is_folded(state.comments, result, saved)
@@ -206,18 +175,20 @@ pub fn post(
       fact.kind is :still_broken and fact.stance is :mentioned
     }
 
-    quotes_outside = not quoting.has_all(old state, issue_number, draft.quoted_prose)
-    doubts_fix = fixed_in is not none and draft.stock.persists and every fact in draft.facts {
-      if fact.kind is :version { fact.stance is :mentioned }
-    }
+    quotes_outside = not quoting.has_all(old state, issue_number, draft.found.quoted_prose)
+    doubts_fix = fixed_in is not none
+      and draft.found.stock.persists
+      and every fact in draft.found.facts {
+        if fact.kind is :version { fact.stance is :mentioned }
+      }
 
-    if not draft.content.parts.prose.is_empty()
+    if not draft.found.parts.prose.is_empty()
         or mentions_still_broken
         or quotes_outside
         or doubts_fix {
       saved.has_prose
     } else {
-      not saved.has_prose or not draft.quoted_prose.is_empty()
+      not saved.has_prose or not draft.found.quoted_prose.is_empty()
     }
   }
 
@@ -248,19 +219,19 @@ pub fn post(
   var issue = error.found(state.issues.get(issue_number))
   issue.last_comment += 1
   id = (issue_number, issue.last_comment)
-  facts = draft.facts + draft.still_broken(issue.fixed_in)
+  facts = draft.found.facts + still_broken(draft.found, issue.fixed_in)
   comment = Comment {
     author,
     origin,
     posted_at: now,
     facts,
-    agrees: draft.agrees,
-    has_prose: not draft.content.parts.prose.is_empty()
+    agrees: draft.found.agrees,
+    has_prose: not draft.found.parts.prose.is_empty()
       or facts.any(is_mention_of_still_broken)
-      or (issue.fixed_in is not none and draft.persists_with_no_version())
-      or not quoting.is_from_thread(state, issue_number, draft.quoted_prose),
+      or (issue.fixed_in is not none and persists_with_no_version(draft.found))
+      or not quoting.is_from_thread(state, issue_number, draft.found.quoted_prose),
     repeats: if origin is :member {
-      repeats.first_match(state, issue_number, author, draft.content.body)
+      repeats.first_match(state, issue_number, author, draft.body)
     } else {
       none
     },
@@ -268,7 +239,7 @@ pub fn post(
 
   state.issues.put(issue_number, issue)
   state.comments.insert(id, comment)
-  state.contents.insert(id, draft.content)
+  state.contents.insert(id, Content { body: draft.body, parts: draft.found.parts })
 
   new_facts = folding.new_facts(state.comments, id, comment)
   if origin is :opening or comment.has_new_prose() or not new_facts.is_empty() {
@@ -276,7 +247,7 @@ pub fn post(
   }
 
   prove if fixed_in is some(fix) {
-    every version in draft.facts {
+    every version in draft.found.facts {
       is_repeat = comment.repeats is not none
       if may_be_first_report(old state.comments, issue_number, draft, is_repeat, version, fix) {
         comment.has_new_prose()

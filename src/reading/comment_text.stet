@@ -21,8 +21,9 @@ pub Parts is Json
 // What the writer's own stock sentences say between them, leaving out prose and quotes.
 pub data Stock { agrees: Bool = false, persists: Bool = false, facts: Set<Fact> = Set() }
 
-// `agrees` is true if the writer says anywhere that they have the bug, even in prose.
-pub data Reading {
+// All that the reader finds in a comment, from which its reading is made when it's posted. `agrees`
+// is true if the writer says anywhere that they have the bug, even in prose.
+pub data Findings {
   parts: Parts = Parts {},
   facts: List<Fact> = [],
   agrees: Bool = false,
@@ -32,7 +33,7 @@ pub data Reading {
 
 // Each fact is listed once, and as reported if any part of the comment reports it. `library` is the
 // name of the library that the threads are about, or "".
-pub fn separate(body: Str, library: Str) -> Reading {
+pub fn separate(body: Str, library: Str) -> Findings {
   claim are_textual(result.facts)
 
   // A quote reports nothing and agrees with nothing, and none of the writer's own reports is lost.
@@ -45,29 +46,29 @@ pub fn separate(body: Str, library: Str) -> Reading {
       }
   }
 
-  var reading = read_with_hidden(body.lines(), library)
-  spec before = reading
-  for quote in reading.parts.quotes {
-    invariant are_textual(reading.facts)
+  var found = read_with_hidden(body.lines(), library)
+  spec before = found
+  for quote in found.parts.quotes {
+    invariant are_textual(found.facts)
     invariant every fact: Fact {
-      if fact.stance is :reported { reading.facts.has(fact) == before.facts.has(fact) }
+      if fact.stance is :reported { found.facts.has(fact) == before.facts.has(fact) }
     }
 
     lines = quote.lines().map(innermost)
     var quoted = read_lines(lines, library)
-    reading.facts += quoted.facts.map(Fact.as_mention)
+    found.facts += quoted.facts.map(Fact.as_mention)
 
     // A quote hides no facts, but its prose is cut up as the original's was, so that it's found.
     if quote.contains(hidden_text.opening) { quoted = read_with_hidden(lines, library) }
-    reading.quoted_prose += quoted.parts.prose
+    found.quoted_prose += quoted.parts.prose
   }
 
-  reading.facts = merged(reading.facts)
-  reading
+  found.facts = merged(found.facts)
+  found
 }
 
 // Reads the lines as if their hidden text weren't there, and then adds that as prose.
-fn read_with_hidden(lines: [Str], library: Str) -> Reading {
+fn read_with_hidden(lines: [Str], library: Str) -> Findings {
   claim are_textual(result.facts)
 
   // Hidden text reports nothing, agrees with nothing and has no trace.
@@ -82,31 +83,31 @@ fn read_with_hidden(lines: [Str], library: Str) -> Reading {
   }
 
   text = hidden_text.split(lines)
-  var reading = read_lines(text.shown.map(line => line[..]), library)
-  reading.facts = mentions_in(text.hidden.join("\n"), library) + reading.facts
+  var found = read_lines(text.shown.map(line => line[..]), library)
+  found.facts = mentions_in(text.hidden.join("\n"), library) + found.facts
   for inside in text.hidden {
-    reading.parts.prose += sentences_of("{hidden_text.opening}{inside}{hidden_text.closing}")
+    found.parts.prose += sentences_of("{hidden_text.opening}{inside}{hidden_text.closing}")
   }
 
-  reading
+  found
 }
 
 // Reads the writer's own text, and sets the quotes aside.
-fn read_lines(lines: [Str], library: Str) -> Reading {
+fn read_lines(lines: [Str], library: Str) -> Findings {
   claim are_textual(result.facts)
 
-  var reading = Reading {}, rest = lines
+  var found = Findings {}, rest = lines
   while rest.first() is some(written) {
     line = without_tick(written)
     if fences.block_after(written, rest[1..]) is some((code, size)) {
-      reading.add_code(code, library)
+      found.add_code(code, library)
       rest = rest[size + 1..]
     } else if is_quote(line) {
       quote = leading(rest, is_quote)
-      reading.parts.quotes.push(quote.map(unquoted).join("\n"))
+      found.parts.quotes.push(quote.map(unquoted).join("\n"))
       rest = rest[quote.size..]
     } else if unticked_item(line) is some(item) {
-      size = reading.add_item(line, item, rest[1..], library)
+      size = found.add_item(line, item, rest[1..], library)
       rest = rest[size + 1..]
     } else if find_error(line.trim()) is some((before, message, after)) {
       frames = leading(rest[1..], continues_trace)
@@ -114,16 +115,16 @@ fn read_lines(lines: [Str], library: Str) -> Reading {
       // An error that runs to the line's end may have taken a question's mark with it.
       is_asked =
         after.is_empty() and line.trim().ends_with("?") and sentences.ends_in_question("{before}?")
-      reading.add_sentences("{before}{if is_asked { "?" } else { after.trim() }}", library)
-      reading.add_trace(([message] + frames).join("\n"))
+      found.add_sentences("{before}{if is_asked { "?" } else { after.trim() }}", library)
+      found.add_trace(([message] + frames).join("\n"))
       rest = rest[frames.size + 1..]
     } else {
-      reading.add_sentences(line, library)
+      found.add_sentences(line, library)
       rest = rest[1..]
     }
   }
 
-  reading
+  found
 }
 
 // The text of a line that's an unticked item, outside a code block. Its box may be anywhere but in
@@ -148,7 +149,7 @@ fn continues_trace(line: Str) -> Bool {
 // A code block is one trace if it has an error in it. Otherwise it's prose, unless it only lists
 // versions and platforms. Its unticked items are read apart from the rest. An unticked box with no
 // list mark is no item, but a block that has one is no plain list either.
-fn Reading.add_code(edit self, block: [Str], library: Str) {
+fn Findings.add_code(edit self, block: [Str], library: Str) {
   claim if are_textual(old @facts) { are_textual(@facts) }
 
   lines = block.filter(line => not begins_unticked(line, in_code: true))
@@ -167,7 +168,7 @@ fn Reading.add_code(edit self, block: [Str], library: Str) {
 }
 
 // Reads an unticked item, and returns how many of the lines `below` it takes in.
-fn Reading.add_item(edit self, line: Str, item: Str, below: [Str], library: Str) -> Size {
+fn Findings.add_item(edit self, line: Str, item: Str, below: [Str], library: Str) -> Size {
   claim if are_textual(old @facts) { are_textual(@facts) }
   claim every fact in @facts { (old @facts).has(fact) or fact.stance is :mentioned }
   claim @agrees == old @agrees and identical(@stock, old @stock)
@@ -194,7 +195,7 @@ fn Reading.add_item(edit self, line: Str, item: Str, below: [Str], library: Str)
 
 // Whatever an unticked item says, it isn't what its writer is saying. Its facts are read from
 // `item`, the text after the box, since the marks "1.2." would look like a version.
-fn Reading.add_unticked(edit self, line: Str, item: Str, library: Str) {
+fn Findings.add_unticked(edit self, line: Str, item: Str, library: Str) {
   claim if are_textual(old @facts) { are_textual(@facts) }
   claim every fact in @facts { (old @facts).has(fact) or fact.stance is :mentioned }
   claim @agrees == old @agrees and identical(@stock, old @stock)
@@ -220,12 +221,12 @@ fn mentions_in(text: Str, library: Str) -> List<Fact> {
   facts
 }
 
-fn Reading.add_trace(edit self, take text: Text) {
+fn Findings.add_trace(edit self, take text: Text) {
   @facts.push(Fact { kind: :trace, name: traces.name(text), stance: :reported })
   @parts.traces.push(text)
 }
 
-fn Reading.add_sentences(edit self, line: Str, library: Str) {
+fn Findings.add_sentences(edit self, line: Str, library: Str) {
   claim if are_textual(old @facts) { are_textual(@facts) }
 
   for text in sentences.split(line) {

@@ -47,7 +47,7 @@ test "the words around a trace are still read" {
 
 test "code is prose, unless it only lists facts" {
   expect separate("```\n> opacity: 0.5\n```", "")
-    == Reading { parts: Parts { prose: ["> opacity: 0.5"] } }
+    == Findings { parts: Parts { prose: ["> opacity: 0.5"] } }
   expect parts_of("```\nVersion: 2.1.0\n\nOS: Linux\n```")
     == Parts { agreement: ["Version: 2.1.0", "OS: Linux"] }
 }
@@ -188,7 +188,7 @@ fn amid(before: [Line], line: Str, after: [Line]) -> Text {
   "{lines.join("\n")}\n"
 }
 
-fn Reading.reports(self) -> List<Fact> { @facts.filter(fact => fact.stance is :reported) }
+fn Findings.reports(self) -> List<Fact> { @facts.filter(fact => fact.stance is :reported) }
 
 test "wherever an unticked item stands, it's prose, and reports nothing" (
   before: List<Line>,
@@ -326,11 +326,11 @@ test "a block with an unticked box and no list mark is prose, whatever else it l
 ) {
   line = "{Bullet { ..bullet, marks: [] }.with_box("")} {each("Chrome", "Same on 2.1.0", "")}"
   code = "{each("", "OS: Linux\n")}{line}{each("", "\nMe too")}"
-  expect separate("```\n{code}\n```", "") == Reading { parts: Parts { prose: [code] } }
+  expect separate("```\n{code}\n```", "") == Findings { parts: Parts { prose: [code] } }
 }
 
 test "an unticked error isn't a trace, and nor are its frames" {
-  expect separate("- [ ] {crash}", "") == Reading {
+  expect separate("- [ ] {crash}", "") == Findings {
     parts: Parts { prose: ["- [ ] TypeError: x is null", "at open (/app/menu.js:10:5)"] },
   }
 
@@ -417,9 +417,9 @@ test "a hint after a whole frame is hidden, even if it begins like a frame" {
 }
 
 test "hidden text mentions what it would as unticked items" (hidden: List<Line>) {
-  reading = separate(hint(hidden), "")
-  expect reading.facts == facts_of(hidden.map(line => "- [ ] {line.written}").join("\n"))
-  expect not reading.parts.prose.is_empty()
+  found = separate(hint(hidden), "")
+  expect found.facts == facts_of(hidden.map(line => "- [ ] {line.written}").join("\n"))
+  expect not found.parts.prose.is_empty()
 }
 
 // Each has a "_" that's in a code block, a quote or a trace.

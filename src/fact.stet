@@ -1,6 +1,5 @@
 // The facts that a comment can state about a bug.
 import json { Json }
-import ./version { Version }
 
 // - `version`: a version of the library, such as "2.1.0".
 // - `platform`: a system, a browser or a framework, such as "Safari".
@@ -32,16 +31,6 @@ pub fn Fact.as_mention(self) -> Fact { Fact { ..self, stance: :mentioned } }
 pub fn merged(facts: [Fact]) -> List<Fact> {
   outranked = Set.of(facts.filter(fact => fact.stance is :reported).map(Fact.as_mention))
   Set.of(facts).keys().filter(fact => not outranked.has(fact))
-}
-
-// Whether this is a report of a version that's supposedly fixed.
-pub fn Fact.reports_since(self, fix: Version) -> Bool {
-  @kind is :version and @stance is :reported and Version.named(@name).is_at_least(fix)
-}
-
-// The `still_broken` fact for such a version.
-pub fn Fact.as_still_broken(self, fix: Version, stance: Stance) -> Fact {
-  Fact { kind: :still_broken, name: "{@name}, though fixed in {fix.name()}", stance }
 }
 
 // What a fact is found by, within one issue's thread.

@@ -2,7 +2,7 @@
 import error
 import ./fact { Fact, Facts, merged }
 import ./reading/sentences
-import ./threads
+import ./still_broken
 import ./version { Version }
 
 // A maintainer's list, once it has been read. Its `still_broken` entries aren't saved, and only say
@@ -65,7 +65,7 @@ pub fn complete(given: Given, first: [Fact], fixed_in: Version?) -> List<Fact> {
       result.has(fact)
         == (given.facts.has(fact)
           or (fixed_in is some(fix) and any version in given.facts {
-            threads.is_report_since(version, fix)
+            still_broken.is_report_since(version, fix)
               and fact.kind is :still_broken
               and (fact.stance is :mentioned) == is_only_mentioned(given.still_broken, fact.name)
               and fact.name == "{version.name}, though fixed in {fix.name()}"
@@ -73,20 +73,13 @@ pub fn complete(given: Given, first: [Fact], fixed_in: Version?) -> List<Fact> {
     }
   }
 
-  Given { facts, still_broken } = given
-  has_own_traces = facts.all(
+  has_own_traces = given.facts.all(
     fact => fact.kind is not :trace
       or first.any(own => own.kind is :trace and own.name == fact.name)
   )
   error.check(has_own_traces, "a trace has to be from the first reading", code: "unknown_fact")
 
-  fix = fixed_in else return facts
-  fixed = facts.filter(fact => fact.reports_since(fix))
-  facts + fixed.map(version => {
-    report = version.as_still_broken(fix, :reported)
-    is_mention = still_broken.has(report.as_mention()) and not still_broken.has(report)
-    if is_mention { report.as_mention() } else { report }
-  })
+  given.facts + still_broken.facts_at_correction(given.facts, given.still_broken, fixed_in)
 }
 
 spec fn is_only_mentioned(entries: Set<Fact>, name: Text) -> Bool {

@@ -91,13 +91,13 @@ test "only a version that's reported from the fix on is still broken" {
     ]
 }
 
-const still_broken = "2.1.0, though fixed in 2.1.0"
+const broken_name = "2.1.0, though fixed in 2.1.0"
 
 // What's saved of a list, on an issue that's said to be fixed in 2.1.0.
 fn saved_of(list: [Fact]) -> List<Fact> { complete(Given(list, ""), [], Version.parse("2.1.0")) }
 
 test "a still_broken fact that's given only as a mention is saved as one" {
-  hope = mention(:still_broken, still_broken)
+  hope = mention(:still_broken, broken_name)
   expect saved_of([hope, report(:version, "v2.1"), report(:version, "2.2.0"), hope]) == [
     report(:version, "2.1.0"),
     report(:version, "2.2.0"),
@@ -107,7 +107,7 @@ test "a still_broken fact that's given only as a mention is saved as one" {
 }
 
 test "it's a report if it's given as one too, or if the mention's name isn't exact" {
-  (version, broken) = (report(:version, "2.1.0"), report(:still_broken, still_broken))
+  (version, broken) = (report(:version, "2.1.0"), report(:still_broken, broken_name))
   expect saved_of([version, broken, broken.as_mention()]) == [version, broken]
   expect saved_of([version, broken.as_mention(), broken]) == [version, broken]
 
@@ -116,7 +116,7 @@ test "it's a report if it's given as one too, or if the mention's name isn't exa
     "v2.1, though fixed in 2.1.0",
     "2.1.0, though fixed in 2.0.5",
     "2.1.0, Though fixed in 2.1.0",
-    "{still_broken} ",
+    "{broken_name} ",
   )
   expect saved_of([version, mention(:still_broken, name)]) == [version, broken]
 }

@@ -1,102 +1,16 @@
 // The changes that can be made to a thread.
 import error
 import ./drafts { Draft }
-import ./fact { Fact, Stance }
+import ./fact { Fact }
 import ./folding { gains, gains_prose }
 import ./invariants { adds_something, has_right_news, is_notified, is_numbered }
 import ./quoting
-import ./reading/comment_text { Findings }
 import ./repeats
 import ./state {
   Comment, CommentId, Comments, Content, Correction, Issue, Notification, Origin, Person, Reading,
   State, Title,
 }
-import ./version { Version }
-
-// A fact for each version that the draft reports at or after the fix. These are facts of their own,
-// so the first is new even if its version was seen before the fix was announced.
-fn still_broken(found: Findings, fixed_in: Version?) -> List<Fact> {
-  fix = fixed_in else return []
-  found.facts.filter_map(fact => {
-    if not fact.reports_since(fix) { return none }
-
-    // What prose means is a guess, so only stock sentences can use up the first report.
-    stance: Stance = if found.stock.agrees and found.stock.facts.has(fact) {
-      :reported
-    } else {
-      :mentioned
-    }
-
-    fact.as_still_broken(fix, stance)
-  })
-}
-
-// Whether the draft says that the bug has lasted, but not where. That may mean that a fix failed.
-fn persists_with_no_version(found: Findings) -> Bool {
-  found.stock.persists
-    and not found.facts.any(fact => fact.kind is :version and fact.stance is :reported)
-}
-
-// Whether a fact is a report of a version that's supposedly fixed.
-pub spec fn is_report_since(fact: Fact, fix: Version) -> Bool {
-  fact.kind is :version
-    and fact.stance is :reported
-    and Version.parse(fact.name) is some(version)
-    and version.is_at_least(fix)
-}
-
-// Whether `fact` is what a draft gets for such a version. It's reported if the writer's stock
-// sentences both name the version and agree, and otherwise it's mentioned.
-spec fn is_still_broken_for(draft: Draft, fix: Version, version: Fact, fact: Fact) -> Bool {
-  fact.kind is :still_broken
-    and fact.name == "{version.name}, though fixed in {fix.name()}"
-    and (fact.stance is :reported)
-      == (draft.found.stock.agrees and draft.found.stock.facts.has(version))
-}
-
-spec fn is_due(draft: Draft, fixed_in: Version?, fact: Fact) -> Bool {
-  fixed_in is some(fix) and any version in draft.found.facts {
-    is_report_since(version, fix) and is_still_broken_for(draft, fix, version, fact)
-  }
-}
-
-// Whether some comment of a thread has a version's `still_broken` fact, with this stance.
-spec fn was_given(
-  comments: Comments,
-  issue: Int,
-  version: Fact,
-  fix: Version,
-  stance: Stance,
-) -> Bool {
-  any number: Int {
-    comments.row((issue, number)) is some(comment) and any fact in comment.facts {
-      fact.kind is :still_broken
-        and fact.stance == stance
-        and fact.name == "{version.name}, though fixed in {fix.name()}"
-    }
-  }
-}
-
-// Whether a draft may be the first report that a supposedly fixed version is still broken. A repeat
-// that doesn't say so plainly adds nothing to an earlier mention.
-spec fn may_be_first_report(
-  comments: Comments,
-  issue: Int,
-  draft: Draft,
-  is_repeat: Bool,
-  version: Fact,
-  fix: Version,
-) -> Bool {
-  is_plain = draft.found.stock.agrees and draft.found.stock.facts.has(version)
-  is_report_since(version, fix)
-    and not was_given(comments, issue, version, fix, :reported)
-    and (is_plain or not is_repeat or not was_given(comments, issue, version, fix, :mentioned))
-}
-
-// Such a fact may be a real report that wasn't put in stock words, so its comment counts as prose.
-fn is_mention_of_still_broken(fact: Fact) -> Bool {
-  fact.kind is :still_broken and fact.stance is :mentioned
-}
+import ./still_broken { may_be_first_report }
 
 // Returns the new issue's number. The draft is its first comment.
 pub fn open(edit state: State, title: Title, draft: Draft, author: Person, now: Moment) -> Int {
@@ -145,14 +59,16 @@ pub fn post(
       and saved.agrees == draft.found.agrees
       and not saved.is_unfolded
       and not saved.is_orphan
-      and every fact in saved.facts { draft.found.facts.has(fact) or is_due(draft, fixed_in, fact) }
+      and every fact in saved.facts {
+        draft.found.facts.has(fact) or still_broken.is_due(draft.found, fixed_in, fact)
+      }
   }
 
   // Each supposedly fixed version that it reports gets its `still_broken` fact.
   claim if succeeds and state.comments.row(result) is some(saved) and fixed_in is some(fix) {
     every version in draft.found.facts {
-      if is_report_since(version, fix) {
-        any fact in saved.facts { is_still_broken_for(draft, fix, version, fact) }
+      if still_broken.is_report_since(version, fix) {
+        any fact in saved.facts { still_broken.is_fact_for(draft.found, fix, version, fact) }
       }
     }
   }
@@ -161,7 +77,14 @@ pub fn post(
   claim if succeeds and state.comments.row(result) is some(saved) and fixed_in is some(fix) {
     every version in draft.found.facts {
       is_repeat = saved.repeats is not none
-      if may_be_first_report(old state.comments, issue_number, draft, is_repeat, version, fix) {
+      if may_be_first_report(
+        old state.comments,
+        issue_number,
+        draft.found,
+        is_repeat,
+        version,
+        fix,
+      ) {
         not folding.is_folded(state.comments, result, saved)
           and state.notifications.row(state.last_notification)?.comment == result
       }
@@ -219,7 +142,7 @@ pub fn post(
   var issue = error.found(state.issues.get(issue_number))
   issue.last_comment += 1
   id = (issue_number, issue.last_comment)
-  facts = draft.found.facts + still_broken(draft.found, issue.fixed_in)
+  facts = draft.found.facts + still_broken.facts_at_posting(draft.found, issue.fixed_in)
   comment = Comment {
     author,
     origin,
@@ -227,8 +150,7 @@ pub fn post(
     facts,
     agrees: draft.found.agrees,
     has_prose: not draft.found.parts.prose.is_empty()
-      or facts.any(is_mention_of_still_broken)
-      or (issue.fixed_in is not none and persists_with_no_version(draft.found))
+      or still_broken.may_doubt_fix(draft.found, facts, issue.fixed_in)
       or not quoting.is_from_thread(state, issue_number, draft.found.quoted_prose),
     repeats: if origin is :member {
       repeats.first_match(state, issue_number, author, draft.body)
@@ -249,7 +171,14 @@ pub fn post(
   prove if fixed_in is some(fix) {
     every version in draft.found.facts {
       is_repeat = comment.repeats is not none
-      if may_be_first_report(old state.comments, issue_number, draft, is_repeat, version, fix) {
+      if may_be_first_report(
+        old state.comments,
+        issue_number,
+        draft.found,
+        is_repeat,
+        version,
+        fix,
+      ) {
         comment.has_new_prose()
           or any fact in comment.facts { folding.is_unseen(state.comments, id, fact) }
       }

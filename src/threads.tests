@@ -2,12 +2,13 @@
 // table. Unlike the code, the model stores which comments are shown, and calls none of it.
 import json { Json }
 import server/scenarios { TestClient, anonymous, kill, start }
-import ./fact { Kind }
+import ./fact { Kind, Stance }
 import ./given_facts { Given }
 import ./reading/traces
 import ./samples { open_by, person, post_by }
 import ./scenes { open_issue, people, sign_in_as, sign_up, with_server }
 import ./tally
+import ./version { Version }
 
 table Subject | written: Str   | kind: Kind {
   old_version | "1.0.0"        | :version

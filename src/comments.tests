@@ -1,7 +1,7 @@
 import server/scenarios { anonymous, power_loss, start }
 import ./scenes {
-  Cast, comment, facts_at, notified_comments, open_issue, say, sign_in_as, sign_up, with_issue,
-  with_server, with_unfixed_issue,
+  broken_fix, Cast, comment, facts_at, notified_comments, open_issue, people, say, sign_in_as,
+  sign_up, with_issue, with_server, with_unfixed_issue,
 }
 
 test "a comment is saved as it was written, with its parts" with scenarios {
@@ -170,5 +170,26 @@ test "the same trace from another machine is folded" with scenarios {
   with_unfixed_issue(cast => {
     expect second_crash(cast, bobs, cyds).json_at("folded") == "true"
     expect notified_comments() == [1, 2]
+  })
+}
+
+test "a version may follow the library's name, in a comment and in a correction" with scenarios {
+  with_issue(cast => {
+    start(["LIBRARY=acme-ui"])
+    posted = say(cast.bob, "Still on acme-ui@2.1.0")
+    expect facts_at(posted) == ["version 2.1.0", broken_fix]
+    expect posted.json_at("has_prose") == "false" and people("?version=2.1.0") == `["bob"]`
+
+    older = `{"facts":[{"kind":"version","name":"acme-ui@2.0.0","stance":"reported"}]}`
+    corrected = cast.olive.post("/issues/1/comments/2/correction", older)
+    expect facts_at(corrected) == ["version 2.0.0"] and corrected.json_at("folded") == "true"
+  })
+}
+
+test "if the library's name isn't known, a version after it is only mentioned" with scenarios {
+  with_issue(cast => {
+    posted = say(cast.bob, "Still on acme-ui@2.1.0")
+    expect facts_at(posted) == ["?version 2.1.0"] and posted.json_at("has_prose") == "true"
+    expect people("?version=unspecified") == `["bob"]`
   })
 }

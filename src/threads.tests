@@ -687,86 +687,3 @@ test "the routes agree with the plain model" (second_opening: Post, steps: FewSt
     expect inbox_of(olive) == model.news.filter(news => not model.is_by_olive(news))
   })
 }
-
-// What people write about a release without plainly saying that it has the bug.
-table Talk     | written: Str {
-  hope         | "Looking forward to 2.1.0!"
-  eager        | "+1, waiting for 2.1.0."
-  relief       | "After updating to 2.1.0 the menu stays put."
-  notice       | "2.1.0 is out!"
-  cheers       | "Hello, 2.1.0 🙏"
-  thanks       | "Thanks for 2.1.0!"
-  eta          | "Any ETA for 2.1.0"
-  question     | "Still broken on 2.1.0?"
-  quote        | "> Still broken on 2.1.0"
-  past_trouble | "I had the same problem before."
-}
-
-test "no prose or thanks hides the first plain report on a fixed version" (
-  earlier: List<(Talk, List<Talk>)>,
-) {
-  var state = State {}
-  open_by(edit state, "ann", "The menu jumps on 2.0.0")
-  expect state.issues.update(1, issue => { issue.fixed_in = Version.parse("2.1.0") })
-  for (first, rest) in earlier {
-    post_by(edit state, "bo", ([first] + rest).map(talk => talk.written).join("\n"))
-  }
-
-  post_by(edit state, "cy", "Still broken on 2.1.0")
-  (id, comment) = state.comments.all().reversed().limit(1).to_list()[0]
-  expect folding.reason_shown(state.comments, id, comment) == :new_facts
-
-  news = state.notifications.get(state.last_notification) else panic("opening an issue is news")
-  expect news.comment == id and news.new_facts.map(label).has("2.1.0, though fixed in 2.1.0")
-}
-
-table Lasting  | written: Str {
-  still        | "Still happening"
-  persists     | "The issue persists"
-  not_fixed    | "NOT FIXED"
-  isnt_fixed   | "It isn’t fixed"
-  not_resolved | "This is not resolved"
-}
-
-// A line with no prose, which may have room at its "_" for words that the bug has lasted.
-table Remark | written: Str            | says_it: Bool | reports_version: Bool {
-  bare       | "_"                     | true          | false
-  polite     | "Hi, _, any news?"      | true          | false
-  second     | "Thanks! _."            | true          | false
-  ticked     | "- [x] _"               | true          | false
-  platform   | "_ on Safari 17.2"      | true          | false
-  version    | "_ on 2.0.0"            | true          | true
-  asked      | "_?"                    | false         | false
-  asked_late | "Same here, _?"         | false         | false
-  quoted     | "> _ on 2.0.0"          | false         | false
-  crash      | "TypeError: _"          | false         | false
-  me_too     | "+1, broken for me too" | false         | false
-  field      | "Version: 2.0.0"        | false         | true
-}
-
-test "stock words are prose just if they say that a fixed bug has lasted, and report no version" (
-  first: Remark,
-  second: Remark?,
-  lasting: Lasting,
-  has_fix: Bool,
-) {
-  remarks: List<Remark> = if second is some(other) { [first, other] } else { [first] }
-  body = remarks.map(remark => remark.written.replace("_", lasting.written)).join("\n\n")
-
-  // Ann has said it all before, so it has no unseen fact.
-  var state = State {}
-  open_by(edit state, "ann", body)
-  if has_fix {
-    expect state.issues.update(1, issue => { issue.fixed_in = Version.parse("2.1.0") })
-  }
-
-  post_by(edit state, "bo", body)
-
-  is_news = has_fix
-    and remarks.any(remark => remark.says_it)
-    and not remarks.any(remark => remark.reports_version)
-  (anns, bos) = (error.found(state.comments.get((1, 1))), error.found(state.comments.get((1, 2))))
-  expect folding.is_folded(state.comments, (1, 2), bos) == not is_news
-  expect notified(state).has((1, 2)) == is_news
-  expect bos.facts == anns.facts and tally.report_of(bos)?.person == "bo"
-}

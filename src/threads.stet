@@ -11,6 +11,7 @@ import ./state {
   State, Title,
 }
 import ./still_broken { may_be_first_report }
+import ./threads/notifications
 
 // Returns the new issue's number. The draft is its first comment.
 pub fn open(edit state: State, title: Title, draft: Draft, author: Person, now: Moment) -> Int {
@@ -162,11 +163,7 @@ pub fn post(
   state.issues.put(issue_number, issue)
   state.comments.insert(id, comment)
   state.contents.insert(id, Content { body: draft.body, parts: draft.found.parts })
-
-  new_facts = folding.new_facts(state.comments, id, comment)
-  if origin is :opening or comment.has_new_prose() or not new_facts.is_empty() {
-    notify(edit state, Notification { comment: id, cause: :posted, new_facts, at: now })
-  }
+  notifications.notify_if_news(edit state, id, comment, :posted, now)
 
   prove if fixed_in is some(fix) {
     every version in draft.found.facts {
@@ -210,11 +207,6 @@ pub fn post(
   }
 
   id
-}
-
-fn notify(edit state: State, take notification: Notification) {
-  state.last_notification += 1
-  state.notifications.insert(state.last_notification, notification)
 }
 
 pub fn unfold(edit state: State, id: CommentId) {
@@ -315,18 +307,9 @@ pub fn correct(edit state: State, id: CommentId, reading: Reading, by: Person, n
     }
   }
 
-  withdraw_stale_notifications(edit state, overtaken)
-  withdraw_notifications(edit state, id)
-  if folding.is_news(state.comments, id, comment) {
-    new_facts = folding.new_facts(state.comments, id, comment)
-    notify(edit state, Notification {
-      comment: id,
-      cause: :corrected,
-      new_facts,
-      at: now,
-      corrected_by: by.id,
-    })
-  }
+  notifications.withdraw_stale(edit state, overtaken)
+  notifications.withdraw(edit state, id)
+  notifications.notify_if_news(edit state, id, comment, :corrected, now, corrected_by: by.id)
 
   prove if has_right_news(old state) {
     every other: CommentId {
@@ -342,7 +325,7 @@ pub fn correct(edit state: State, id: CommentId, reading: Reading, by: Person, n
     entry.0 != id and gains(old state.comments, state.comments, entry.0, entry.1[0])
   }
 
-  notify_of_heirs(edit state, heirs, now)
+  notifications.notify_of_heirs(edit state, heirs, now)
 
   prove every other: CommentId {
     is_notified(state, other)
@@ -471,7 +454,7 @@ pub fn delete(edit state: State, id: CommentId, now: Moment) {
   content = state.contents.get(id) else panic("every comment has its text")
   state.comments.remove(id)
   state.contents.remove(id)
-  withdraw_notifications(edit state, id)
+  notifications.withdraw(edit state, id)
   orphan = orphan_next_copy(edit state, id, deleted.author, content.body)
 
   prove every heir: CommentId {
@@ -494,7 +477,7 @@ pub fn delete(edit state: State, id: CommentId, now: Moment) {
     orphan == entry.0 or gains(old state.comments, state.comments, entry.0, entry.1[0])
   }
 
-  notify_of_heirs(edit state, heirs, now)
+  notifications.notify_of_heirs(edit state, heirs, now)
 
   prove every other: CommentId {
     is_notified(state, other)
@@ -523,71 +506,6 @@ spec fn is_orphaned(before: Comment?, after: Comment?) -> Bool {
 
 spec fn is_promoted(before: Comments, after: Comments, id: CommentId) -> Bool {
   gains_prose(before, after, id) or any fact: Fact { gains(before, after, id, fact) }
-}
-
-fn withdraw_notifications(edit state: State, id: CommentId) {
-  claim every number: Int {
-    was = (old state).notifications.row(number)
-    state.notifications.row(number) == if was?.comment == id { none } else { was }
-  }
-
-  numbers = state.notifications.all_with_key(it => it.comment, id).keys()
-  prove every number: Int {
-    numbers.has(number) == (state.notifications.row(number)?.comment == id)
-  }
-
-  for at, gone in numbers {
-    invariant every number: Int {
-      state.notifications.row(number)
-        == if numbers[..at].has(number) { none } else { (old state).notifications.row(number) }
-    }
-
-    state.notifications.remove(gone)
-  }
-}
-
-// Withdraws the notifications of those among these comments that no longer add anything.
-fn withdraw_stale_notifications(edit state: State, ids: [CommentId]) {
-  claim every number: Int {
-    was = (old state).notifications.row(number)
-    state.notifications.row(number) == if is_stale(state.comments, ids, was) { none } else { was }
-  }
-
-  for id in ids {
-    comment = state.comments.get(id) else panic("a correction removes no comment")
-    if not folding.is_news(state.comments, id, comment) { withdraw_notifications(edit state, id) }
-  }
-}
-
-spec fn is_stale(comments: Comments, ids: [CommentId], row: Notification?) -> Bool {
-  row is some(news) and ids.has(news.comment) and not adds_something(comments, news.comment)
-}
-
-fn notify_of_heirs(edit state: State, heirs: [(CommentId, List<Fact>)], now: Moment) {
-  claim has_news_of(old state, state, heirs)
-  claim every id: CommentId {
-    is_notified(state, id) == (is_notified(old state, id) or any entry in heirs { entry.0 == id })
-  }
-
-  for (heir, new_facts) in heirs {
-    notify(edit state, Notification { comment: heir, cause: :promoted, new_facts, at: now })
-  }
-}
-
-// Whether a change has added a notification for each heir in turn, and touched no other.
-spec fn has_news_of(before: State, after: State, heirs: [(CommentId, List<Fact>)]) -> Bool {
-  first = before.last_notification + 1
-  after.last_notification == before.last_notification + heirs.size and every number: Int {
-    if first <= number <= after.last_notification {
-      before.notifications.row(number) is none
-        and after.notifications.row(number) is some(news)
-        and news.cause is :promoted
-        and news.comment == heirs[number - first].0
-        and news.new_facts == heirs[number - first].1
-    } else {
-      after.notifications.row(number) == before.notifications.row(number)
-    }
-  }
 }
 
 spec fn tells_of_promotion(before: Comments, after: Comments, news: Notification) -> Bool {

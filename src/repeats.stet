@@ -1,7 +1,7 @@
-// Finds the comment that a member's reply repeats, and the repeat that a deletion leaves as the
-// first copy. Both are saved with the reply, so that folding reads no bodies.
+// Finds the comment that a member's reply repeats, and marks the repeat that a deletion leaves as
+// the first copy. Both are saved with the reply, so that folding reads no bodies.
 import sha256
-import ./state { CommentId, Person, State }
+import ./state { Comment, CommentId, Person, State }
 
 const padding = ascii_set(" \t\r\n")
 
@@ -28,6 +28,23 @@ pub fn first_match(state: State, issue: Int, author: Person, body: Str) -> Int? 
   }
 
   none
+}
+
+// If the comment that's gone was the first copy of its words, and the next is a repeat, that
+// becomes an orphan. Returns it if it has prose, which now counts. One with none is marked too,
+// since a correction may give it some.
+pub fn orphan_next_copy(
+  edit state: State,
+  gone: CommentId,
+  author: Person,
+  body: Str,
+) -> CommentId? {
+  next = (gone.0, try first_match(state, gone.0, author, body))
+  comment = state.comments.get(next) else panic("the search has just found it")
+  if next.1 < gone.1 or comment.repeats is none or comment.is_orphan { return none }
+
+  state.comments.put(next, Comment { ..comment, is_orphan: true })
+  if comment.has_prose { next } else { none }
 }
 
 // Whether two comments of one thread, in this order, have the same author and the same body.

@@ -2,7 +2,7 @@
 import error
 import ./drafts { Draft }
 import ./fact { Fact }
-import ./folding { gains, gains_prose }
+import ./folding
 import ./invariants { adds_something, has_right_news, is_notified, is_numbered }
 import ./quoting
 import ./repeats
@@ -12,6 +12,7 @@ import ./state {
 }
 import ./still_broken { may_be_first_report }
 import ./threads/notifications
+import ./threads/promotions { gains, gains_prose, inherits, is_promoted, tells_of_promotion }
 
 // Returns the new issue's number. The draft is its first comment.
 pub fn open(edit state: State, title: Title, draft: Draft, author: Person, now: Moment) -> Int {
@@ -288,12 +289,12 @@ pub fn correct(edit state: State, id: CommentId, reading: Reading, by: Person, n
   if reading.is_same_as(was.reading()) { return }
 
   comment = read_as(was, reading, by, now)
-  overtaken = folding.overtaken(state.comments, id, comment)
+  overtaken = promotions.overtaken(state.comments, id, comment.facts)
   state.comments.put(id, comment)
 
   prove every heir: CommentId {
     every fact: Fact {
-      folding.inherits(state.comments, id, was, heir, fact)
+      inherits(state.comments, id, was.facts, heir, fact)
         == gains(old state.comments, state.comments, heir, fact)
     }
   }
@@ -320,9 +321,9 @@ pub fn correct(edit state: State, id: CommentId, reading: Reading, by: Person, n
   }
 
   spec before_heirs = state
-  heirs = folding.heirs(state.comments, id, was)
-  prove every entry in heirs {
-    entry.0 != id and gains(old state.comments, state.comments, entry.0, entry.1[0])
+  heirs = promotions.heirs(state.comments, id, was.facts)
+  prove every heir in heirs {
+    heir.id != id and gains(old state.comments, state.comments, heir.id, heir.facts[0])
   }
 
   notifications.notify_of_heirs(edit state, heirs, now)
@@ -455,26 +456,22 @@ pub fn delete(edit state: State, id: CommentId, now: Moment) {
   state.comments.remove(id)
   state.contents.remove(id)
   notifications.withdraw(edit state, id)
-  orphan = orphan_next_copy(edit state, id, deleted.author, content.body)
+  prose_heir = repeats.orphan_next_copy(edit state, id, deleted.author, content.body)
 
   prove every heir: CommentId {
     every fact: Fact {
-      folding.inherits(state.comments, id, deleted, heir, fact)
+      inherits(state.comments, id, deleted.facts, heir, fact)
         == gains(old state.comments, state.comments, heir, fact)
     }
   }
 
-  var heirs = folding.heirs(state.comments, id, deleted)
-  if orphan is some(heir) and not heirs.any(((listed, _)) => listed == heir) {
-    heirs = (heirs + [(heir, [])]).sorted_by(((listed, _)) => listed)
-  }
-
   prove every other: CommentId {
-    gains_prose(old state.comments, state.comments, other) == (orphan == other)
+    gains_prose(old state.comments, state.comments, other) == (prose_heir == other)
   }
 
-  prove every entry in heirs {
-    orphan == entry.0 or gains(old state.comments, state.comments, entry.0, entry.1[0])
+  heirs = promotions.heirs(state.comments, id, deleted.facts, prose_heir)
+  prove every heir in heirs {
+    prose_heir == heir.id or gains(old state.comments, state.comments, heir.id, heir.facts[0])
   }
 
   notifications.notify_of_heirs(edit state, heirs, now)
@@ -486,34 +483,10 @@ pub fn delete(edit state: State, id: CommentId, now: Moment) {
   }
 }
 
-// If the comment that's gone was the first copy of its words, and the next is a repeat, that
-// becomes an orphan. Returns it if it has prose. One with none is marked too, since a correction
-// may give it some.
-fn orphan_next_copy(edit state: State, gone: CommentId, author: Person, body: Str) -> CommentId? {
-  next = (gone.0, try repeats.first_match(state, gone.0, author, body))
-  comment = state.comments.get(next) else panic("the search has just found it")
-  if next.1 < gone.1 or comment.repeats is none or comment.is_orphan { return none }
-
-  state.comments.put(next, Comment { ..comment, is_orphan: true })
-  if comment.has_prose { next } else { none }
-}
-
 spec fn is_orphaned(before: Comment?, after: Comment?) -> Bool {
   before is some(repeat)
     and repeat.repeats is not none
     and after == Comment { ..repeat, is_orphan: true }
-}
-
-spec fn is_promoted(before: Comments, after: Comments, id: CommentId) -> Bool {
-  gains_prose(before, after, id) or any fact: Fact { gains(before, after, id, fact) }
-}
-
-spec fn tells_of_promotion(before: Comments, after: Comments, news: Notification) -> Bool {
-  news.cause is :promoted
-    and (not news.new_facts.is_empty() or gains_prose(before, after, news.comment))
-    and every fact: Fact {
-      news.new_facts.has(fact) == gains(before, after, news.comment, fact)
-    }
 }
 
 // Whether no comment before `next` contains a fact, unless it's `first`.

@@ -1,9 +1,9 @@
 // Saves and withdraws notifications, so that the comments that have one are just those that add
 // something. inbox.stet shows them to the maintainers.
-import ../fact { Fact }
 import ../folding
 import ../invariants { adds_something, is_notified }
 import ../state { Cause, Comment, CommentId, Comments, Notification, State }
+import ./promotions { Heir }
 
 // Gives a comment that has just been saved at `id` a notification, if it adds something.
 pub fn notify_if_news(
@@ -63,27 +63,32 @@ spec fn is_stale(comments: Comments, ids: [CommentId], row: Notification?) -> Bo
   row is some(news) and ids.has(news.comment) and not adds_something(comments, news.comment)
 }
 
-pub fn notify_of_heirs(edit state: State, heirs: [(CommentId, List<Fact>)], now: Moment) {
+pub fn notify_of_heirs(edit state: State, heirs: [Heir], now: Moment) {
   claim has_news_of(old state, state, heirs)
   claim every id: CommentId {
-    is_notified(state, id) == (is_notified(old state, id) or any entry in heirs { entry.0 == id })
+    is_notified(state, id) == (is_notified(old state, id) or any heir in heirs { heir.id == id })
   }
 
-  for (heir, new_facts) in heirs {
-    notify(edit state, Notification { comment: heir, cause: :promoted, new_facts, at: now })
+  for heir in heirs {
+    notify(edit state, Notification {
+      comment: heir.id,
+      cause: :promoted,
+      new_facts: heir.facts,
+      at: now,
+    })
   }
 }
 
 // Whether a change has added a notification for each heir in turn, and touched no other.
-spec fn has_news_of(before: State, after: State, heirs: [(CommentId, List<Fact>)]) -> Bool {
+spec fn has_news_of(before: State, after: State, heirs: [Heir]) -> Bool {
   first = before.last_notification + 1
   after.last_notification == before.last_notification + heirs.size and every number: Int {
     if first <= number <= after.last_notification {
       before.notifications.row(number) is none
         and after.notifications.row(number) is some(news)
         and news.cause is :promoted
-        and news.comment == heirs[number - first].0
-        and news.new_facts == heirs[number - first].1
+        and news.comment == heirs[number - first].id
+        and news.new_facts == heirs[number - first].facts
     } else {
       after.notifications.row(number) == before.notifications.row(number)
     }

@@ -197,20 +197,33 @@ pub State is saved_state.Stored {
       tx.keeps_rule("a comment keeps its words for as long as it exists", words_stay)
     proved require kept_words_stay
 
-    changed_by_right = comments.all_changes(before.comments, (_, was, now) => {
+    // Whoever may delete a repeat's earlier copies may leave it an orphan, and it then stays one.
+    orphaned_by_right = comments.all_changes(before.comments, (_, was, now) => {
       (some(old_comment), some(comment)) = (was, now) else return true
-
-      // Whoever may delete a repeat's earlier copies may leave it an orphan.
-      is_orphaned = comment.is_orphan and (is_maintainer or comment.author.id == tx.user_id)
-      kept = Comment { ..old_comment, is_orphan: old_comment.is_orphan or is_orphaned }
-      comment == kept or (is_maintainer and is_revision(kept, comment))
+      comment.is_orphan == old_comment.is_orphan
+        or (comment.is_orphan and (is_maintainer or comment.author.id == tx.user_id))
     })
 
-    kept_changed_by_right = tx.keeps_rule(
-      "a comment changes only when it's orphaned, or a maintainer unfolds or corrects it",
-      changed_by_right,
+    kept_orphaned_by_right = tx.keeps_rule(
+      "only its author or a maintainer leaves a comment an orphan, and it stays one",
+      orphaned_by_right,
     )
-    proved require kept_changed_by_right
+    proved require kept_orphaned_by_right
+
+    revised_by_right = comments.all_changes(before.comments, (_, was, now) => {
+      (some(old_comment), some(comment)) = (was, now) else return true
+      if is_maintainer {
+        is_revision(old_comment, comment)
+      } else {
+        is_unrevised(old_comment, comment)
+      }
+    })
+
+    kept_revised_by_right = tx.keeps_rule(
+      "otherwise, a comment changes only when a maintainer unfolds or corrects it",
+      revised_by_right,
+    )
+    proved require kept_revised_by_right
 
     true_corrector = comments.all_changes(before.comments, (_, was, now) => {
       correction = now?.correction else return true
@@ -274,7 +287,13 @@ pub State is saved_state.Stored {
   }
 }
 
-// Whether a comment has at most been unfolded or read anew, and has kept its first reading.
+// Whether a comment is as it was. `is_orphan` has a rule of its own, so it's left out.
+fn is_unrevised(was: Comment, now: Comment) -> Bool {
+  now == Comment { ..was, is_orphan: now.is_orphan }
+}
+
+// Whether a comment has at most been unfolded or read anew, and has kept its first reading. This
+// leaves out `is_orphan` too.
 fn is_revision(was: Comment, now: Comment) -> Bool {
   now.first_reading() == was.first_reading()
     and now == Comment {
@@ -284,6 +303,7 @@ fn is_revision(was: Comment, now: Comment) -> Bool {
       has_prose: now.has_prose,
       correction: now.correction,
       is_unfolded: was.is_unfolded or now.is_unfolded,
+      is_orphan: now.is_orphan,
     }
 }
 

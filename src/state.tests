@@ -90,6 +90,21 @@ test "only its author or a maintainer leaves a comment an orphan" {
   expect allowed == (name != "ann")
 }
 
+test "an orphan stays one" {
+  var before = short_thread()
+  edit_reply(edit before, reply => { reply.is_orphan = true })
+  expect not is_allowed_on(before, each("bo", "mia"), state => {
+    edit_reply(edit state, reply => { reply.is_orphan = false })
+  })
+}
+
+test "orphaning a comment lets its author change nothing else" {
+  expect not is_allowed("bo", state => edit_reply(edit state, reply => {
+    reply.is_orphan = true
+    reply.is_unfolded = true
+  }))
+}
+
 test "otherwise, a comment changes only when a maintainer unfolds or corrects it" {
   name = each("bo", "mia")
   may_unfold =

@@ -11,7 +11,9 @@ import ./folding
 import ./paging { Page }
 import ./reading/comment_text { Parts }
 import ./state { Body, Comment, CommentId, database, Reading, State }
-import ./threads
+import ./threads/deleting
+import ./threads/posting
+import ./threads/revising
 
 pub fn add_routes(edit router: http.Router<Text>) {
   router.write("POST /issues/:issue/comments", post)
@@ -82,7 +84,7 @@ data NewComment is Json { body: Body }
 fn post(caller: SignedIn<Text>, request: Request, issue: Int, new: NewComment) -> Response {
   written = draft(new.body)
   database.write(request, caller, (state, tx) => {
-    id = threads.post(
+    id = posting.post(
       edit state,
       issue,
       written,
@@ -124,14 +126,14 @@ fn delete(caller: SignedIn<Text>, request: Request, issue: Int, number: Int) -> 
     comment = error.found(state.comments.get((issue, number)))
     if not access.may_delete(tx, comment) { fail error.forbidden("it's someone else's comment") }
 
-    threads.delete(edit state, (issue, number), tx.now)
+    deleting.delete(edit state, (issue, number), tx.now)
     http.empty(204)
   })
 }
 
 fn unfold(caller: Staff<Text>, request: Request, issue: Int, number: Int) -> Response {
   database.write(request, caller, (state, _) => {
-    threads.unfold(edit state, (issue, number))
+    revising.unfold(edit state, (issue, number))
     http.json_of(200, find_view(state, (issue, number)))
   })
 }

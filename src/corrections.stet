@@ -8,7 +8,7 @@ import ./comments { find_view, library_name }
 import ./fact { Fact }
 import ./given_facts { Given }
 import ./state { database, Reading }
-import ./threads
+import ./threads/revising
 
 pub fn add_routes(edit router: http.Router<Text>) {
   router.write("POST /issues/:issue/comments/:number/correction", correct)
@@ -38,7 +38,7 @@ fn correct(
       has_prose: changes.has_prose else comment.has_prose,
     }
 
-    threads.correct(edit state, (issue, number), reading, access.caller_of(tx), tx.now)
+    revising.correct(edit state, (issue, number), reading, access.caller_of(tx), tx.now)
     http.json_of(200, find_view(state, (issue, number)))
   })
 }
@@ -46,7 +46,7 @@ fn correct(
 fn restore(caller: Staff<Text>, request: Request, issue: Int, number: Int) -> Response {
   database.write(request, caller, (state, tx) => {
     first = error.found(state.comments.get((issue, number))).first_reading()
-    threads.correct(edit state, (issue, number), first, access.caller_of(tx), tx.now)
+    revising.correct(edit state, (issue, number), first, access.caller_of(tx), tx.now)
     http.json_of(200, find_view(state, (issue, number)))
   })
 }

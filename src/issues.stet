@@ -7,7 +7,7 @@ import ./access
 import ./comments
 import ./paging { Page }
 import ./state { Body, database, Issue, State, Title }
-import ./threads
+import ./threads/posting
 import ./version { Version }
 
 pub fn add_routes(edit router: http.Router<Text>) {
@@ -40,7 +40,7 @@ data NewIssue is Json { title: Title, body: Body }
 fn open(caller: SignedIn<Text>, request: Request, new: NewIssue) -> Response {
   report = comments.draft(new.body)
   database.write(request, caller, (state, tx) => {
-    number = threads.open(edit state, new.title, report, access.caller_of(tx), tx.now)
+    number = posting.open(edit state, new.title, report, access.caller_of(tx), tx.now)
     Created(find_view(state, number)).respond()
   })
 }

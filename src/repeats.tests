@@ -6,7 +6,7 @@ import ./scenes {
   comment, facts_at, inbox, notified_comments, open_issue, people, say, sign_in_as, sign_up,
   with_issue, with_server,
 }
-import ./threads
+import ./threads/deleting
 
 fn repeats_of(state: State, id: CommentId) -> Int? {
   (state.comments.get(id) else panic("it wasn't posted")).repeats
@@ -60,7 +60,7 @@ test "a repeat keeps its number, and a later one names the first copy that's lef
   var state = State {}
   open_by(edit state, "ann", "The menu jumps")
   for _ in 0..3 { post_by(edit state, "bo", "+1") }
-  threads.delete(edit state, (1, 2), Moment.epoch())
+  deleting.delete(edit state, (1, 2), Moment.epoch())
   post_by(edit state, "bo", "+1")
   expect [3, 4, 5].map(number => repeats_of(state, (1, number))) == [2, 2, 3]
 }
@@ -343,7 +343,7 @@ test "whatever is posted and deleted, a member's words are shown and notified in
         post_by(edit state, writer.name, idea.name, origin: :maintainer)
       :delete(_) if replies.is_empty() => {}
       :delete(choice) =>
-        threads.delete(edit state, replies[Int(choice) % replies.size], Moment.epoch())
+        deleting.delete(edit state, replies[Int(choice) % replies.size], Moment.epoch())
     }
 
     var said = Set<(Text, Text)>()

@@ -2,7 +2,8 @@
 import ./drafts { Draft }
 import ./fact { Fact }
 import ./state { CommentId, Origin, Person, Reading, State }
-import ./threads
+import ./threads/posting
+import ./threads/revising
 
 // How tests write the facts that they expect. "platform iOS" is a report, and "?platform iOS" is a
 // mention.
@@ -13,7 +14,7 @@ pub fn short_name(fact: Fact) -> Text {
 pub fn person(name: Str) -> Person { Person { id: name, name } }
 
 pub fn open_by(edit state: State, author: Str, body: Str) {
-  _ = threads.open(
+  _ = posting.open(
     edit state,
     "Menu jumps",
     Draft(body, ""),
@@ -31,7 +32,7 @@ pub fn post_by(
   issue: Int = 1,
   origin: Origin = :member,
 ) {
-  _ = threads.post(
+  _ = posting.post(
     edit state,
     issue,
     Draft(body, ""),
@@ -46,7 +47,7 @@ pub fn post_by(
 pub fn correct_by(edit state: State, maintainer: Str, id: CommentId, has_prose: Bool) {
   comment = state.comments.get(id) else panic("it wasn't posted")
   reading = Reading { ..comment.reading(), has_prose }
-  threads.correct(edit state, id, reading, person(maintainer), Moment.epoch()) catch e {
+  revising.correct(edit state, id, reading, person(maintainer), Moment.epoch()) catch e {
     panic("couldn't correct: {e}")
   }
 }

@@ -1,7 +1,8 @@
 // These tests break each rule in `State.rules` on purpose. The routes never do, so nothing else
 // would notice if a rule were weakened or removed.
 import ./samples { correct_by, open_by, post_by }
-import ./threads
+import ./threads/deleting
+import ./threads/revising
 
 // Ann has opened an issue, and Bo has agreed.
 fn short_thread() -> State {
@@ -162,9 +163,9 @@ fn Edit.make(self, edit state: State, name: Str) {
   match self {
     :post => post_by(edit state, name, "+1")
     :unfold(_) | :delete(_) if replies.is_empty() => {}
-    :unfold(choice) => threads.unfold(edit state, replies[Int(choice) % replies.size])
+    :unfold(choice) => revising.unfold(edit state, replies[Int(choice) % replies.size])
     :delete(choice) =>
-      threads.delete(edit state, replies[Int(choice) % replies.size], Moment.epoch())
+      deleting.delete(edit state, replies[Int(choice) % replies.size], Moment.epoch())
   }
 }
 

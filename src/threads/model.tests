@@ -1,14 +1,19 @@
 // Compares two threads with a plain model, from each comment's text to the notifications and the
 // table. Unlike the code, the model stores which comments are shown, and calls none of it.
+import error
 import json { Json }
 import server/scenarios { TestClient, anonymous, kill, start }
-import ./fact { Kind, Stance }
-import ./given_facts { Given }
-import ./reading/traces
-import ./samples { open_by, person, post_by }
-import ./scenes { open_issue, people, sign_in_as, sign_up, with_server }
-import ./tally
-import ./version { Version }
+import ../fact { Fact, Kind, Stance }
+import ../folding
+import ../given_facts { Given }
+import ../reading/traces
+import ../samples { open_by, person, post_by }
+import ../scenes { open_issue, people, sign_in_as, sign_up, with_server }
+import ../state { CommentId, Origin, Reading, State }
+import ../tally
+import ../version { Version }
+import ./deleting
+import ./revising
 
 table Subject | written: Str   | kind: Kind {
   old_version | "1.0.0"        | :version
@@ -470,8 +475,8 @@ fn Action.apply(self, edit state: State, issue: Int) {
       origin: Origin = if new.writer is :olive { :maintainer } else { :member }
       post_by(edit state, new.writer.name, new.body(), issue, origin)
     }
-    :delete(number) => delete(edit state, (issue, number), Moment.epoch())
-    :unfold(number) => unfold(edit state, (issue, number))
+    :delete(number) => deleting.delete(edit state, (issue, number), Moment.epoch())
+    :unfold(number) => revising.unfold(edit state, (issue, number))
     :correct(number, changes) => {
       comment = error.found(state.comments.get((issue, number)))
       facts = changes.given_facts().map(
@@ -487,11 +492,11 @@ fn Action.apply(self, edit state: State, issue: Int) {
         has_prose: changes.has_prose else comment.has_prose,
       }
 
-      correct(edit state, (issue, number), reading, person("olive"), Moment.epoch())
+      revising.correct(edit state, (issue, number), reading, person("olive"), Moment.epoch())
     }
     :take_back(number) => {
       first = error.found(state.comments.get((issue, number))).first_reading()
-      correct(edit state, (issue, number), first, person("olive"), Moment.epoch())
+      revising.correct(edit state, (issue, number), first, person("olive"), Moment.epoch())
     }
     :set_fix(name) => {
       expect state.issues.update(issue, row => { row.fixed_in = name.map(Version.named) })

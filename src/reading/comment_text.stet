@@ -1,7 +1,9 @@
 // Separates a comment into stock agreement, quoted text, facts, error traces and remaining prose.
 import json { Json }
 import ../fact { Fact, are_textual, merged }
-import ./checklist { begins_unticked, has_unticked_box, is_wrapped, unticked_text, without_tick }
+import ./checklist {
+  begins_with_unticked_box, ItemLine, unticked_item_in_code, unticked_item_in_text, without_tick,
+}
 import ./fences
 import ./hidden_text
 import ./quotes { innermost, is_quote, unquoted }
@@ -106,9 +108,9 @@ fn read_lines(lines: [Str], library: Str) -> Findings {
       quote = leading(rest, is_quote)
       found.parts.quotes.push(quote.map(unquoted).join("\n"))
       rest = rest[quote.size..]
-    } else if unticked_item(line) is some(item) {
-      size = found.add_item(line, item, rest[1..], library)
-      rest = rest[size + 1..]
+    } else if unticked_item_in_text(line, rest[1..]) is some(item) {
+      found.add_unticked(item, library)
+      rest = rest[item.size..]
     } else if find_error(line.trim()) is some((before, message, after)) {
       frames = leading(rest[1..], continues_trace)
 
@@ -127,15 +129,6 @@ fn read_lines(lines: [Str], library: Str) -> Findings {
   found
 }
 
-// The text of a line that's an unticked item, outside a code block. Its box may be anywhere but in
-// an error, as in "TypeError: expected [ ] to be full".
-fn unticked_item(line: Str) -> Str? {
-  if unticked_text(line) is some(text) { return text }
-
-  (before, _, after) = find_error(line.trim()) else (line, "", "")
-  if has_unticked_box(before) or has_unticked_box(after) { line } else { none }
-}
-
 // The lines before the first that doesn't belong, without their ticked boxes.
 fn leading(lines: [Str], belongs: fn(Str) -> Bool) -> List<Str> {
   size = lines.find_where(line => not belongs(without_tick(line))) else lines.size
@@ -143,7 +136,7 @@ fn leading(lines: [Str], belongs: fn(Str) -> Bool) -> List<Str> {
 }
 
 fn continues_trace(line: Str) -> Bool {
-  not is_quote(line) and not begins_unticked(line) and traces.is_trace_line(line.trim())
+  not is_quote(line) and not begins_with_unticked_box(line) and traces.is_trace_line(line.trim())
 }
 
 // A code block is one trace if it has an error in it. Otherwise it's prose, unless it only lists
@@ -152,56 +145,34 @@ fn continues_trace(line: Str) -> Bool {
 fn Findings.add_code(edit self, block: [Str], library: Str) {
   claim if are_textual(old @facts) { are_textual(@facts) }
 
-  lines = block.filter(line => not begins_unticked(line, in_code: true))
+  lines = block.filter(line => unticked_item_in_code(line) is none)
   if lines.any(line => find_error(line.trim()) is not none) {
     @add_trace(lines.join("\n"))
-  } else if not lines.any(line => begins_unticked(line))
+  } else if not lines.any(line => begins_with_unticked_box(line))
       and lines.all(line => line.is_blank() or sentences.read(line, library).is_stock) {
     for line in lines { @add_sentences(line, library) }
   } else {
     @parts.prose.push(lines.join("\n"))
   }
 
-  for line in block {
-    if unticked_text(line, in_code: true) is some(item) { @add_unticked(line, item, library) }
-  }
+  @add_unticked(block.filter_map(line => unticked_item_in_code(line)), library)
 }
 
-// Reads an unticked item, and returns how many of the lines `below` it takes in.
-fn Findings.add_item(edit self, line: Str, item: Str, below: [Str], library: Str) -> Size {
+// Whatever an unticked item says, it isn't what its writer is saying.
+fn Findings.add_unticked(edit self, lines: [ItemLine], library: Str) {
   claim if are_textual(old @facts) { are_textual(@facts) }
   claim every fact in @facts { (old @facts).has(fact) or fact.stance is :mentioned }
   claim @agrees == old @agrees and identical(@stock, old @stock)
 
-  @add_unticked(line, item, library)
-  var has_error = find_error(item) is not none, is_unbroken = true
-  for at, written in below {
-    is_unbroken = is_unbroken and is_wrapped(written) and fences.block_after(written, []) is none
-
-    // An error that's left unticked isn't reported by the frames under it either.
-    next = without_tick(written)
-    if has_error and continues_trace(next) and traces.is_frame(next.trim()) {
-      @parts.prose.push(next.trim())
-    } else if is_unbroken {
-      @add_unticked(written, written, library)
-      has_error = has_error or find_error(written.trim()) is not none
-    } else {
-      return at
+  for line in lines {
+    match line {
+      :words(written, text) => {
+        @parts.prose += sentences_of(written)
+        @facts += mentions_in(text, library)
+      }
+      :frame(frame) => @parts.prose.push(frame)
     }
   }
-
-  below.size
-}
-
-// Whatever an unticked item says, it isn't what its writer is saying. Its facts are read from
-// `item`, the text after the box, since the marks "1.2." would look like a version.
-fn Findings.add_unticked(edit self, line: Str, item: Str, library: Str) {
-  claim if are_textual(old @facts) { are_textual(@facts) }
-  claim every fact in @facts { (old @facts).has(fact) or fact.stance is :mentioned }
-  claim @agrees == old @agrees and identical(@stock, old @stock)
-
-  @parts.prose += sentences_of(line)
-  @facts += mentions_in(item, library)
 }
 
 fn sentences_of(text: Str) -> List<Text> {

@@ -1,5 +1,5 @@
 // Finds the text that Markdown hides, from "<!--" to the next "-->", such as a template's hints.
-import ./checklist { begins_unticked, without_tick }
+import ./checklist { begins_with_unticked_box, without_tick }
 import ./fences
 import ./quotes { is_quote }
 import ./traces
@@ -72,7 +72,9 @@ fn verbatim_size(before: Str, after: Str) -> Size? {
   start = copy without_tick(before + opening).trim()
   line = "{start}{after.trim_end()}"
   if is_quote(line) or fences.block_after(line, []) is not none { return after.size }
-  if begins_unticked(line) { return none }
+
+  // An unticked item has no trace.
+  if begins_with_unticked_box(line) { return none }
 
   // An error that's only known by how it ends, as "x is not defined" is, may be a hint's example.
   (_, error, rest) = try traces.find_error(line)

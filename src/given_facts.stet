@@ -1,7 +1,7 @@
 // Turns the facts that a maintainer gives in a correction into those that are saved.
 import error
 import ./fact { Fact, Facts, merged }
-import ./reading/sentences
+import ./reading/phrases
 import ./still_broken
 import ./version { Version }
 
@@ -41,9 +41,9 @@ fn tidy(given: [Fact], library: Str) -> Facts {
 // Returns none if the fact's name isn't one of its kind.
 fn stands_for(fact: Fact, library: Str) -> List<Fact>? {
   match fact.kind {
-    :version => [Fact { ..fact, name: (try sentences.whole_version(fact.name, library)).name() }]
+    :version => [Fact { ..fact, name: (try phrases.whole_version(fact.name, library)).name() }]
     :platform | :platform_version => {
-      facts = try sentences.whole_platform(fact.name)
+      facts = try phrases.whole_platform(fact.name)
       if facts.last()?.kind == fact.kind { facts } else { none }
     }
     :trace => [fact]

@@ -6,6 +6,7 @@ import ./checklist {
 }
 import ./fences
 import ./hidden_text
+import ./questions
 import ./quotes { innermost, is_quote, unquoted }
 import ./sentences
 import ./traces { find_error }
@@ -113,11 +114,7 @@ fn read_lines(lines: [Str], library: Str) -> Findings {
       rest = rest[item.size..]
     } else if find_error(line.trim()) is some((before, message, after)) {
       frames = leading(rest[1..], continues_trace)
-
-      // An error that runs to the line's end may have taken a question's mark with it.
-      is_asked =
-        after.is_empty() and line.trim().ends_with("?") and sentences.ends_in_question("{before}?")
-      found.add_sentences("{before}{if is_asked { "?" } else { after.trim() }}", library)
+      found.add_sentences(questions.without_error(line, before, after), library)
       found.add_trace(([message] + frames).join("\n"))
       rest = rest[frames.size + 1..]
     } else {

@@ -1,5 +1,7 @@
 // The words and phrases that the service knows. Any other word makes its sentence prose, so a gap
-// here shows a comment that could have been folded, and never hides one.
+// here never folds the comment that has the word. But a gap in `doubt` can fold a later one.
+// "Chrome behaves normally" has no known word of doubt, so it reports Chrome, and a "Same on
+// Chrome" after it adds nothing.
 import unicode
 
 // - `agreement` says that the writer has the bug, and `courtesy` says nothing about it.

@@ -1,15 +1,11 @@
 import server/scenarios { anonymous }
 import ./scenes {
-  facts_at, notified_comments, open_issue, people, say, sign_in_as, sign_up, with_issue,
+  facts_at, notified_comments, open_issue, people, rows, say, sign_in_as, sign_up, with_issue,
   with_server, with_unfixed_issue,
 }
 
 fn table_at(query: Str) -> TableView {
   json.decode<TableView>(anonymous().get("/issues/1/tally{query}").body)
-}
-
-fn Row.line(self) -> Text {
-  "{@version} {@people}: {@platforms.map(cell => "{cell.platform} {cell.people}").join(", ")}"
 }
 
 test "each person counts once in a cell, a row, a column and the total" with scenarios {
@@ -23,7 +19,7 @@ test "each person counts once in a cell, a row, a column and the total" with sce
     for _ in 0..2 { _ = say(ann, "+1") }
 
     shown = table_at("")
-    expect shown.versions.items.map(Row.line)
+    expect rows()
       == ["2.10.0 1: Edge 1, Safari 1", "2.9.0 2: Safari 2", "unspecified 1: unspecified 1"]
     expect shown.people == 2 and shown.folded_comments == 2
     expect shown.platforms[0] == Cell { platform: "Safari", people: 2 }
@@ -69,7 +65,7 @@ test "a box that's left unticked counts nobody and folds no report" with scenari
   with_server(() => {
     checklist = "- [x] Safari\n- [ ] Chrome\n- [ ] Firefox"
     _ = open_issue(sign_up("ann"), "The menu jumps on 2.0.0.\n\n{checklist}")
-    expect table_at("").versions.items.map(Row.line) == ["2.0.0 1: Safari 1"]
+    expect rows() == ["2.0.0 1: Safari 1"]
     expect people("?version=2.0.0&platform=Safari") == `["ann"]`
 
     first = say(sign_up("bob"), "Same on Firefox")
@@ -150,7 +146,7 @@ test "a template's hints count nobody, and fold no report" with scenarios {
   with_server(() => {
     _ = open_issue(sign_up("ann"), body)
     expect anonymous().get("/issues/1/comments/1").text_at("body") == body
-    expect table_at("").versions.items.map(Row.line) == ["2.0.0 1: Safari 1"]
+    expect rows() == ["2.0.0 1: Safari 1"]
     expect people("?version=2.0.0&platform=Safari") == `["ann"]`
 
     first = say(sign_up("bob"), "Same on Chrome")
@@ -170,8 +166,7 @@ test "a hint of several lines only mentions its platforms, and has no trace" wit
     hinted = say(cast.bob, body)
     expect hinted.json_at("folded") == "false"
     expect facts_at(hinted) == ["?platform Firefox", "platform Safari"]
-    expect table_at("").versions.items.map(Row.line)
-      == ["2.0.0 1: Safari 1", "unspecified 1: Safari 1"]
+    expect rows() == ["2.0.0 1: Safari 1", "unspecified 1: Safari 1"]
     expect people("?version=unspecified&platform=Safari") == `["bob"]`
     expect say(cast.cyd, "Firefox too").text_at("shown_for") == "new_facts"
   })
@@ -190,29 +185,10 @@ test "a hint after a label, or a box in code, counts nobody and folds no report"
   })
 }
 
-test "code counts nobody, and the report after it does" with scenarios {
-  with_server(() => {
-    _ = open_issue(
-      sign_up("ann"),
-      "```json5\ntarget: \"Firefox\"\n```\nIt jumps on 2.0.0 in Safari",
-    )
-    expect table_at("").versions.items.map(Row.line) == ["2.0.0 1: Safari 1"]
-    expect say(sign_up("bob"), "Same on Firefox").text_at("shown_for") == "new_facts"
-  })
-}
-
-test "a platform that's typed on a fence's line isn't lost" with scenarios {
-  with_server(() => {
-    _ = open_issue(sign_up("ann"), "The menu jumps on 2.0.0")
-    expect say(sign_up("bob"), "Same on\n```Firefox\n2.0.0\n```").json_at("folded") == "false"
-    expect people("?version=2.0.0&platform=Firefox") == `["bob"]`
-  })
-}
-
 test "a browser and a system on one line aren't read as one name" with scenarios {
   with_server(() => {
     _ = open_issue(sign_up("ann"), "It jumps on 2.0.0.\nBrowser: Chrome | OS: Windows 11")
-    expect table_at("").versions.items.map(Row.line) == ["2.0.0 1: Chrome 1, Windows 1"]
+    expect rows() == ["2.0.0 1: Chrome 1, Windows 1"]
     expect say(sign_up("bob"), "Same on ChromeOS").text_at("shown_for") == "new_facts"
   })
 }

@@ -63,6 +63,20 @@ pub fn people(query: Str = "") -> Text {
   anonymous().get("/issues/1/affected{query}").json_at("people")
 }
 
+// The rows of its table, each as in "2.0.0 3: Safari 2, Edge 1". The numbers count people.
+pub fn rows() -> List<Text> {
+  tally = anonymous().get("/issues/1/tally")
+  List.filled_by(tally.int_at("versions.items.size"), at => {
+    row = "versions.items.{at}"
+    cells = List.filled_by(tally.int_at("{row}.platforms.size"), column => {
+      cell = "{row}.platforms.{column}"
+      "{tally.text_at("{cell}.platform")} {tally.int_at("{cell}.people")}"
+    })
+
+    "{tally.text_at("{row}.version")} {tally.int_at("{row}.people")}: {cells.join(", ")}"
+  })
+}
+
 // Olive and Max are maintainers.
 pub data Cast {
   bob: TestClient,

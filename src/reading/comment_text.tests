@@ -1,7 +1,4 @@
-fn parts_of(body: Str) -> Parts { separate(body, "").parts }
-fn facts_of(body: Str) -> List<Fact> { separate(body, "").facts }
-
-const crash = "TypeError: x is null\n  at open (/app/menu.js:10:5)"
+import ./bodies { amid, crash, facts_of, is_in_code, Line, parts_of, reports_in }
 
 test "a comment is separated into its five parts" {
   body = "> It jumps\r\n> > on Linux\r\n\r\nSame on 2.1.0. Only in a modal!\n{crash}\nThanks"
@@ -45,55 +42,6 @@ test "the words around a trace are still read" {
   expect parts_of("{crash}\nat least when zoomed").prose == ["at least when zoomed"]
 }
 
-test "code is prose, unless it only lists facts" {
-  expect separate("```\n> opacity: 0.5\n```", "")
-    == Findings { parts: Parts { prose: ["> opacity: 0.5"] } }
-  expect parts_of("```\nVersion: 2.1.0\n\nOS: Linux\n```")
-    == Parts { agreement: ["Version: 2.1.0", "OS: Linux"] }
-}
-
-test "a line that only looks like a fence or a quote is prose" {
-  line = each("```set strict mode```", ">=2.1.0")
-  expect parts_of("+1\n{line}").prose == [line]
-}
-
-table Label | written: Str {
-  bare      | ""
-  letters   | "js"
-  spaced    | " js"
-  digits    | "json5"
-  signs     | "c++"
-  framework | "vue"
-  unknown   | "shell-transcript"
-  titled    | "js title=\"a.js\""
-}
-
-type FenceSize = Int where 3 <= it <= 6
-
-// As in Markdown, a block ends at a fence of the same mark that's at least as long as its first.
-test "however a block is fenced, its code reports nothing, and the text around it does" (
-  uses_tildes: Bool,
-  size: FenceSize,
-  label: Label,
-  closes_longer: Bool,
-) {
-  (mark, other) = if uses_tildes { ("~", "`") } else { ("`", "~") }
-  closing = mark.repeat(if closes_longer { size + 1 } else { size })
-  code = "target: Edge\n{mark.repeat(size - 1)}\nChrome\n{other.repeat(size)}\n3.0.0"
-  body = "On iOS\n{mark.repeat(size)}{label.written}\n{code}\n{closing}\nSame on 2.1.0"
-  expect facts_of(body) == facts_of("iOS\n2.1.0")
-}
-
-test "what's typed on a fence's line is read as the block's first line" {
-  (mark, text) = (each("```", "~~~ "), each("Firefox", "zoomed", "2.1.0", crash))
-  closing = mark.trim()
-  expect separate("{mark}{text}\n{closing}", "") == separate("{mark}\n{text}\n{closing}", "")
-}
-
-test "a block that starts on a fence's line may end on one" {
-  expect facts_of("```{crash}```\nSame on 2.1.0") == facts_of("{crash}\nSame on 2.1.0")
-}
-
 table Piece | written: Str {
   newline   | "\n"
   space     | " "
@@ -131,22 +79,6 @@ test "any text can be separated" (body: Text, library: Text) {
   expect Set.of(facts.map(Fact.as_mention)).size == facts.size
 }
 
-// What a line of a comment, or of a checklist, may say.
-table Line  | written: Str {
-  blank     | ""
-  fence     | "```"
-  quote     | "> Same on Linux"
-  error     | "TypeError: x is null"
-  ending    | "open is not a function"
-  frame     | "at open (menu.js:1:2)"
-  agreement | "Me too"
-  platform  | "iOS 17"
-  version   | "2.1.0"
-  sentences | "Thanks. Same on Chrome! Also on v3"
-  prose     | "It flickers in Safari"
-  unticked  | "- [ ] Edge"
-}
-
 table Indent | written: Str {
   flush      | ""
   indented   | " \t"
@@ -175,20 +107,10 @@ fn Bullet.with_box(self, tick: Str) -> Text {
   "{@indent.written}{marks}[{@inside.0.written}{tick}{@inside.1.written}]"
 }
 
-fn is_in_code(before: [Line]) -> Bool { before.count(line => line is :fence) % 2 == 1 }
-
 // In a code block, an item needs a list mark.
 fn Bullet.is_item_after(self, before: [Line]) -> Bool {
   not @marks.is_empty() or not is_in_code(before)
 }
-
-// The last line is ended too, or it wouldn't count as a line if it were empty.
-fn amid(before: [Line], line: Str, after: [Line]) -> Text {
-  lines = before.map(other => other.written) + [line] + after.map(other => other.written)
-  "{lines.join("\n")}\n"
-}
-
-fn Findings.reports(self) -> List<Fact> { @facts.filter(fact => fact.stance is :reported) }
 
 test "wherever an unticked item stands, it's prose, and reports nothing" (
   before: List<Line>,
@@ -201,7 +123,7 @@ test "wherever an unticked item stands, it's prose, and reports nothing" (
   line = "{bullet.with_box("")} {item.written}"
   listed = separate(amid(before, "{line}\n", after), "")
   left_out = separate(amid(before, "\n", after), "")
-  expect listed.reports() == left_out.reports()
+  expect reports_in(listed) == reports_in(left_out)
   expect listed.agrees == left_out.agrees and listed.stock == left_out.stock
   expect listed.parts.agreement == left_out.parts.agreement
   expect sentences.split(line).all(sentence => listed.parts.prose.has(sentence))
@@ -228,7 +150,7 @@ fn expect_unsaid(before: [Line], lines: Str, after: Str) {
   above = if is_in_code(before) { before + [Line.fence] } else { copy before }
   listed = separate(amid(above, "\n{lines}\n{after}", []), "")
   left_out = separate(amid(above, "\n\n{after}", []), "")
-  expect listed.reports() == left_out.reports()
+  expect reports_in(listed) == reports_in(left_out)
   expect listed.agrees == left_out.agrees and listed.stock == left_out.stock
   expect Parts { ..listed.parts, prose: [] } == Parts { ..left_out.parts, prose: [] }
   expect listed.parts.prose.size > left_out.parts.prose.size
@@ -296,7 +218,7 @@ test "a box in a trace, a code block, a quote or hidden text makes no item" {
     "Same on iOS <!-- Chrome _ -->",
   )
   (boxed, plain) = (separate(body.replace("_", "[ ]"), ""), separate(body.replace("_", "()"), ""))
-  expect boxed.reports().has(facts_of("iOS")[0])
+  expect reports_in(boxed).has(facts_of("iOS")[0])
   expect boxed.parts.traces == plain.parts.traces.map(text => text.replace("()", "[ ]"))
   expect boxed.parts.quotes == plain.parts.quotes.map(text => text.replace("()", "[ ]"))
 }
@@ -378,7 +300,7 @@ test "wherever hidden text stands, it's prose, and the rest is read as if it wer
   above = if is_in_code(before) { before + [Line.fence] } else { before }
   hinted = separate(amid(above, host.written.replace("_", hint(hidden)), after), "")
   left_out = separate(amid(above, host.written.replace("_", ""), after), "")
-  expect hinted.reports() == left_out.reports()
+  expect reports_in(hinted) == reports_in(left_out)
   expect hinted.agrees == left_out.agrees and hinted.stock == left_out.stock
   expect Parts { ..hinted.parts, prose: [] } == Parts { ..left_out.parts, prose: [] }
   expect Set.of(hinted.parts.prose) == Set.of(left_out.parts.prose + parts_of(hint(hidden)).prose)
@@ -408,12 +330,13 @@ test "whatever labels an error has, a hint before its message is hidden" (
   line = "{start.join("")}{each("", "Uncaught ", "npm ERR! ")}_{each("", " x is null")}"
   hinted = separate(line.replace("_", hint(hidden)), "")
   left_out = separate(line.replace("_", ""), "")
-  expect hinted.reports() == left_out.reports() and hinted.agrees == left_out.agrees
+  expect reports_in(hinted) == reports_in(left_out) and hinted.agrees == left_out.agrees
   expect hinted.parts.traces == left_out.parts.traces and not hinted.parts.prose.is_empty()
 }
 
 test "a hint after a whole frame is hidden, even if it begins like a frame" {
-  expect separate("{crash} <!-- at main (app.js:1:2)\nChrome -->", "").reports() == facts_of(crash)
+  expect reports_in(separate("{crash} <!-- at main (app.js:1:2)\nChrome -->", ""))
+    == facts_of(crash)
 }
 
 test "hidden text mentions what it would as unticked items" (hidden: List<Line>) {
@@ -446,14 +369,14 @@ test "nothing is hidden from inside a code block, a quote or a trace" {
   body = "{verbatim.replace("_", "<!--")}\nSame on Chrome\n-->"
   plain = "{verbatim.replace("_", "<")}\nSame on Chrome\n-->"
   (marked, unmarked) = (separate(body, ""), separate(plain, ""))
-  expect marked.reports().has(facts_of("Chrome")[0])
+  expect reports_in(marked).has(facts_of("Chrome")[0])
   expect marked.parts.traces == unmarked.parts.traces.map(text => text.replace("<", "<!--"))
   expect marked.parts.quotes == unmarked.parts.quotes.map(text => text.replace("<", "<!--"))
 }
 
 test "a mark that's never closed hides nothing" {
   body = each("<!--", "--> <!--", "<!-->", "<!-- iOS --> <!--")
-  expect separate("{body}\nSame on Chrome", "").reports() == facts_of("Chrome")
+  expect reports_in(separate("{body}\nSame on Chrome", "")) == facts_of("Chrome")
 }
 
 test "a quote mentions a trace between the marks" {
@@ -506,12 +429,12 @@ test "however a question is written, it reports nothing, and the report after it
   asked = "{wrapping.opening}{question.written.replace("_", subject)}{ending}{wrapping.closing}"
 
   alone = separate(asked, "")
-  expect alone.reports().is_empty() and not alone.agrees
+  expect reports_in(alone).is_empty() and not alone.agrees
   expect alone.facts.any(fact => fact.name == subject)
 
   // Without a mark, only the end of its line says where a question stops.
   between = if ending.is_empty() { "\n" } else { gap.written }
-  expect separate("{asked}{between}Same on Safari", "").reports() == facts_of("Safari")
+  expect reports_in(separate("{asked}{between}Same on Safari", "")) == facts_of("Safari")
 }
 
 table Verb | written: Str {
@@ -554,14 +477,14 @@ test "whatever is between its verb and its mark, a question only mentions what i
   alone = separate(asked, "")
   expect Set.of(alone.facts) == Set.of(facts_of(words).map(Fact.as_mention))
   expect not alone.agrees and not alone.stock.persists
-  expect separate("Same on Linux. {asked}{gap.written}Same on Safari", "").reports()
+  expect reports_in(separate("Same on Linux. {asked}{gap.written}Same on Safari", ""))
     == facts_of("Linux, Safari")
 }
 
 test "a question is one even if it has an error in it" (verb: Verb, phrases: List<Phrase>) {
   error = each("TypeError: x is null", "`TypeError: x is null`, too")
   asked = separate("{verb.followed_by(phrases)} with {error}?", "")
-  expect asked.reports().map(fact => fact.kind) == [:trace] and not asked.agrees
+  expect reports_in(asked).map(fact => fact.kind) == [:trace] and not asked.agrees
 }
 
 test "a sentence that lacks the verb or the mark may report" {
@@ -576,7 +499,9 @@ test "a sentence that lacks the verb or the mark may report" {
     ),
     "",
   )
-  expect said.reports().has(facts_of("2.1.0")[0]) and said.agrees and not said.parts.prose.has("?")
+  expect reports_in(said).has(facts_of("2.1.0")[0])
+    and said.agrees
+    and not said.parts.prose.has("?")
 }
 
 test "however it's worded, thanks for a version don't report it" {

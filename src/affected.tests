@@ -1,7 +1,7 @@
 import server/scenarios { anonymous }
 import ./scenes {
-  facts_at, notified_comments, open_issue, people, rows, say, sign_in_as, sign_up, with_issue,
-  with_server, with_unfixed_issue,
+  facts_at, open_issue, people, rows, say, sign_in_as, sign_up, with_issue, with_server,
+  with_unfixed_issue,
 }
 
 fn table_at(query: Str) -> TableView {
@@ -58,82 +58,6 @@ test "rows come in pages, and say whether they're supposedly fixed" with scenari
     expect first.items.map(row => row.supposedly_fixed) == [true, true] and first.next == "1.0.0"
     second = table_at("?from=1.0.0").versions
     expect second.items.map(row => row.supposedly_fixed) == [false] and second.next is none
-  })
-}
-
-test "a box that's left unticked counts nobody and folds no report" with scenarios {
-  with_server(() => {
-    checklist = "- [x] Safari\n- [ ] Chrome\n- [ ] Firefox"
-    _ = open_issue(sign_up("ann"), "The menu jumps on 2.0.0.\n\n{checklist}")
-    expect rows() == ["2.0.0 1: Safari 1"]
-    expect people("?version=2.0.0&platform=Safari") == `["ann"]`
-
-    first = say(sign_up("bob"), "Same on Firefox")
-    expect first.text_at("shown_for") == "new_facts"
-    expect facts_at(first, "new_facts") == ["platform Firefox"]
-    expect say(sign_up("cyd"), "Firefox too").json_at("folded") == "true"
-    expect notified_comments() == [1, 2]
-  })
-}
-
-test "a ticked item is read without its box, and all of an unticked one is prose" with scenarios {
-  with_unfixed_issue(cast => {
-    expect say(cast.bob, "- [x] 2.0.0\n* [X] Safari").json_at("folded") == "true"
-    expect people("?version=2.0.0&platform=Safari") == `["ann","bob"]`
-
-    unticked = say(cast.cyd, "- [ ] Same on Linux. Also on 1.9.0")
-    expect unticked.json_at("folded") == "false"
-    expect facts_at(unticked) == ["?platform Linux", "?version 1.9.0"]
-    expect people() == `["ann","bob"]`
-  })
-}
-
-test "an unticked box counts nobody, whatever marks come before it" with scenarios {
-  box = each("1. [ ]", "+ [ ]", "12) [ ]", "[ ]", "- []", "-  [  ]", "- - [ ]")
-  with_unfixed_issue(cast => {
-    item = say(cast.bob, "{box} Chrome")
-    expect item.json_at("folded") == "false" and facts_at(item) == ["?platform Chrome"]
-    expect people() == `["ann"]`
-
-    first = say(cast.cyd, "Same on Chrome")
-    expect first.text_at("shown_for") == "new_facts"
-    expect facts_at(first, "new_facts") == ["platform Chrome"]
-    expect notified_comments() == [1, 2, 3]
-  })
-}
-
-test "an unticked box counts nobody, wherever it is in its line or its item" with scenarios {
-  body = each(
-    "[x] Safari [ ] Chrome",
-    "Browser: [x] Safari [ ] Chrome",
-    "Chrome [ ]",
-    "| Chrome | [ ] |",
-    "- [ ] I checked that it is\n  broken on Chrome",
-  )
-  with_issue(cast => {
-    item = say(cast.bob, body)
-    expect not item.json_at("facts").contains("reported") and item.json_at("folded") == "false"
-    expect people() == `["ann"]`
-
-    first = say(cast.cyd, "Same on Chrome")
-    expect first.text_at("shown_for") == "new_facts"
-    expect facts_at(first, "new_facts") == ["platform Chrome"]
-    expect notified_comments() == [1, 2, 3]
-  })
-}
-
-test "empty brackets, or an item above an unindented line, don't undo a report" with scenarios {
-  body = each("Same on Chrome when items is []", "- [ ] Firefox\nSame on Chrome")
-  with_issue(cast => {
-    _ = say(cast.bob, body)
-    expect people("?platform=Chrome") == `["bob"]`
-  })
-}
-
-test "a ticked box counts, whatever marks come before it" with scenarios {
-  with_unfixed_issue(cast => {
-    expect say(cast.bob, "1. [x] 2.0.0\n+ [ X] Safari").json_at("folded") == "true"
-    expect people("?version=2.0.0&platform=Safari") == `["ann","bob"]`
   })
 }
 

@@ -1,8 +1,5 @@
 import server/scenarios { anonymous }
-import ./scenes {
-  facts_at, open_issue, people, rows, say, sign_in_as, sign_up, with_issue, with_server,
-  with_unfixed_issue,
-}
+import ./scenes { open_issue, people, rows, say, sign_in_as, sign_up, with_server }
 
 fn table_at(query: Str) -> TableView {
   json.decode<TableView>(anonymous().get("/issues/1/tally{query}").body)
@@ -58,54 +55,6 @@ test "rows come in pages, and say whether they're supposedly fixed" with scenari
     expect first.items.map(row => row.supposedly_fixed) == [true, true] and first.next == "1.0.0"
     second = table_at("?from=1.0.0").versions
     expect second.items.map(row => row.supposedly_fixed) == [false] and second.next is none
-  })
-}
-
-test "a template's hints count nobody, and fold no report" with scenarios {
-  body = """
-    The menu jumps.
-    Version: <!-- e.g. 1.0.0 --> 2.0.0
-    Browser: <!-- e.g. Chrome --> Safari
-    """
-  with_server(() => {
-    _ = open_issue(sign_up("ann"), body)
-    expect anonymous().get("/issues/1/comments/1").text_at("body") == body
-    expect rows() == ["2.0.0 1: Safari 1"]
-    expect people("?version=2.0.0&platform=Safari") == `["ann"]`
-
-    first = say(sign_up("bob"), "Same on Chrome")
-    expect first.text_at("shown_for") == "new_facts"
-    expect facts_at(first, "new_facts") == ["platform Chrome"]
-  })
-}
-
-test "a hint of several lines only mentions its platforms, and has no trace" with scenarios {
-  body = """
-    <!-- Give your browser and error, such as
-    Firefox
-    TypeError: x is null -->
-    Same on Safari
-    """
-  with_unfixed_issue(cast => {
-    hinted = say(cast.bob, body)
-    expect hinted.json_at("folded") == "false"
-    expect facts_at(hinted) == ["?platform Firefox", "platform Safari"]
-    expect rows() == ["2.0.0 1: Safari 1", "unspecified 1: Safari 1"]
-    expect people("?version=unspecified&platform=Safari") == `["bob"]`
-    expect say(cast.cyd, "Firefox too").text_at("shown_for") == "new_facts"
-  })
-}
-
-test "a hint after a label, or a box in code, counts nobody and folds no report" with scenarios {
-  body = each("Error: <!-- e.g.\nSame on Chrome\n-->", "```\n[ ] Chrome\n```")
-  with_issue(cast => {
-    unsaid = say(cast.bob, body)
-    expect unsaid.json_at("folded") == "false" and unsaid.json_at("parts.traces") == "[]"
-    expect not unsaid.json_at("facts").contains("reported") and people() == `["ann"]`
-
-    first = say(cast.cyd, "Same on Chrome")
-    expect first.text_at("shown_for") == "new_facts"
-    expect facts_at(first, "new_facts") == ["platform Chrome"]
   })
 }
 

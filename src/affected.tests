@@ -58,14 +58,6 @@ test "rows come in pages, and say whether they're supposedly fixed" with scenari
   })
 }
 
-test "a browser and a system on one line aren't read as one name" with scenarios {
-  with_server(() => {
-    _ = open_issue(sign_up("ann"), "It jumps on 2.0.0.\nBrowser: Chrome | OS: Windows 11")
-    expect rows() == ["2.0.0 1: Chrome 1, Windows 1"]
-    expect say(sign_up("bob"), "Same on ChromeOS").text_at("shown_for") == "new_facts"
-  })
-}
-
 test "a cell is found by the short name of its version" with scenarios {
   with_server(() => {
     _ = open_issue(sign_up("ann"), "The menu jumps on v2")

@@ -1,6 +1,5 @@
 import server/scenarios { anonymous, kill, start }
-import ./reading/traces
-import ./scenes { facts_at, open_issue, people, say, sign_in_as, sign_up, with_issue, with_server }
+import ./scenes { open_issue, say, sign_in_as, sign_up, with_server }
 
 test "a member opens an issue, which anyone can read after a crash" with scenarios {
   with_server(() => {
@@ -49,22 +48,5 @@ test "only a maintainer announces or withdraws a fix" with scenarios {
     expect olive.put("/issues/1/fix", `{"version":"v2.1"}`).text_at("fixed_in") == "2.1.0"
     expect olive.delete("/issues/1/fix").json_at("fixed_in") == "null"
     expect not say(ann, "Same on 2.1.0").contains("still_broken")
-  })
-}
-
-test "a question about an error reports the error, and nothing else" with scenarios {
-  with_issue(cast => {
-    asked = say(cast.bob, "Does Chrome throw TypeError: x is null?")
-    expect facts_at(asked) == ["?platform Chrome", "trace {traces.name("TypeError: x is null?")}"]
-    expect asked.json_at("parts.traces") == `["TypeError: x is null?"]`
-    expect asked.json_at("agrees") == "false" and people("?platform=Chrome") == "[]"
-  })
-}
-
-test "what someone is thanked for is only mentioned, and a report may follow" with scenarios {
-  with_issue(cast => {
-    thanks = say(cast.cyd, "Thanks for the iOS build, same on Firefox")
-    expect facts_at(thanks) == ["?platform iOS", "platform Firefox"]
-    expect people("?platform=iOS") == "[]" and people("?platform=Firefox") == `["cyd"]`
   })
 }

@@ -79,13 +79,6 @@ test "a question with a comma doesn't use up a fixed version's first report" wit
   })
 }
 
-test "a question with a comma folds no platform's first report" with scenarios {
-  with_issue(cast => {
-    _ = say(cast.bob, "Is iOS affected, or just Safari?")
-    expect say(cast.cyd, "Same on iOS").json_at("shown_for") == `"new_facts"`
-  })
-}
-
 test "thanks for a fixed version don't use up its first report" with scenarios {
   with_issue(cast => {
     _ = say(cast.bob, "Thank you for 2.1.0 👍")

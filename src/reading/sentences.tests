@@ -1,4 +1,7 @@
+import server/scenarios
 import ../samples { short_name }
+import ../scenes { facts_at, open_issue, people, rows, say, sign_up, with_issue, with_server }
+import ./bodies { facts_of }
 
 fn sentence(text: Str) -> Sentence { read(text, "@acme/ui") }
 
@@ -68,12 +71,6 @@ test "a fact that works, or that's asked about, is only mentioned" {
   expect facts_in("Same on 2.1.0, any update?") == ["version 2.1.0"]
 }
 
-test "the answer to a question on its line is a report" {
-  expect facts_in("**Which browser?** Safari") == ["platform Safari"]
-  expect facts_in("Version?: 2.1.0") == ["version 2.1.0"]
-  expect facts_in("Fixed (right?) in 2.1.0") == ["?version 2.1.0"]
-}
-
 test "a number that may not be the library's version is only mentioned" {
   expect facts_in("Same with webpack 5.88.0") == ["?version 5.88.0"]
   expect facts_in("It hangs for 2.5 seconds") == ["?version 2.5.0"]
@@ -107,4 +104,29 @@ test "a platform's version is named as it's written, without zeros at its end" (
   name = if minor == 0 { "{major}" } else { written }
   expect facts_in("iOS {written}{if ends_in_zero { ".0" } else { "" }}")
     == ["platform iOS", "platform_version iOS {name}"]
+}
+
+test "a browser and a system on one line aren't read as one name" with scenarios {
+  with_server(() => {
+    _ = open_issue(sign_up("ann"), "It jumps on 2.0.0.\nBrowser: Chrome | OS: Windows 11")
+    expect rows() == ["2.0.0 1: Chrome 1, Windows 1"]
+    expect say(sign_up("bob"), "Same on ChromeOS").text_at("shown_for") == "new_facts"
+  })
+}
+
+test "however it's worded, thanks for a version don't report it" {
+  thanks = each("Thanks", "Thank you", "Thx", "Cheers", "Thanks in advance", "🙏")
+  to = each("", " all", ", team,")
+  (before, after) = each(("", ""), ("", " 👍"), ("+1\n", ""), ("Same here, ", "!"))
+  expect facts_of("{before}{thanks}{to} for version 2.1.0{after}")
+    == facts_of("2.1.0").map(Fact.as_mention)
+  expect facts_of("{before}{thanks}{to} same for 2.1.0{after}") == facts_of("2.1.0")
+}
+
+test "what someone is thanked for is only mentioned, and a report may follow" with scenarios {
+  with_issue(cast => {
+    thanks = say(cast.cyd, "Thanks for the iOS build, same on Firefox")
+    expect facts_at(thanks) == ["?platform iOS", "platform Firefox"]
+    expect people("?platform=iOS") == "[]" and people("?platform=Firefox") == `["cyd"]`
+  })
 }

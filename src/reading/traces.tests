@@ -1,3 +1,8 @@
+import server/scenarios { anonymous }
+import ../scenes {
+  Cast, notified_comments, open_issue, say, sign_up, with_server, with_unfixed_issue,
+}
+
 test "errors and their frames are trace lines" {
   expect is_trace_line(
     each(
@@ -239,4 +244,59 @@ test "two frames are the same just if their files are, and what counts of their 
   expect (my_name == their_name) == (file is :menu and mine.counted() == theirs.counted())
   expect (my_name == name_at(frame, :menu, ""))
     == (mine.counted().0.is_empty() and mine.loads.is_empty())
+}
+
+test "a Firefox trace from another function isn't folded" with scenarios {
+  with_server(() => {
+    ann = sign_up("ann")
+    _ = open_issue(ann, "TypeError: x is null\nopenMenu/<@https://a.example/ui.js:10:5")
+    other = say(ann, "TypeError: x is null\ncloseDialog/<@https://a.example/ui.js:99:5")
+    expect other.text_at("shown_for") == "new_facts"
+  })
+}
+
+// Has Bob and then Cyd report the same crash, each in their own place, and returns Cyd's comment.
+fn second_crash(cast: Cast, bobs_place: Str, cyds_place: Str) -> scenarios.Reply {
+  _ = say(cast.bob, "TypeError: x is null\nat open ({bobs_place}:1:2)")
+  say(cast.cyd, "TypeError: x is null\nat open ({cyds_place}:1:2)")
+}
+
+test "a trace from another release, package or component isn't folded" with scenarios {
+  (bobs, cyds) = each(
+    ("https://cdn.example/acme-ui/2.0.0/menu.js", "https://cdn.example/acme-ui/2.1.0/menu.js"),
+    ("/app/node_modules/acme-ui/menu.js", "/app/node_modules/popper/menu.js"),
+    ("/app/src/Menu/index.js", "/app/src/Dialog/index.js"),
+    ("https://cdn.example/menu.js?v=2.0.0", "https://cdn.example/menu.js?v=2.1.0"),
+    (
+      "https://cdn.example/menu.js?lang=en&ver=2.0.0",
+      "https://cdn.example/menu.js?lang=en&ver=2.1.0",
+    ),
+    (
+      "webpack-internal:///./node_modules/vue-loader/lib/index.js?!./src/Menu.vue?vue&type=script",
+      "webpack-internal:///./node_modules/vue-loader/lib/index.js?!./src/Dialog.vue?vue&type=script",
+    ),
+  )
+  with_unfixed_issue(cast => {
+    expect second_crash(cast, bobs, cyds).json_at("shown_for") == `"new_facts"`
+    expect notified_comments() == [1, 2, 3]
+    expect not anonymous().get("/issues/1/tally").contains("2.1.0")
+  })
+}
+
+test "the same trace from another machine is folded" with scenarios {
+  (bobs, cyds) = each(
+    (
+      "/bob/app/node_modules/acme-ui/Menu/index.js",
+      `C:\cyd\shop\node_modules\acme-ui\Menu\index.js`,
+    ),
+    ("/bob/app/menu.js", "/cyd/shop/menu.js"),
+    ("https://bob.example/index.js", "https://cyd.example/index.js"),
+    ("https://cdn.example/menu.js", "https://cdn.example/menu.js?t=1736400000000"),
+    ("https://cdn.example/menu.js?v=8f3a21bc", "https://cdn.example/menu.js?v=0c77d1e4"),
+    ("https://cdn.example/menu.js?v=2.0.0&t=1", "https://cdn.example/menu.js?v=2.0.0&t=2"),
+  )
+  with_unfixed_issue(cast => {
+    expect second_crash(cast, bobs, cyds).json_at("folded") == "true"
+    expect notified_comments() == [1, 2]
+  })
 }

@@ -1,4 +1,5 @@
 import server/scenarios
+import ../fact { Fact }
 import ../scenes {
   facts_at, notified_comments, open_issue, people, rows, say, sign_up, with_issue, with_server,
   with_unfixed_issue,
@@ -6,7 +7,6 @@ import ../scenes {
 import ./bodies { amid, crash, facts_of, is_in_code, Line, parts_of, reports_in }
 import ./comment_text { Findings, Parts, separate }
 import ./sentences
-import ../fact
 
 expect after_unticked_box(each("- [ ] iOS", "\t * [ ]iOS ", "[ ] iOS", "- [] iOS")) == "iOS"
 
@@ -204,7 +204,7 @@ test "a quoted checklist keeps its boxes, and only mentions its facts" {
   items = "- [x] 2.0.0\n- [ ] iOS\n- [x] > 3.0.0"
   quote = items.lines().map(line => "> {line}").join("\n")
   expect parts_of(quote) == Parts { quotes: [items] }
-  expect facts_of(quote) == facts_of("2.0.0\niOS\n3.0.0").map(fact.Fact.as_mention)
+  expect facts_of(quote) == facts_of("2.0.0\niOS\n3.0.0").map(Fact.as_mention)
 }
 
 test "a box that's left unticked counts nobody and folds no report" with scenarios {

@@ -39,13 +39,14 @@ pub fn post(
   claim succeeds == ((old state).issues.row(issue_number) is not none)
 
   // The comment is saved whole, whether or not it's folded, and no other is touched.
+  spec found = draft.found
   claim if succeeds {
     result.0 == issue_number
       and (old state).comments.row(result) is none
       and state.comments.differs_only_at(old state.comments, result)
       and state.comments.row(result) is some(saved)
-      and draft.found.facts.all(fact => saved.facts.has(fact))
-      and state.contents.row(result) == Content { body: draft.body, parts: draft.found.parts }
+      and found.facts.all(fact => saved.facts.has(fact))
+      and state.contents.row(result) == Content { body: draft.body, parts: found.parts }
   }
 
   // Nothing is made up. A stray fact would fold its real first report, and the wrong writer or
@@ -54,35 +55,28 @@ pub fn post(
   claim if succeeds and state.comments.row(result) is some(saved) {
     saved.author == author
       and saved.origin == origin
-      and saved.agrees == draft.found.agrees
+      and saved.agrees == found.agrees
       and not saved.is_unfolded
       and not saved.is_orphan
       and every fact in saved.facts {
-        draft.found.facts.has(fact) or still_broken.is_due(draft.found, fixed_in, fact)
+        found.facts.has(fact) or still_broken.is_due(found, fixed_in, fact)
       }
   }
 
   // Each supposedly fixed version that it reports gets its `still_broken` fact.
   claim if succeeds and state.comments.row(result) is some(saved) and fixed_in is some(fix) {
-    every version in draft.found.facts {
+    every version in found.facts {
       if still_broken.is_report_since(version, fix) {
-        any fact in saved.facts { still_broken.is_fact_for(draft.found, fix, version, fact) }
+        any fact in saved.facts { still_broken.is_fact_for(found, fix, version, fact) }
       }
     }
   }
 
   // However such a report is worded, it's shown and notified if it may be the first.
   claim if succeeds and state.comments.row(result) is some(saved) and fixed_in is some(fix) {
-    every version in draft.found.facts {
+    every version in found.facts {
       is_repeat = saved.repeats is not none
-      if may_be_first_report(
-        old state.comments,
-        issue_number,
-        draft.found,
-        is_repeat,
-        version,
-        fix,
-      ) {
+      if may_be_first_report(old state.comments, issue_number, found, is_repeat, version, fix) {
         not folding.is_folded(state.comments, result, saved)
           and state.notifications.row(state.last_notification)?.comment == result
       }
@@ -96,20 +90,15 @@ pub fn post(
       fact.kind is :still_broken and fact.stance is :mentioned
     }
 
-    quotes_outside = not quoting.has_all(old state, issue_number, draft.found.quoted_prose)
-    doubts_fix = fixed_in is not none
-      and draft.found.stock.persists
-      and every fact in draft.found.facts {
-        if fact.kind is :version { fact.stance is :mentioned }
-      }
+    quotes_outside = not quoting.has_all(old state, issue_number, found.quoted_prose)
+    doubts_fix = fixed_in is not none and found.stock.persists and every fact in found.facts {
+      if fact.kind is :version { fact.stance is :mentioned }
+    }
 
-    if not draft.found.parts.prose.is_empty()
-        or mentions_still_broken
-        or quotes_outside
-        or doubts_fix {
+    if not found.parts.prose.is_empty() or mentions_still_broken or quotes_outside or doubts_fix {
       saved.has_prose
     } else {
-      not saved.has_prose or not draft.found.quoted_prose.is_empty()
+      not saved.has_prose or not found.quoted_prose.is_empty()
     }
   }
 
@@ -163,16 +152,9 @@ pub fn post(
   notifications.notify_if_news(edit state, id, comment, :posted, now)
 
   prove if fixed_in is some(fix) {
-    every version in draft.found.facts {
+    every version in found.facts {
       is_repeat = comment.repeats is not none
-      if may_be_first_report(
-        old state.comments,
-        issue_number,
-        draft.found,
-        is_repeat,
-        version,
-        fix,
-      ) {
+      if may_be_first_report(old state.comments, issue_number, found, is_repeat, version, fix) {
         comment.has_new_prose()
           or any fact in comment.facts { folding.is_unseen(state.comments, id, fact) }
       }

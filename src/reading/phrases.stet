@@ -29,8 +29,11 @@ pub fn phrases_of(text: Str, library: [Text]) -> Phrasing {
   }
 
   fields = vocabulary.fields_of(text)
-  words = fields.flat_map(field => copy field)
-  left_in_field = fields.flat_map(field => List.filled_by(field.size, at => field.size - at))
+  var words = List<Text>(), left_in_field = List<Int>()
+  for field in take fields {
+    for at in 0..field.size { left_in_field.push(field.size - at) }
+    words.append(field)
+  }
 
   var phrases = List<Phrase>(), at = 0, is_thanking = false
   while at < words.size {

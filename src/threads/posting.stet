@@ -177,6 +177,7 @@ pub fn post(
     invariants.last_takes_nothing(old state.comments, state.comments, id)
   }
 
+  // The others keep their notifications too, so only its own is left to be right.
   prove every other: CommentId {
     other == id or is_notified(state, other) == is_notified(old state, other)
   }

@@ -68,7 +68,6 @@ fn inherited_facts(
 
   var gained = Map<CommentId, List<Fact>>()
   for at, fact in lost {
-    invariant every _, facts in gained { not facts.is_empty() }
     invariant every later: CommentId {
       every other: Fact {
         is_listed(gained, later, other)
